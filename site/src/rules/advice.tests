@@ -1,0 +1,31 @@
+expect words_showing("xshowz") == [Span { from: 1, to: 5 }, Span { from: 2, to: 5 }]
+expect words_showing("xz").is_empty()
+
+expect advise(Valley("calm")) is none
+expect advise(Valley("cashowlm")) == Advice.pinch(Span { from: 2, to: 6 })
+expect advise(Valley("quzebuiz")) == Advice.rare_pinch(Span { from: 2, to: 6 })
+
+test "the surveyor blames the ruinous lake, and not a good one that came after it" {
+  var valley = Valley("qushowizjug")
+  expect valley.pinch(3, 6) and valley.pinch(5, 8)
+  expect advise(valley) is some(:let_in(lake)) and lake.word() == "how"
+}
+
+test "after any pinches, following the advice finishes the river" (choices: [u8; 3]) {
+  var valley = Valley("cremudedashallowlm")
+  for choice in choices {
+    showing = words_showing(spell(valley.river))
+    if showing.is_empty() { break }
+    span = showing[Int(choice) % showing.size]
+    expect valley.pinch(span.from, span.to)
+  }
+
+  for _ in 0..10 {
+    match advise(valley) else break {
+      :pinch(span) | :rare_pinch(span) => expect valley.pinch(span.from, span.to)
+      :let_in(lake) => valley.let_in(lake.first())
+    }
+  }
+
+  expect valley.is_finished()
+}

@@ -1,0 +1,74 @@
+// Finds a way to finish a river from any position.
+//
+// A stretch can be drained if it's a row of words, where each word's letters may have drainable
+// stretches between them. So working from the mouth back to the source finds every such stretch,
+// without trying the pinches in each possible order.
+import ../words/words
+import ./chart { Span }
+import ./valley { longest_finish }
+
+// The positions of a word's letters in the river.
+type Word = List<Int>
+
+type Search {
+  letters: [u8],
+  word_list: [Text],
+  // The first word in the row, for each stretch `from..to` that can be drained.
+  openers: Map<(Int, Int), Word> = Map(),
+  short_words: List<Word> = [],
+}
+
+// The first pinch of a way to finish that uses only `word_list`, which has to be sorted. It's none
+// if there's no way that takes at least one pinch.
+pub fn next_pinch(letters: [u8], word_list: [Text]) -> Span? {
+  var search = Search { letters, word_list }
+  for start in reverse 0..letters.size { search.grow([start]) }
+
+  finish = try search.short_words.first_where(word => search.can_finish_as(word))
+  search.first_pinch(0, finish[0])
+    else search.first_pinch_inside(finish)
+    else search.first_pinch(end_of(finish), letters.size)
+}
+
+fn end_of(word: Word) -> Int { word[word.size - 1] + 1 }
+
+fn Search.can_drain(self, from: Int, to: Int) -> Bool { from == to or @openers.has((from, to)) }
+
+fn Search.can_finish_as(self, word: Word) -> Bool {
+  word.size < @letters.size and @can_drain(0, word[0]) and @can_drain(end_of(word), @letters.size)
+}
+
+// Records every word that begins with the letters at these positions.
+fn Search.grow(edit self, beginning: Word) {
+  entry = words.look_up(@word_list, beginning.map(at => @letters[at]))
+  if entry == :nothing { return }
+  if entry == :word { @record(beginning) }
+
+  end = end_of(beginning)
+  for next in end..@letters.size {
+    if @can_drain(end, next) { @grow(beginning + [next]) }
+  }
+}
+
+fn Search.record(edit self, word: Word) {
+  if word.size <= longest_finish { @short_words.push(word) }
+
+  end = end_of(word)
+  for to in end..=@letters.size {
+    if @can_drain(end, to) and not @can_drain(word[0], to) { @openers[(word[0], to)] = word }
+  }
+}
+
+// These are none if there's nothing there to drain.
+fn Search.first_pinch(self, from: Int, to: Int) -> Span? {
+  word = try @openers.get((from, to))
+  @first_pinch_inside(word) else Span { from, to: end_of(word) }
+}
+
+fn Search.first_pinch_inside(self, word: Word) -> Span? {
+  for i in 1..word.size {
+    if word[i - 1] + 1 < word[i] { return @first_pinch(word[i - 1] + 1, word[i]) }
+  }
+
+  none
+}
