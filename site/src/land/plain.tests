@@ -1,0 +1,24 @@
+type TileCount = Int where 12 <= it <= 44
+
+test "at every length, the tiles are on the plain and the bends don't touch" (
+  tile_count: TileCount,
+  seed: u16,
+  is_upright: Bool,
+) {
+  plain = Plain { tile_count, seed, is_upright }
+  corner = plain.size() / 2.0
+  for count in 0..=tile_count {
+    tiles = plain.course(count)[lead_steps..lead_steps + count]
+    for i, tile in tiles {
+      expect tile.x.abs() + pitch / 2.0 < corner.x and tile.y.abs() + pitch / 2.0 < corner.y
+      expect tiles[..max(i - 1, 0)].all(earlier => earlier.distance_to(tile) > river_width)
+    }
+  }
+}
+
+test "a river of five letters is straight, and reads across or down" {
+  across = Plain { tile_count: 30, seed: 7, is_upright: false }
+  expect across.course(5)[lead_steps..lead_steps + 5]
+    == [-120.0, -60.0, 0.0, 60.0, 120.0].map(x => Point { x })
+  expect Plain { ..across, is_upright: true }.course(5)[lead_steps] == Point { y: -120.0 }
+}
