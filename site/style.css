@@ -13,4 +13,10 @@
   color-scheme: light;
 }
 
-body { background: #e4ecd0; color: var(--ink) }
+body { background: var(--enamel); color: var(--ink) }
+
+.game {
+  display: grid;
+  grid-template: minmax(14rem, 1fr) auto / minmax(0, 1fr);
+  height: 100dvh;
+}

@@ -87,3 +87,8 @@ fn middle_of(points: [Point]) -> Point {
 
   low.mixed(high, 0.5)
 }
+
+// The point that's drawn at `pixel`, when the plain is fitted into the middle of a frame.
+pub fn Plain.point_at(self, pixel: Point, frame: Point) -> Point {
+  (pixel - frame / 2.0) * max(@size().x / frame.x, @size().y / frame.y)
+}

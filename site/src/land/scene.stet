@@ -1,6 +1,6 @@
 // Where everything is drawn at one moment.
 import ../rules/valley { Valley }
-import ./plain { Plain, lead_steps }
+import ./plain { Plain, lead_steps, pitch }
 import ./point { Point, tangent_at }
 
 // `flow` points the way that the water runs under a tile.
@@ -34,4 +34,11 @@ pub fn Scene.new(valley: Valley, plain: Plain) -> Scene {
 
 pub fn Scene.course(self) -> List<Point> {
   @upstream + @river.map(place => @poses[place].at) + @downstream
+}
+
+// Which of the river's tiles is nearest to a point, unless they're all far from it.
+pub fn Scene.tile_near(self, point: Point) -> Int? {
+  distances = @river.map(place => @poses[place].at.distance_to(point))
+  least = try distances.min()
+  if least < 1.5 * pitch { distances.find(least) } else { none }
 }

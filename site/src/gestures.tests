@@ -1,0 +1,91 @@
+import test_tabs { BrowserTab, css, open_tab }
+import ./playing { held, note, pinch, position, river, tile }
+
+with test_tabs
+
+const whole = "CREMUDEDASHALLOWLM"
+const without_all = "CREMUDEDASHOWLM"
+
+fn point_at(tab: BrowserTab, index: Int) {
+  (x, y) = position(tab, index)
+  tab.point_at(css("#map"), x, y)
+}
+
+fn touch(tab: BrowserTab, index: Int, finger: Int) {
+  (x, y) = position(tab, index)
+  tab.finger_down(css("#map"), x, y, finger: finger)
+}
+
+test "a drag across a word pinches it off, from either end and in any window" {
+  (from, to) = each((11, 13), (13, 11))
+  (width, height) = each((1280, 800), (390, 800), (1600, 500))
+  tab = open_tab("/")
+  tab.resize(width, height)
+  expect river(tab) == whole
+  point_at(tab, from)
+  tab.pointer_down()
+  point_at(tab, to)
+  expect held(tab) == "ALL" and note(tab) == ["ALL", "That would be Lake All."]
+  tab.pointer_up()
+  expect river(tab) == without_all and held(tab) == ""
+}
+
+test "two fingers keep their letters while they squeeze together" {
+  tab = open_tab("/")
+  touch(tab, 9, 1)
+  touch(tab, 15, 2)
+  (x, y) = position(tab, 10)
+  tab.finger_move(css("#map"), x + 30.0, y, finger: 2)
+  expect held(tab) == "SHALLOW"
+  tab.finger_up(finger: 1)
+  tab.finger_up(finger: 2)
+  expect river(tab) == "CREMUDEDALM" and held(tab) == ""
+}
+
+test "the keyboard pinches, and its focus stays where the banks closed" {
+  tab = open_tab("/")
+  tab.focus(tile(0))
+  for key in ["right", "right", "right", "enter", "right", "right"] { tab.press(key) }
+  expect held(tab) == "MUD"
+  tab.press("enter")
+  expect river(tab) == "CREEDASHALLOWLM" and tab.is_focused("E, letter 4")
+}
+
+test "letters that aren't a word stay in the river, and the surveyor says why" {
+  (letters, why) = each(
+    ("EDA", "It isn't in my vocabulary. Words read downstream."),
+    ("AS", "Anything under 3 letters is a puddle."),
+    ("DASHALLOW", "Anything over 8 letters is a sea, and another department."),
+  )
+  tab = open_tab("/")
+  pinch(tab, letters)
+  expect river(tab) == whole and note(tab) == ["{letters} is not a lake.", why]
+}
+
+test "Escape, or a second tap on the same tile, lets go" {
+  tab = open_tab("/")
+  tab.click(tile(3))
+  expect held(tab) == "M"
+  if each(true, false) { tab.press("escape") } else { tab.click(tile(3)) }
+  expect held(tab) == "" and river(tab) == whole
+}
+
+test "a drag that ends far from the river does nothing" {
+  tab = open_tab("/")
+  point_at(tab, 11)
+  tab.pointer_down()
+  point_at(tab, 13)
+  tab.point_at(css("#map"), 450.0, 250.0)
+  tab.pointer_up()
+  expect held(tab) == "" and river(tab) == whole
+}
+
+test "a touch that's interrupted does nothing" {
+  tab = open_tab("/")
+  touch(tab, 11, 1)
+  (x, y) = position(tab, 13)
+  tab.finger_move(css("#map"), x, y)
+  expect held(tab) == "ALL"
+  tab.cancel_touch()
+  expect held(tab) == "" and river(tab) == whole
+}

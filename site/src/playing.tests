@@ -1,0 +1,28 @@
+// Steps and questions that the page tests share.
+import test_tabs { BrowserTab, css, wait }
+
+pub fn river(tab: BrowserTab) -> Text { tab.texts(css(".river-tiles .tile")).join("") }
+pub fn held(tab: BrowserTab) -> Text { tab.texts(css(".river-tiles [aria-pressed=true]")).join("") }
+pub fn note(tab: BrowserTab) -> List<Text> { tab.texts(css(".note p")) }
+
+// A tile of the river as it is now, counting from 0.
+pub fn tile(index: Int) -> Text { css(".river-tiles > :nth-child({index + 1})") }
+
+// Taps each end of the letters, where they first show, and lets the water settle.
+pub fn pinch(tab: BrowserTab, letters: Str) {
+  from = river(tab).find_bytes(letters) else panic("those letters aren't in the river")
+  tab.click(tile(from))
+  tab.click(tile(from + letters.size - 1))
+  wait(2s)
+}
+
+// Where a tile of the river is drawn, in the map's coordinates.
+pub fn position(tab: BrowserTab, index: Int) -> (F64, F64) {
+  transform = tab.attribute(css(".river-tiles > :nth-child({index + 1}) .tile"), "transform")
+  read_translation(transform else "") else panic("the tile has no position")
+}
+
+fn read_translation(transform: Str) -> (F64, F64)? {
+  (x, y) = (try transform.strip_prefix("translate(")).cut(')').0.cut(' ')
+  (try x.to_float(), try (try y).to_float())
+}

@@ -1,0 +1,77 @@
+// How presses on tiles add up to a pinch. A player takes hold of a word by its two ends, with a
+// drag, two taps, two fingers or two key presses. Tiles are counted along the river as it is now.
+import ./chart { Span }
+
+// The `anchor` was chosen first, and may be either end of the word.
+pub data Hold { anchor: Int, reach: Int }
+
+pub fn Hold.span(self) -> Span {
+  Span { from: min(@anchor, @reach), to: max(@anchor, @reach) + 1 }
+}
+
+pub type Grip =
+  | open
+  // A pointer is down. `is_first_tap` holds until it leaves the tile where the grip began.
+  | dragging(hold: Hold, pointer: Int, is_first_tap: Bool)
+  // One end has been tapped, and the other is still to be chosen.
+  | waiting(hold: Hold)
+  // There's a finger on each end. They slide together, so they no longer choose tiles.
+  | squeezing(hold: Hold)
+
+pub fn Grip.hold(self) -> Hold? {
+  match self {
+    :open => none
+    :dragging(hold, _, _) | :waiting(hold) | :squeezing(hold) => hold
+  }
+}
+
+pub fn Grip.press(edit self, tile: Int, pointer: Int) {
+  self = match self {
+    :waiting(hold) => :dragging(Hold { ..hold, reach: tile }, pointer, false)
+    :dragging(hold, first, _) if first != pointer => :squeezing(Hold { ..hold, reach: tile })
+    :squeezing(hold) => :squeezing(hold)
+    :open | :dragging(_, _, _) => :dragging(Hold { anchor: tile, reach: tile }, pointer, true)
+  }
+}
+
+// `tile` is none if the pointer is far from the river, where letting go does nothing.
+pub fn Grip.move(edit self, tile: Int?, pointer: Int) {
+  if self is :dragging(hold, dragger, is_first_tap) and dragger == pointer {
+    moved = Hold { ..hold, reach: tile else hold.anchor }
+    self = :dragging(moved, pointer, is_first_tap and tile == hold.anchor)
+  } else {
+    @point_at(tile)
+  }
+}
+
+// Shows what would be held if this tile were chosen as the second end.
+pub fn Grip.point_at(edit self, tile: Int?) {
+  if self is :waiting(hold) {
+    self = :waiting(Hold { ..hold, reach: tile else hold.anchor })
+  }
+}
+
+// Returns the tiles to pinch, if lifting this pointer completes a pinch.
+pub fn Grip.release(edit self, pointer: Int) -> Span? {
+  match copy self {
+    :dragging(hold, dragger, true) if dragger == pointer => self = :waiting(hold)
+    :dragging(hold, dragger, false) if dragger == pointer => return @complete(hold)
+    :squeezing(hold) => return @complete(hold)
+    else => {}
+  }
+
+  none
+}
+
+// Chooses one end by the keyboard, and returns the tiles to pinch if it's the second.
+pub fn Grip.choose(edit self, tile: Int) -> Span? {
+  if @hold() is some(hold) { return @complete(Hold { ..hold, reach: tile }) }
+  self = :waiting(Hold { anchor: tile, reach: tile })
+  none
+}
+
+// Ending on the tile where the grip began is a way to think better of it.
+fn Grip.complete(edit self, hold: Hold) -> Span? {
+  self = :open
+  if hold.reach == hold.anchor { none } else { hold.span() }
+}

@@ -1,0 +1,61 @@
+// What the surveyor has to say at the foot of the page.
+import ../rules/advice { words_showing }
+import ../rules/valley { Valley, spell, text_of }
+import ../words/words
+
+pub data Note { heading: Text, detail: Text }
+
+// The last thing that happened.
+pub type News = arrived | pinched(word: Text) | refused(letters: Text)
+
+pub fn capitals(word: Str) -> Text { word.upper_ascii() }
+pub fn as_name(word: Str) -> Text { "{word[..1].upper_ascii()}{word[1..]}" }
+pub fn lake_name(word: Str) -> Text { "Lake {as_name(word)}" }
+
+pub fn note_on_news(news: News, valley: Valley) -> Note {
+  match news {
+    :arrived => Note { heading: "Drain the river down to one short word.", detail: outlook(valley) }
+    :pinched(word) => Note { heading: "{lake_name(word)}.", detail: outlook(valley) }
+    :refused(letters) => Note {
+      heading: "{capitals(letters)} is not a lake.",
+      detail: objection(letters),
+    }
+  }
+}
+
+pub fn note_on_held(letters: Str) -> Note {
+  detail = if letters.size == 1 {
+    "Now the other end of the word."
+  } else if words.is_word(letters) {
+    "That would be {lake_name(letters)}."
+  } else {
+    objection(letters)
+  }
+
+  Note { heading: capitals(letters), detail }
+}
+
+fn objection(letters: Str) -> Text {
+  if letters.size < words.fewest_letters {
+    "Anything under {words.fewest_letters} letters is a puddle."
+  } else if letters.size > words.most_letters {
+    "Anything over {words.most_letters} letters is a sea, and another department."
+  } else {
+    "It isn't in my vocabulary. Words read downstream."
+  }
+}
+
+fn outlook(valley: Valley) -> Text {
+  left = valley.river.size.with_noun("letter", "letters")
+  if valley.is_finished() {
+    "The River {as_name(text_of(valley.river))} runs straight. That concludes the survey."
+  } else if valley.lakes.is_empty() {
+    "Drag from a word's first letter to its last, or tap each end."
+  } else if valley.river.is_empty() {
+    "There is now no river. Please let a lake back in."
+  } else if words_showing(spell(valley.river)).is_empty() {
+    "{left} stranded, and no word among them. Choose a lake to let back in."
+  } else {
+    "{left} left in the river."
+  }
+}

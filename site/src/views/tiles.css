@@ -1,0 +1,28 @@
+/* A lake or a grip sets --tile-face. Otherwise each letter has the tint of its own firing. */
+.firing-0 { --fired: #fbe6bd }
+.firing-1 { --fired: #f9d9cb }
+.firing-2 { --fired: #e9e0ee }
+.firing-3 { --fired: #efecd2 }
+
+.reach { fill: transparent }
+.body { transition: scale 0.15s, translate 0.15s }
+.edge { fill: var(--tile-edge, #1d5670) }
+.face {
+  fill: var(--tile-face, var(--fired));
+  stroke: var(--tile-edge, #1d5670);
+  stroke-width: 1.5;
+  transition: fill 0.15s;
+}
+.pool { fill: #fff; opacity: var(--sheen, 0.55) }
+.gleam { fill: none; stroke: #fff; stroke-width: 3; stroke-linecap: round }
+text { fill: var(--letter, var(--ink)); font: 700 29px var(--font-heading); text-anchor: middle }
+
+[role="button"] { cursor: pointer; outline: none }
+[role="button"]:focus-visible .reach { stroke: var(--ink); stroke-width: 3; fill: #ffffff80 }
+@media (hover: hover) {
+  [role="button"]:hover .body { translate: 0 -2px }
+}
+
+[aria-pressed="true"] { --tile-face: #f7bd33; --tile-edge: #8a5a00; --sheen: 0.25 }
+[aria-pressed="true"] .body { scale: 1.07 }
+.word [aria-pressed="true"] { --tile-face: var(--flag); --tile-edge: #7c2410; --letter: #fff; --sheen: 0.1 }
