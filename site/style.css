@@ -19,4 +19,16 @@ body { background: var(--enamel); color: var(--ink) }
   display: grid;
   grid-template: minmax(14rem, 1fr) auto / minmax(0, 1fr);
   height: 100dvh;
+  background: var(--enamel);
+  color: var(--ink);
 }
+
+/* The lakes' glazes, each dark enough to carry a white letter. */
+.glaze-0 { --glaze: #c2452d; --wash: #f2a48b }
+.glaze-1 { --glaze: #2f55b0; --wash: #a3bdee }
+.glaze-2 { --glaze: #2c7a4b; --wash: #93d1a4 }
+.glaze-3 { --glaze: #b8386b; --wash: #f0a6c0 }
+.glaze-4 { --glaze: #a8650a; --wash: #f5c95e }
+.glaze-5 { --glaze: #6f47a8; --wash: #c3aae8 }
+.glaze-6 { --glaze: #14757a; --wash: #86d3c8 }
+.glaze-7 { --glaze: #66751b; --wash: #c3d56c }

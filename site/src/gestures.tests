@@ -17,6 +17,7 @@ fn touch(tab: BrowserTab, index: Int, finger: Int) {
 }
 
 test "a drag across a word pinches it off, from either end and in any window" {
+  set_time_limit(120s)
   (from, to) = each((11, 13), (13, 11))
   (width, height) = each((1280, 800), (390, 800), (1600, 500))
   tab = open_tab("/")

@@ -1,5 +1,6 @@
 // The plain, and the course that a river of any length takes across it.
 import ../rules/valley { longest_finish }
+import ./plot { Plot }
 import ./point { Point }
 
 // The distance from one tile to the next.
@@ -29,6 +30,8 @@ pub fn Plain.size(self) -> Point {
   }
 }
 
+pub fn Plain.bounds(self) -> Plot { Plot.around(Point {}, @size()) }
+
 // The middle of the water, a step at a time, when `count` tiles are left in the river. They lie on
 // the points between the two leads.
 pub fn Plain.course(self, count: Int) -> List<Point> {
@@ -39,7 +42,7 @@ pub fn Plain.course(self, count: Int) -> List<Point> {
     points.push(points[step] + Point.toward(@heading(count, from_middle)) * pitch)
   }
 
-  middle = middle_of(points[lead_steps - 1..lead_steps + count + 1])
+  middle = Plot.covering(points[lead_steps - 1..lead_steps + count + 1], 0.0).middle()
   List.filled_by(points.size, step => {
     point = points[step] - middle
 
@@ -54,7 +57,8 @@ fn steps_beyond(count: Int, from_middle: F64) -> F64 {
   max(from_middle.abs() - F64(count) / 2.0, 0.0)
 }
 
-fn Plain.turned(self, point: Point) -> Point {
+// Converts either way between the plain, and a picture of it in which the river runs across.
+pub fn Plain.turned(self, point: Point) -> Point {
   if @is_upright { Point { x: point.y, y: point.x } } else { point }
 }
 
@@ -77,16 +81,6 @@ fn Plain.bends_to(self, from_middle: F64) -> F64 {
 
 // Goes from 1 to -1 and back at a steady rate, so that each bend is part of a circle.
 fn zigzag(bends: F64) -> F64 { 2.0 * (bends.floor_mod(2.0) - 1.0).abs() - 1.0 }
-
-fn middle_of(points: [Point]) -> Point {
-  var low = points[0], high = points[0]
-  for point in points {
-    low = Point { x: min(low.x, point.x), y: min(low.y, point.y) }
-    high = Point { x: max(high.x, point.x), y: max(high.y, point.y) }
-  }
-
-  low.mixed(high, 0.5)
-}
 
 // The point that's drawn at `pixel`, when the plain is fitted into the middle of a frame.
 pub fn Plain.point_at(self, pixel: Point, frame: Point) -> Point {

@@ -2,6 +2,7 @@
 import ../rules/valley { Valley }
 import ./plain { Plain, lead_steps, pitch }
 import ./point { Point, tangent_at }
+import ./sites { Site, lake_scale }
 
 // `flow` points the way that the water runs under a tile.
 pub data Pose { at: Point = Point {}, flow: Point = Point {}, scale: F64 = 1.0 }
@@ -14,21 +15,33 @@ pub data Scene {
   downstream: List<Point>,
 }
 
-pub fn Scene.new(valley: Valley, plain: Plain) -> Scene {
-  course = plain.course(valley.river.size)
-  var poses = List.filled(valley.tiles.size, Pose {})
-  for i, tile in valley.river {
-    poses[tile.place] = Pose {
-      at: course[lead_steps + i],
-      flow: tangent_at(course, lead_steps + i),
-    }
+// The valley at rest.
+pub fn Scene.new(valley: Valley, plain: Plain, sites: [Site]) -> Scene {
+  var scene = Scene {
+    poses: List.filled(valley.tiles.size, Pose {}),
+    river: valley.river.map(tile => tile.place),
+    upstream: [],
+    downstream: [],
   }
 
-  Scene {
-    poses,
-    river: valley.river.map(tile => tile.place),
-    upstream: course[..lead_steps],
-    downstream: course[course.size - lead_steps..],
+  scene.lay_river(plain.course(valley.river.size))
+  for i, lake in valley.lakes {
+    scene.lay(lake.tiles.map(tile => tile.place), sites[i].arc, lake_scale * sites[i].scale)
+  }
+
+  scene
+}
+
+fn Scene.lay_river(edit self, course: [Point]) {
+  @upstream = course[..lead_steps]
+  @downstream = course[course.size - lead_steps..]
+  @lay(copy @river, course[lead_steps - 1..course.size - lead_steps + 1], 1.0)
+}
+
+// Lays tiles along a line, which has a spare point at each end to aim them by.
+fn Scene.lay(edit self, places: [Int], line: [Point], scale: F64) {
+  for i, place in places {
+    @poses[place] = Pose { at: line[i + 1], flow: tangent_at(line, i + 1), scale }
   }
 }
 

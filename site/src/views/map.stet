@@ -3,8 +3,9 @@ import ../land/point { Point }
 import ../rules/valley { text_of }
 import ../state/game
 import ../state/motion
+import ./lakes { Lakes }
 import ./tiles { RiverTiles }
-import ./water { River }
+import ./water { Water }
 
 fn follow_pointer(event: PointerEvent) {
   if game.held is none { return }
@@ -28,8 +29,9 @@ pub view Landscape() {
     >
       <g on.pointerdown={game.let_go()}>
         <rect x="-5000" y="-5000" width="10000" height="10000" fill="transparent"/>
-        <River course={motion.shown.course()}/>
+        <Water line={motion.shown.course()}/>
       </g>
+      <Lakes/>
       <RiverTiles/>
     </svg>
   </div>

@@ -14,7 +14,7 @@
   transition: fill 0.15s;
 }
 .pool { fill: #fff; opacity: var(--sheen, 0.55) }
-.gleam { fill: none; stroke: #fff; stroke-width: 3; stroke-linecap: round }
+.gleam { fill: none; stroke: #fff; stroke-width: 3; stroke-linecap: round; opacity: calc(var(--sheen, 0.55) + 0.25) }
 text { fill: var(--letter, var(--ink)); font: 700 29px var(--font-heading); text-anchor: middle }
 
 [role="button"] { cursor: pointer; outline: none }

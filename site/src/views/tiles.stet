@@ -79,7 +79,7 @@ pub view EnamelTile(tile: Tile, pose: Pose) {
       <path class="edge" d={outline} transform="translate(0 3.5) rotate({degrees})"/>
       <path class="face" d={outline} transform="rotate({degrees})"/>
       <path class="pool" d={outline} transform="rotate({degrees}) scale(0.82)"/>
-      <path class="gleam" d="M-17-7Q-15-15-8-17"/>
+      <path class="gleam" d="M-18-9Q-16-17-8-19"/>
       <text y="10.5">{capital(tile)}</text>
     </g>
   </g>
