@@ -26,3 +26,11 @@ fn read_translation(transform: Str) -> (F64, F64)? {
   (x, y) = (try transform.strip_prefix("translate(")).cut(')').0.cut(' ')
   (try x.to_float(), try (try y).to_float())
 }
+
+// The letters on each lake's tiles, in the order that the lakes were made.
+pub fn lakes(tab: BrowserTab) -> List<Text> {
+  List.filled_by(
+    tab.count(css(".lake")),
+    i => tab.texts(css(".lake:nth-child({i + 1}) .tile")).join(""),
+  )
+}

@@ -2,6 +2,7 @@
 import ../rules/advice { words_showing }
 import ../rules/valley { Valley, spell, text_of }
 import ../words/words
+import ./remarks { remark_on }
 
 pub data Note { heading: Text, detail: Text }
 
@@ -11,11 +12,12 @@ pub type News = arrived | pinched(word: Text) | refused(letters: Text)
 pub fn capitals(word: Str) -> Text { word.upper_ascii() }
 pub fn as_name(word: Str) -> Text { "{word[..1].upper_ascii()}{word[1..]}" }
 pub fn lake_name(word: Str) -> Text { "Lake {as_name(word)}" }
+pub fn sign_text(word: Str) -> Text { "{lake_name(word)}. {remark_on(word)}" }
 
 pub fn note_on_news(news: News, valley: Valley) -> Note {
   match news {
     :arrived => Note { heading: "Drain the river down to one short word.", detail: outlook(valley) }
-    :pinched(word) => Note { heading: "{lake_name(word)}.", detail: outlook(valley) }
+    :pinched(word) => Note { heading: sign_text(word), detail: outlook(valley) }
     :refused(letters) => Note {
       heading: "{capitals(letters)} is not a lake.",
       detail: objection(letters),

@@ -3,6 +3,7 @@ import ../land/sites { Site }
 import ../rules/valley { Lake }
 import ../state/game
 import ../state/motion
+import ./signs { Sign }
 import ./tiles { EnamelTile }
 import ./water { Oxbow }
 
@@ -16,6 +17,7 @@ view OneLake(lake: Lake, site: Site) {
   poses = lake.tiles.map(tile => motion.shown.poses[tile.place])
 
   <g class="lake glaze-{site.glaze}">
+    <Sign word={lake.word()} site={site}/>
     <Oxbow poses={poses}/>
     for i, tile in lake.tiles { <EnamelTile tile={tile} pose={poses[i]}/> }
   </g>

@@ -4,6 +4,7 @@ import ../rules/valley { text_of }
 import ../state/game
 import ../state/motion
 import ./lakes { Lakes }
+import ./signs { SurveyorOnSite }
 import ./tiles { RiverTiles }
 import ./water { Water }
 
@@ -31,8 +32,9 @@ pub view Landscape() {
         <rect x="-5000" y="-5000" width="10000" height="10000" fill="transparent"/>
         <Water line={motion.shown.course()}/>
       </g>
-      <Lakes/>
+      <g><Lakes/></g>
       <RiverTiles/>
+      <SurveyorOnSite/>
     </svg>
   </div>
 }

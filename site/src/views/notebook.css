@@ -12,3 +12,5 @@ footer {
 .note p { margin: 0; line-height: 1.3 }
 .heading { font: 700 1.25rem var(--font-heading) }
 .detail { color: #52646f; font-size: 1rem }
+
+.portrait { flex: none; width: 3.75rem; height: 3.75rem; border: 2px solid var(--ink); border-radius: 50%; background: #cfe6e2 }
