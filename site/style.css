@@ -32,3 +32,5 @@ body { background: var(--enamel); color: var(--ink) }
 .glaze-5 { --glaze: #6f47a8; --wash: #c3aae8 }
 .glaze-6 { --glaze: #14757a; --wash: #86d3c8 }
 .glaze-7 { --glaze: #66751b; --wash: #c3d56c }
+
+button { min-height: 2.6rem; font-weight: 600; white-space: nowrap }

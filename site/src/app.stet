@@ -1,3 +1,4 @@
+import widgets/dialog
 import ./state/game
 import ./views/map { Landscape }
 import ./views/notebook { Notebook }
@@ -6,5 +7,6 @@ view Page() {
   <main class="game light" on.keydown.escape={game.let_go()}>
     <Landscape/>
     <Notebook/>
+    <dialog.ConfirmDialog/>
   </main>
 }

@@ -1,5 +1,5 @@
-import test_tabs { css, open_tab }
-import ./playing { lakes, note, pinch, river }
+import test_tabs { BrowserTab, css, open_tab }
+import ./playing { held, lakes, note, pinch, river, tile }
 
 with test_tabs
 
@@ -19,4 +19,54 @@ test "ruinous words are accepted, and the surveyor says when no word is left" {
   for word in ["EMU", "ALLOW", "DASH", "ELM"] { pinch(tab, word) }
   expect river(tab) == "CRD"
   expect note(tab)[1] == "3 letters stranded, and no word among them. Choose a lake to let back in."
+}
+
+fn choose_lake(tab: BrowserTab, name: Str) { tab.click(css(".sign .name", text: "Lake {name}.")) }
+
+test "the first lake can be let back in while later ones stay" {
+  tab = open_tab("/")
+  for word in ["MUD", "ALL", "SHOW"] { pinch(tab, word) }
+  choose_lake(tab, "Mud")
+  expect note(tab) == ["Lake Mud. As advertised.", "It can go back where it came from."]
+  tab.click("Let it back in")
+  expect river(tab) == "CREMUDEDALM" and lakes(tab) == ["ALL", "SHOW"]
+}
+
+test "the surveyor says which lakes would go too, and then just those go" {
+  tab = open_tab("/")
+  for word in ["ALL", "MUD", "SHOW"] { pinch(tab, word) }
+  tab.press_in("Lake All", "enter")
+  expect note(tab)[1] == "Its way back is through Lake Show, which would go too."
+  expect tab.texts(css(".chosen .name")) == ["Lake All.", "Lake Show."]
+  tab.press("enter")
+  expect river(tab) == "CREEDASHALLOWLM" and lakes(tab) == ["MUD"]
+  expect note(tab)[0] == "Lakes All and Show let back in. I will keep the paperwork."
+}
+
+test "a lake that's chosen can be left alone" {
+  tab = open_tab("/")
+  pinch(tab, "ALL")
+  choose_lake(tab, "All")
+  tab.click("Leave it")
+  expect lakes(tab) == ["ALL"] and tab.count(css(".chosen")) == 0
+}
+
+test "Undo lets in the last lake, and drops a pinch that was half made" {
+  tab = open_tab("/")
+  expect tab.is_disabled("Undo")
+  for word in ["ALL", "MUD"] { pinch(tab, word) }
+  tab.click(tile(6))
+  tab.click("Undo")
+  expect river(tab) == "CREMUDEDASHOWLM" and held(tab) == ""
+}
+
+test "starting over asks first" {
+  tab = open_tab("/")
+  for word in ["ALL", "MUD"] { pinch(tab, word) }
+  tab.click("Start over")
+  tab.click("Cancel")
+  expect lakes(tab) == ["ALL", "MUD"]
+  tab.click("Start over")
+  tab.click("Let them in")
+  expect river(tab) == "CREMUDEDASHALLOWLM" and lakes(tab).is_empty()
 }

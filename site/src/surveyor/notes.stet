@@ -1,13 +1,23 @@
 // What the surveyor has to say at the foot of the page.
 import ../rules/advice { words_showing }
-import ../rules/valley { Valley, spell, text_of }
+import ../rules/valley { Lake, Valley, spell, text_of }
 import ../words/words
 import ./remarks { remark_on }
 
 pub data Note { heading: Text, detail: Text }
 
 // The last thing that happened.
-pub type News = arrived | pinched(word: Text) | refused(letters: Text)
+pub type News =
+  | nothing
+  | pinched(word: Text)
+  | refused(letters: Text)
+  | visited(Lake)
+  | let_in(List<Lake>)
+
+// The lake that the note offers to let back in.
+pub fn News.lake(self) -> Lake? {
+  if self is :visited(lake) { lake } else { none }
+}
 
 pub fn capitals(word: Str) -> Text { word.upper_ascii() }
 pub fn as_name(word: Str) -> Text { "{word[..1].upper_ascii()}{word[1..]}" }
@@ -16,7 +26,12 @@ pub fn sign_text(word: Str) -> Text { "{lake_name(word)}. {remark_on(word)}" }
 
 pub fn note_on_news(news: News, valley: Valley) -> Note {
   match news {
-    :arrived => Note { heading: "Drain the river down to one short word.", detail: outlook(valley) }
+    :visited(lake) => Note { heading: sign_text(lake.word()), detail: way_back(lake, valley) }
+    :let_in(lakes) => Note {
+      heading: "{names_of(lakes)} let back in. I will keep the paperwork.",
+      detail: outlook(valley),
+    }
+    :nothing => Note { heading: "Drain the river down to one short word.", detail: outlook(valley) }
     :pinched(word) => Note { heading: sign_text(word), detail: outlook(valley) }
     :refused(letters) => Note {
       heading: "{capitals(letters)} is not a lake.",
@@ -35,6 +50,20 @@ pub fn note_on_held(letters: Str) -> Note {
   }
 
   Note { heading: capitals(letters), detail }
+}
+
+fn names_of(lakes: [Lake]) -> Text {
+  match lakes.map(lake => as_name(lake.word())) {
+    [only] => "Lake {only}"
+    [first, second] => "Lakes {first} and {second}"
+    else => "{lakes.size} lakes"
+  }
+}
+
+fn way_back(lake: Lake, valley: Valley) -> Text {
+  others = valley.returning_with(lake.first()).filter(other => other != lake)
+  if others.is_empty() { return "It can go back where it came from." }
+  "Its way back is through {names_of(others)}, which would go too."
 }
 
 fn objection(letters: Str) -> Text {

@@ -1,22 +1,34 @@
-// The lakes, and the signs beside them.
+// The lakes. Choosing one shows its sign in the surveyor's note, with a way to let it back in.
 import ../land/sites { Site }
 import ../rules/valley { Lake }
 import ../state/game
 import ../state/motion
+import ../surveyor/notes { lake_name }
 import ./signs { Sign }
 import ./tiles { EnamelTile }
 import ./water { Oxbow }
 
 pub view Lakes() {
-  for i, lake in game.valley.lakes key lake.first() {
-    <OneLake lake={lake} site={motion.sites[i]}/>
-  }
+  <g>
+    for i, lake in game.valley.lakes key lake.first() {
+      <OneLake lake={lake} site={motion.sites[i]}/>
+    }
+  </g>
 }
 
 view OneLake(lake: Lake, site: Site) {
   poses = lake.tiles.map(tile => motion.shown.poses[tile.place])
 
-  <g class="lake glaze-{site.glaze}">
+  <g
+    class="lake glaze-{site.glaze}"
+    class.chosen={game.chosen_lake is some(chosen) and lake.surrounds(chosen.first())}
+    role="button"
+    tabindex="0"
+    aria-label={lake_name(lake.word())}
+    on.click={game.visit(lake)}
+    on.keydown.enter.prevent={game.visit(lake)}
+    on.keydown.space.prevent={game.visit(lake)}
+  >
     <Sign word={lake.word()} site={site}/>
     <Oxbow poses={poses}/>
     for i, tile in lake.tiles { <EnamelTile tile={tile} pose={poses[i]}/> }

@@ -32,7 +32,7 @@ pub view Landscape() {
         <rect x="-5000" y="-5000" width="10000" height="10000" fill="transparent"/>
         <Water line={motion.shown.course()}/>
       </g>
-      <g><Lakes/></g>
+      <Lakes/>
       <RiverTiles/>
       <SurveyorOnSite/>
     </svg>

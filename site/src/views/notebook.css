@@ -14,3 +14,27 @@ footer {
 .detail { color: #52646f; font-size: 1rem }
 
 .portrait { flex: none; width: 3.75rem; height: 3.75rem; border: 2px solid var(--ink); border-radius: 50%; background: #cfe6e2 }
+
+.actions { display: flex; gap: 0.5rem }
+
+@media (max-width: 760px) {
+  footer {
+    display: grid;
+    grid-template: minmax(0, 1fr) auto / auto minmax(0, 1fr);
+    gap: 0.25rem 0.75rem;
+    height: 9rem;
+    padding: 0.25rem 0.75rem 0.6rem;
+  }
+  .portrait { width: 3rem; height: 3rem }
+  .heading { font-size: 0.95rem }
+  .detail { font-size: 0.85rem }
+  .actions { grid-column: 1 / -1 }
+  .actions button { flex: auto }
+}
+
+@media (max-height: 480px) {
+  footer { display: flex; height: 4rem; padding: 0 0.75rem }
+  .portrait { display: none }
+  .heading { font-size: 0.9rem }
+  .detail { font-size: 0.8rem }
+}

@@ -1,8 +1,11 @@
 // The foot of the page, where the surveyor comments.
+import icons { Icon }
+import widgets/dialog
 import ../rules/valley { text_of }
 import ../state/game
 import ../surveyor/notes
 import ./signs { Surveyor }
+import ./tiles { focus_river }
 
 live note = match game.held {
   some(span) => notes.note_on_held(text_of(game.valley.river[span.from..span.to]))
@@ -16,5 +19,43 @@ pub view Notebook() {
       <p class="heading">{@note.heading}</p>
       <p class="detail">{@note.detail}</p>
     </div>
+    <div class="actions"><Actions/></div>
   </footer>
+}
+
+view Actions() {
+  if game.chosen_lake is some(lake) {
+    <button
+      on.click={
+        game.let_go()
+        focus_river()
+      }
+    >
+      "Leave it"
+    </button>
+    <button
+      class="primary"
+      autofocus
+      on.click={
+        game.let_in(lake)
+        focus_river()
+      }
+    >
+      <Icon name={icons.waves}/>"Let it back in"
+    </button>
+  } else {
+    <button disabled={game.valley.lakes.is_empty()} on.click={game.undo()}>
+      <Icon name={icons.undo_2}/>"Undo"
+    </button>
+    <button disabled={game.valley.lakes.is_empty()} on.click={await ask_to_start_over()}>
+      <Icon name={icons.rotate_ccw}/>"Start over"
+    </button>
+  }
+}
+
+fn ask_to_start_over() {
+  detail = "The signs will be taken down without comment."
+  if await dialog.confirm("Let every lake back in?", detail: detail, accept: "Let them in") {
+    game.start_over()
+  }
 }

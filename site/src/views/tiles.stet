@@ -18,6 +18,8 @@ fn focus_tile(index: Int) {
   game.point_at(index)
 }
 
+pub fn focus_river() { focus_tile(@tab_stop) }
+
 // After a pinch, the focus goes to where the banks closed.
 fn choose_by_key(index: Int) {
   start = min(game.grip.hold()?.anchor else index, index)
