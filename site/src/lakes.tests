@@ -1,5 +1,5 @@
-import test_tabs { BrowserTab, css, open_tab }
-import ./playing { held, lakes, note, pinch, river, tile }
+import test_tabs { BrowserTab, css, open_tab, wait }
+import ./playing { held, lakes, note, pinch, position, river, tile }
 
 with test_tabs
 
@@ -69,4 +69,18 @@ test "starting over asks first" {
   tab.click("Start over")
   tab.click("Let them in")
   expect river(tab) == "CREMUDEDASHALLOWLM" and lakes(tab).is_empty()
+}
+
+test "the river ends up straight, however fast the pinches come" {
+  tab = open_tab("/")
+  tab.set_frame_rate(10)
+  for (first, last) in [(11, 13), (9, 12), (3, 5), (1, 4)] {
+    tab.press_in(tile(first), "enter")
+    tab.press_in(tile(last), "enter")
+    wait(200ms)
+  }
+
+  wait(2s)
+  expect [0, 1, 2, 3].map(i => position(tab, i)) == [-90.0, -30.0, 30.0, 90.0].map(x => (x, 0.0))
+  expect river(tab) == "CALM" and tab.count(css("#map .water")) == 5
 }

@@ -7,6 +7,7 @@ pub fn Point.toward(angle: F64) -> Point { Point { x: angle.cos(), y: angle.sin(
 
 pub fn Point.length(self) -> F64 { (@x * @x + @y * @y).sqrt() }
 pub fn Point.distance_to(self, other: Point) -> F64 { (other - self).length() }
+pub fn Point.dot(self, other: Point) -> F64 { @x * other.x + @y * other.y }
 pub fn Point.angle(self) -> F64 { @y.atan2(@x) }
 pub fn Point.quarter_turned(self) -> Point { Point { x: -@y, y: @x } }
 pub fn Point.mixed(self, other: Point, amount: F64) -> Point { self + (other - self) * amount }

@@ -4,6 +4,7 @@ import ../rules/chart { Span }
 import ../rules/grip { Grip }
 import ../rules/valley { Lake, Valley, text_of }
 import ../surveyor/notes { News }
+import ../words/words
 
 pub var river: River = atlas.rivers[0]
 pub var valley = Valley(@river.chart.letters)
@@ -11,6 +12,8 @@ pub var news = News.nothing
 pub var grip = Grip.open
 
 pub live held = @grip.hold()?.span()
+pub live held_letters = @held.map(span => text_of(@valley.river[span.from..span.to]))
+pub live is_word_held = @held_letters is some(letters) and words.is_word(letters)
 pub live chosen_lake = if @held is none { @news.lake() } else { none }
 
 pub fn press(tile: Int, pointer: Int) { @grip.press(tile, pointer) }

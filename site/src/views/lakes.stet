@@ -16,6 +16,15 @@ pub view Lakes() {
   </g>
 }
 
+// The water of lakes that have been let in, and are still on their way to the river.
+pub view ReturningWater() {
+  for places in motion.shown.lakes key places[0] {
+    if game.valley.river.any(tile => tile.place == places[0]) {
+      <Oxbow poses={places.map(place => motion.shown.poses[place])}/>
+    }
+  }
+}
+
 view OneLake(lake: Lake, site: Site) {
   poses = lake.tiles.map(tile => motion.shown.poses[tile.place])
 
@@ -30,7 +39,7 @@ view OneLake(lake: Lake, site: Site) {
     on.keydown.space.prevent={game.visit(lake)}
   >
     <Sign word={lake.word()} site={site}/>
-    <Oxbow poses={poses}/>
+    if not motion.shown.river.has(lake.first()) { <Oxbow poses={poses}/> }
     for i, tile in lake.tiles { <EnamelTile tile={tile} pose={poses[i]}/> }
   </g>
 }

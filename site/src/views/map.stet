@@ -3,7 +3,7 @@ import ../land/point { Point }
 import ../rules/valley { text_of }
 import ../state/game
 import ../state/motion
-import ./lakes { Lakes }
+import ./lakes { Lakes, ReturningWater }
 import ./signs { SurveyorOnSite }
 import ./tiles { RiverTiles }
 import ./water { Water }
@@ -12,7 +12,7 @@ fn follow_pointer(event: PointerEvent) {
   if game.held is none { return }
   frame = Point { x: event.width, y: event.height }
   point = motion.plain.point_at(Point { x: event.x, y: event.y }, frame)
-  game.move(motion.shown.tile_near(point), event.id)
+  game.move(motion.at_rest.tile_near(point), event.id)
 }
 
 pub view Landscape() {
@@ -31,6 +31,7 @@ pub view Landscape() {
       <g on.pointerdown={game.let_go()}>
         <rect x="-5000" y="-5000" width="10000" height="10000" fill="transparent"/>
         <Water line={motion.shown.course()}/>
+        <ReturningWater/>
       </g>
       <Lakes/>
       <RiverTiles/>

@@ -1,14 +1,13 @@
 // The foot of the page, where the surveyor comments.
 import icons { Icon }
 import widgets/dialog
-import ../rules/valley { text_of }
 import ../state/game
 import ../surveyor/notes
 import ./signs { Surveyor }
 import ./tiles { focus_river }
 
-live note = match game.held {
-  some(span) => notes.note_on_held(text_of(game.valley.river[span.from..span.to]))
+live note = match game.held_letters {
+  some(letters) => notes.note_on_held(letters)
   none => notes.note_on_news(game.news, game.valley)
 }
 

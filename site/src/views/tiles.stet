@@ -3,14 +3,10 @@ import ../land/scene { Pose }
 import ../rules/valley { Tile, spell }
 import ../state/game
 import ../state/motion
-import ../words/words
 
 // Only one tile is a tab stop, and the arrow keys move along the river from there.
 var last_focused = 0
 live tab_stop = min(@last_focused, game.valley.river.size - 1)
-
-live is_word_held =
-  game.held is some(span) and words.is_word(spell(game.valley.river[span.from..span.to]))
 
 fn focus_tile(index: Int) {
   tile = game.valley.river.get(index) else return
@@ -42,7 +38,7 @@ fn handle_key(event: KeyEvent, index: Int) {
 }
 
 pub view RiverTiles() {
-  <g class="river-tiles" class.word={@is_word_held}>
+  <g class="river-tiles" class.word={game.is_word_held}>
     for index, tile in game.valley.river {
       is_held = game.held is some(span) and span.from <= index < span.to
       <g
