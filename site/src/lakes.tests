@@ -84,3 +84,11 @@ test "the river ends up straight, however fast the pinches come" {
   expect [0, 1, 2, 3].map(i => position(tab, i)) == [-90.0, -30.0, 30.0, 90.0].map(x => (x, 0.0))
   expect river(tab) == "CALM" and tab.count(css("#map .water")) == 5
 }
+
+test "a lake glazes the ground only while it's there" {
+  tab = open_tab("/")
+  pinch(tab, "ALL")
+  expect tab.count(css(".lake.glaze-3")) == 1 and tab.count(css(".band.glaze-3")) == 2
+  tab.click("Undo")
+  expect tab.count(css(".band")) == 0
+}

@@ -36,3 +36,10 @@ pub fn Plot.contains(self, other: Plot) -> Bool {
     and @low.y <= other.low.y
     and other.high.y <= @high.y
 }
+
+// It's 0 for a point inside the plot.
+pub fn Plot.distance_to(self, point: Point) -> F64 {
+  point.distance_to(Point { x: point.x.clamp(@low.x, @high.x), y: point.y.clamp(@low.y, @high.y) })
+}
+
+pub fn Plot.view_box(self) -> Text { "{@low.svg()} {@size().svg()}" }

@@ -1,10 +1,11 @@
-.landscape { position: relative; overflow: hidden; background: #e4ecd0 }
+.landscape { position: relative; overflow: hidden; background: #faf7ea }
 
 svg {
   position: absolute;
   inset: 0;
   width: 100%;
   height: 100%;
+  will-change: transform;
   touch-action: none;
   user-select: none;
   -webkit-user-select: none;

@@ -3,6 +3,7 @@ import ../land/point { Point }
 import ../rules/valley { text_of }
 import ../state/game
 import ../state/motion
+import ./ground { Fields, Glazes }
 import ./lakes { Lakes, ReturningWater }
 import ./signs { SurveyorOnSite }
 import ./tiles { RiverTiles }
@@ -16,12 +17,17 @@ fn follow_pointer(event: PointerEvent) {
 }
 
 pub view Landscape() {
-  size = motion.plain.size()
+  view_box = motion.plain.bounds().view_box()
 
   <div class="landscape">
+    // The ground is a layer of its own, so that it isn't painted again whenever the water moves.
+    <svg viewBox={view_box} aria-hidden="true">
+      <Fields seed={motion.plain.seed}/>
+      <Glazes sites={motion.sites} plain={motion.plain} is_finished={game.valley.is_finished()}/>
+    </svg>
     <svg
       id="map"
-      viewBox="{(size / -2.0).svg()} {size.svg()}"
+      viewBox={view_box}
       role="group"
       aria-label="The river: {text_of(game.valley.river)}"
       on.pointermove={follow_pointer(event)}
