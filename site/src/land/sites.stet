@@ -28,7 +28,7 @@ pub fn find_sites(valley: Valley, plain: Plain) -> List<Site> {
   var sites = List<Site>(), river = copy valley.tiles
   for lake in valley.lakes {
     from = lead_steps + river.count(tile => tile.place < lake.first())
-    bend = Plot.covering(courses[river.size][from..from + lake.tiles.size], 0.0).middle()
+    bend = beyond(courses[river.size][from..from + lake.tiles.size])
     river.retain(tile => not lake.tiles.has(tile))
 
     taken = sites.flat_map(site => [site.water, site.sign])
@@ -38,6 +38,13 @@ pub fn find_sites(valley: Valley, plain: Plain) -> List<Site> {
   }
 
   sites
+}
+
+// A point on the outside of a bend, so that its lake seldom has to drift across the river.
+fn beyond(bend: [Point]) -> Point {
+  neck = bend[0].mixed(bend[bend.size - 1], 0.5)
+  tip = bend[(bend.size - 1) / 2].mixed(bend[bend.size / 2], 0.5)
+  tip + Point.toward((tip - neck).angle()) * (2.0 * pitch)
 }
 
 // Lakes have different glazes until those run out.
