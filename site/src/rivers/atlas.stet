@@ -1,5 +1,8 @@
-// The rivers that were made by hand, from the shortest lesson to the longest.
+// Every river that can be played: twelve with names, one for each day, and many uncharted ones.
+import time
+import zone
 import ../rules/chart { Chart }
+import ./spring { generate }
 
 pub data River { key id: Text, name: Text, note: Text, chart: Chart }
 
@@ -41,4 +44,38 @@ table bends_of(river: Charted) -> Str {
   :estuary   => "s(n(s(pier)and)e(o(sal(b(g(crab)ull)o(tide)a(wave)t)t)ar)t)ea"
 }
 
-expect rivers[0].chart.letters == "cremudedashallowlm".bytes
+pub table Length | title: Str | least_letters: Int {
+  brook          | "Brook"    | 17
+  river          | "River"    | 26
+  meander        | "Meander"  | 36
+}
+
+pub const serial_count = 100_000
+
+pub fn uncharted(length: Length, serial: Int) -> River {
+  River {
+    id: "{length.name}-{serial}",
+    name: "{length.title} No. {serial}",
+    note: "Not previously of interest.",
+    chart: generate((Int(length) + 1) * serial_count + serial, length.least_letters),
+  }
+}
+
+pub fn of_the_day(day: time.Date) -> River {
+  River {
+    id: "{day}",
+    name: "The River of {zone.format("%-d %B %Y", day.start_of_day())}",
+    note: "Everyone gets the same one.",
+    chart: generate(day.day_number(), Length.river.least_letters),
+  }
+}
+
+// An id is all that's needed to make a river again, so a link or a saved game holds just that.
+pub fn find(id: Str) -> River? {
+  if rivers.first_where(river => river.id == id) is some(river) { return river }
+  if time.Date.parse(id) is some(day) { return of_the_day(day) }
+
+  (length, digits) = id.cut('-')
+  serial = try (try digits).parse_digits(10)
+  if serial < serial_count { uncharted(try Length.from_name(length), serial) } else { none }
+}

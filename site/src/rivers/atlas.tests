@@ -1,0 +1,11 @@
+expect rivers[0].chart.letters == "cremudedashallowlm".bytes
+expect find("muck")?.name == "The Muck"
+expect find("brook-7") == uncharted(:brook, 7) and uncharted(:brook, 7).name == "Brook No. 7"
+expect find("2027-03-01")?.name == "The River of 1 March 2027"
+expect find("2027-03-01")?.chart != find("2027-03-02")?.chart
+
+test "an id that names no river finds none" {
+  expect find(
+    each("", "nile", "brook", "brook-", "brook--1", "brook-100000", "sea-1", "2027-02-30")
+  ) is none
+}
