@@ -11,9 +11,10 @@ pub fn tile(index: Int) -> Text { css(".river-tiles > :nth-child({index + 1})") 
 // Taps each end of the letters, where they first show, and lets the water settle.
 pub fn pinch(tab: BrowserTab, letters: Str) {
   from = river(tab).find_bytes(letters) else panic("those letters aren't in the river")
+  tab.set_frame_rate(5)
   tab.click(tile(from))
   tab.click(tile(from + letters.size - 1))
-  wait(2s)
+  wait(2.5s)
 }
 
 // Where a tile of the river is drawn, in the map's coordinates.

@@ -1,13 +1,24 @@
 // The game that's being played, and what the player has hold of.
+import router
+import storage
 import ../rivers/atlas { River }
 import ../rules/chart { Span }
 import ../rules/grip { Grip }
+import ../rules/progress { Progress }
 import ../rules/valley { Lake, Valley, text_of }
 import ../surveyor/notes { News }
 import ../words/words
 
-pub var river: River = atlas.rivers[0]
-pub var valley = Valley(@river.chart.letters)
+live saved = storage.slot("lake-all-progress", Progress {}, on.outside_change: catch_up())
+pub live progress = @saved.value
+
+// An address that names no river gets the one from the last visit.
+var resumed: River = atlas.find(@saved.value.last_river) else atlas.rivers[0]
+live addressed = atlas.find(router.query("river") else "") else @resumed
+
+// These four change together, so that a grip or a note is never about another river.
+pub var river: River = @addressed
+pub var valley = @saved.value.restore(@river.id, @river.chart.letters)
 pub var news = News.nothing
 pub var grip = Grip.open
 
@@ -16,14 +27,37 @@ pub live held_letters = @held.map(span => text_of(@valley.river[span.from..span.
 pub live is_word_held = @held_letters is some(letters) and words.is_word(letters)
 pub live chosen_lake = if @held is none { @news.lake() } else { none }
 
+task follow_address {
+  restart on @addressed
+
+  @river = @addressed
+  catch_up()
+  id = @river.id
+  @saved.change(it => it.last_river = copy id)
+}
+
+// Picks up the river as it was last saved, which may have been by another tab.
+fn catch_up() {
+  restored = @saved.value.restore(@river.id, @river.chart.letters)
+  if restored == @valley { return }
+  announce(:nothing)
+  @valley = restored
+}
+
+fn save() {
+  (id, played) = (@river.id, @valley)
+  @saved.change(it => it.record(id, played))
+}
+
+// A grip counts tiles along the river, so it can't outlast a change to the river.
+fn announce(take event: News) {
+  @grip = :open
+  @news = event
+}
+
 pub fn press(tile: Int, pointer: Int) { @grip.press(tile, pointer) }
 pub fn move(tile: Int?, pointer: Int) { @grip.move(tile, pointer) }
 pub fn point_at(tile: Int) { @grip.point_at(tile) }
-
-pub fn let_go() {
-  @grip = :open
-  if @news.lake() is not none { @news = :nothing }
-}
 
 pub fn release(pointer: Int) {
   if @grip.release(pointer) is some(span) { pinch(span) }
@@ -33,9 +67,18 @@ pub fn choose(tile: Int) {
   if @grip.choose(tile) is some(span) { pinch(span) }
 }
 
+pub fn let_go() {
+  announce(if @news.lake() is none { @news } else { :nothing })
+}
+
 fn pinch(span: Span) {
   letters = text_of(@valley.river[span.from..span.to])
-  @news = if @valley.pinch(span.from, span.to) { :pinched(letters) } else { :refused(letters) }
+  if @valley.pinch(span.from, span.to) {
+    announce(:pinched(letters))
+    save()
+  } else {
+    announce(:refused(letters))
+  }
 }
 
 pub fn visit(lake: Lake) { announce(:visited(lake)) }
@@ -43,6 +86,7 @@ pub fn visit(lake: Lake) { announce(:visited(lake)) }
 pub fn let_in(lake: Lake) {
   announce(:let_in(@valley.returning_with(lake.first())))
   @valley.let_in(lake.first())
+  save()
 }
 
 pub fn undo() {
@@ -52,10 +96,5 @@ pub fn undo() {
 pub fn start_over() {
   announce(:nothing)
   @valley = Valley(@river.chart.letters)
-}
-
-// A grip counts tiles along the river, so it can't outlast a change to the river.
-fn announce(take event: News) {
-  @grip = :open
-  @news = event
+  save()
 }
