@@ -6,6 +6,7 @@
   --font-heading: "Iowan Old Style", Charter, Georgia, "DejaVu Serif", serif;
   --radius: 10px;
   --ink: #22384a;
+  --faded-ink: #52646f;
   --enamel: #fffaec;
   --water: #4aa3c0;
   --deep-water: #256b8a;
@@ -17,7 +18,7 @@ body { background: var(--enamel); color: var(--ink) }
 
 .game {
   display: grid;
-  grid-template: minmax(14rem, 1fr) auto / minmax(0, 1fr);
+  grid-template: auto minmax(12rem, 1fr) auto / minmax(0, 1fr);
   height: 100dvh;
   background: var(--enamel);
   color: var(--ink);
@@ -34,3 +35,20 @@ body { background: var(--enamel); color: var(--ink) }
 .glaze-7 { --glaze: #66751b; --wash: #c3d56c }
 
 button { min-height: 2.6rem; font-weight: 600; white-space: nowrap }
+button.icon { min-width: 2.6rem }
+button:not(.ghost) { border: 1.5px solid var(--ink) }
+button:not(.primary, .ghost) { background: #fff; color: var(--ink) }
+button:not(.primary, .ghost, :disabled):hover { background: #fbeec8 }
+
+dialog { border: 2px solid var(--ink); background: var(--enamel); color: var(--ink) }
+
+.stamp {
+  padding: 0.05rem 0.4rem;
+  border: 1.5px solid;
+  border-radius: 4px;
+  background: var(--enamel);
+  color: #b23c1c;
+  font-size: 0.7rem;
+  font-weight: 700;
+  rotate: 5deg;
+}

@@ -11,7 +11,7 @@
 .ornament { fill: #fff; fill-opacity: 0.42 }
 
 @media (prefers-reduced-motion: no-preference) {
-  .band { animation: glaze var(--glazing-time, 0.7s) backwards; transition: opacity 0.7s 1s }
+  .band { animation: glaze 0.7s backwards; transition: opacity 0.7s 1s }
 }
 
 @keyframes glaze {

@@ -11,7 +11,7 @@ footer {
 .note { flex: 1; min-width: 0; overflow-wrap: anywhere }
 .note p { margin: 0; line-height: 1.3 }
 .heading { font: 700 1.25rem var(--font-heading) }
-.detail { color: #52646f; font-size: 1rem }
+.detail { color: var(--faded-ink); font-size: 1rem }
 
 .portrait { flex: none; width: 3.75rem; height: 3.75rem; border: 2px solid var(--ink); border-radius: 50%; background: #cfe6e2 }
 

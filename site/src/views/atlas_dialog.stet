@@ -1,0 +1,71 @@
+// The dialog for choosing a river.
+import router
+import time
+import ../rivers/atlas { Length, River }
+import ../rules/valley { Valley, text_of }
+import ../state/game
+import ../surveyor/notes { capitals }
+import ./panel { Panel }
+import ./thumbnail { Thumbnail }
+
+pub fn open_uncharted(length: Length) {
+  router.push("?river={atlas.uncharted(length, Random.below(atlas.serial_count)).id}")
+}
+
+fn today() -> time.Date { time.date(Clock.now() + 1m * Window.utc_offset_minutes()) }
+
+pub view AtlasDialog(on.close) {
+  var daily = atlas.of_the_day(today())
+  live finished = atlas.rivers.count(river => game.progress.was_finished(river.id))
+
+  <Panel title="Atlas" is_wide={true} on.close={on.close()}>
+    <div class="fresh">
+      <Card river={@daily} on.open={on.close()}/>
+      <div class="uncharted">
+        <h3>"Uncharted waters"</h3>
+        <p>"A new one each time: short, middling or long. Its address will take a friend there."</p>
+        <div class="row">
+          for length in Length.all {
+            <button
+              on.click={
+                open_uncharted(length)
+                on.close()
+              }
+            >
+              "New {length.name}"
+            </button>
+          }
+        </div>
+      </div>
+    </div>
+    <h3>"Named rivers " <small>"{@finished} of {atlas.rivers.size} surveyed"</small></h3>
+    <div class="named">
+      for river in atlas.rivers { <Card river={river} on.open={on.close()}/> }
+    </div>
+  </Panel>
+}
+
+view Card(river: River, on.open) {
+  live valley = game.progress.restore(river.id, river.chart.letters)
+
+  <a
+    href="?river={river.id}"
+    aria-current={if river.id == game.river.id { "page" } else { "false" }}
+    on.click={on.open()}
+  >
+    <Thumbnail valley={@valley}/>
+    <strong>{river.name}</strong>
+    <span class="standing">{standing(@valley)}</span>
+    if game.progress.was_finished(river.id) { <span class="stamp">"Surveyed"</span> }
+  </a>
+}
+
+fn standing(valley: Valley) -> Text {
+  if valley.is_finished() {
+    "Drained to {capitals(text_of(valley.river))}"
+  } else if valley.lakes.is_empty() {
+    "{valley.tiles.size} letters"
+  } else {
+    "{valley.river.size} of {valley.tiles.size} letters left"
+  }
+}

@@ -1,0 +1,34 @@
+header {
+  display: flex;
+  align-items: center;
+  gap: 1.25rem;
+  padding: 0.55rem 1.5rem;
+  border-bottom: 2px solid var(--ink);
+}
+
+/* The title is an enamel sign too. */
+h1 {
+  margin: 0;
+  padding: 0.65rem 1.1rem;
+  border-radius: 9px;
+  background: #1f4f7a;
+  box-shadow: inset 0 0 0 3px #1f4f7a, inset 0 0 0 4.5px #fff;
+  color: #fff;
+  font: 700 1.15rem/1.2 var(--font-heading);
+  white-space: nowrap;
+}
+h1 span { font-weight: 400 }
+
+.river { display: grid; flex: 1; margin: 0; line-height: 1.25 }
+.river strong { font: 700 1rem var(--font-heading) }
+.river span { color: var(--faded-ink); font-size: 0.875rem }
+.tools { display: flex; gap: 0.5rem }
+
+@media (max-width: 760px), (max-height: 480px) {
+  header { gap: 0.6rem; padding: 0.3rem 0.75rem }
+  h1 { padding: 0.45rem 0.65rem; font-size: 0.85rem; text-align: center }
+  h1 span { display: block; font-size: 0.7rem }
+  .river strong { font-size: 0.8rem }
+  .river span { display: none }
+  .tools { gap: 0.25rem }
+}

@@ -1,0 +1,2 @@
+.thumbnail { display: block; width: 100%; background: #faf7ea }
+.thumbnail :global(g.band) { animation: none }
