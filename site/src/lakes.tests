@@ -6,7 +6,10 @@ with test_tabs
 test "each pinch leaves a lake with a sign, until the river is one word" {
   tab = open_tab("/")
   pinch(tab, "ALL")
-  expect note(tab) == ["Lake All. Smaller than expected.", "15 letters left in the river."]
+  expect note(tab) == [
+    "Lake All. Smaller than expected.",
+    "The banks have closed up and spelled SHOW. They do that.",
+  ]
   expect tab.texts(css(".sign text")) == ["Lake All.", "Smaller than expected."]
   for word in ["SHOW", "MUD", "REED"] { pinch(tab, word) }
   expect river(tab) == "CALM" and lakes(tab) == ["ALL", "SHOW", "MUD", "REED"]

@@ -2,11 +2,13 @@
 import router
 import storage
 import ../rivers/atlas { River }
+import ../rules/advice { advise }
 import ../rules/chart { Span }
 import ../rules/grip { Grip }
 import ../rules/progress { Progress }
 import ../rules/valley { Lake, Valley, text_of }
-import ../surveyor/notes { News }
+import ../surveyor/hints { Hint, lesson }
+import ../surveyor/notes { News, note_on_news }
 import ../words/words
 
 live saved = storage.slot("lake-all-progress", Progress {}, on.outside_change: catch_up())
@@ -26,6 +28,11 @@ pub live held = @grip.hold()?.span()
 pub live held_letters = @held.map(span => text_of(@valley.river[span.from..span.to]))
 pub live is_word_held = @held_letters is some(letters) and words.is_word(letters)
 pub live chosen_lake = if @held is none { @news.lake() } else { none }
+
+live is_learning = @news is :nothing | :pinched(_) and not @progress.was_finished(@river.id)
+
+pub live note =
+  (if @is_learning { lesson(@valley) } else { none }) else note_on_news(@news, @valley)
 
 task follow_address {
   restart on @addressed
@@ -79,6 +86,11 @@ fn pinch(span: Span) {
   } else {
     announce(:refused(letters))
   }
+}
+
+pub fn ask_for_hint() {
+  advice = advise(@valley) else return
+  announce(:hinted(Hint { advice, names_word: @news is :hinted(_) }))
 }
 
 pub fn visit(lake: Lake) { announce(:visited(lake)) }

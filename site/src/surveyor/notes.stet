@@ -2,9 +2,11 @@
 import ../rules/advice { words_showing }
 import ../rules/valley { Lake, Valley, spell, text_of }
 import ../words/words
+import ./hints { Hint }
 import ./remarks { remark_on }
 
-pub data Note { heading: Text, detail: Text }
+// `flags` are the tiles that the note refers to, counting along the river.
+pub data Note { heading: Text, detail: Text, flags: List<Int> = [] }
 
 // The last thing that happened.
 pub type News =
@@ -13,10 +15,14 @@ pub type News =
   | refused(letters: Text)
   | visited(Lake)
   | let_in(List<Lake>)
+  | hinted(Hint)
 
 // The lake that the note offers to let back in.
 pub fn News.lake(self) -> Lake? {
-  if self is :visited(lake) { lake } else { none }
+  match self {
+    :visited(lake) | :hinted(Hint { advice: :let_in(lake), .. }) => lake
+    else => none
+  }
 }
 
 pub fn capitals(word: Str) -> Text { word.upper_ascii() }
@@ -31,6 +37,7 @@ pub fn note_on_news(news: News, valley: Valley) -> Note {
       heading: "{names_of(lakes)} let back in. I will keep the paperwork.",
       detail: outlook(valley),
     }
+    :hinted(hint) => hint.note(valley)
     :nothing => Note { heading: "Drain the river down to one short word.", detail: outlook(valley) }
     :pinched(word) => Note { heading: sign_text(word), detail: outlook(valley) }
     :refused(letters) => Note {
@@ -60,7 +67,7 @@ fn names_of(lakes: [Lake]) -> Text {
   }
 }
 
-fn way_back(lake: Lake, valley: Valley) -> Text {
+pub fn way_back(lake: Lake, valley: Valley) -> Text {
   others = valley.returning_with(lake.first()).filter(other => other != lake)
   if others.is_empty() { return "It can go back where it came from." }
   "Its way back is through {names_of(others)}, which would go too."

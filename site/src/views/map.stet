@@ -6,7 +6,7 @@ import ../state/motion
 import ./ground { Fields, Glazes }
 import ./lakes { Lakes, ReturningWater }
 import ./signs { SurveyorOnSite }
-import ./tiles { RiverTiles }
+import ./tiles { Flags, RiverTiles }
 import ./water { Water }
 
 fn follow_pointer(event: PointerEvent) {
@@ -41,6 +41,7 @@ pub view Landscape() {
       </g>
       <Lakes/>
       <RiverTiles/>
+      <Flags/>
       <SurveyorOnSite/>
     </svg>
   </div>

@@ -8,7 +8,7 @@ import ./tiles { focus_river }
 
 live note = match game.held_letters {
   some(letters) => notes.note_on_held(letters)
-  none => notes.note_on_news(game.news, game.valley)
+  none => game.note
 }
 
 pub view Notebook() {
@@ -43,6 +43,9 @@ view Actions() {
       <Icon name={icons.waves}/>"Let it back in"
     </button>
   } else {
+    <button disabled={game.valley.is_finished()} on.click={game.ask_for_hint()}>
+      <Icon name={icons.flag_triangle_right}/>"Hint"
+    </button>
     <button disabled={game.valley.lakes.is_empty()} on.click={game.undo()}>
       <Icon name={icons.undo_2}/>"Undo"
     </button>

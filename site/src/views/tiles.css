@@ -23,6 +23,16 @@ text { fill: var(--letter, var(--ink)); font: 700 29px var(--font-heading); text
   [role="button"]:hover .body { translate: 0 -2px }
 }
 
+.flagged { --tile-face: #fbd877; --tile-edge: #a63a1a; --sheen: 0.45 }
+.flag {
+  fill: var(--flag);
+  stroke: var(--ink);
+  stroke-width: 2.5;
+  stroke-linecap: round;
+  stroke-linejoin: round;
+  pointer-events: none;
+}
+
 [aria-pressed="true"] { --tile-face: #f7bd33; --tile-edge: #8a5a00; --sheen: 0.25 }
 [aria-pressed="true"] .body { scale: 1.07 }
 .word [aria-pressed="true"] { --tile-face: var(--flag); --tile-edge: #7c2410; --letter: #fff; --sheen: 0.1 }

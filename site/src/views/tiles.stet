@@ -43,6 +43,7 @@ pub view RiverTiles() {
       is_held = game.held is some(span) and span.from <= index < span.to
       <g
         id="tile-{tile.place}"
+        class.flagged={game.note.flags.has(index)}
         role="button"
         tabindex={if index == @tab_stop { 0 } else { -1 }}
         aria-label="{capital(tile)}, letter {index + 1}"
@@ -56,6 +57,14 @@ pub view RiverTiles() {
       </g>
     }
   </g>
+}
+
+// These are drawn after all the tiles, so that no tile covers one.
+pub view Flags() {
+  for index in game.note.flags {
+    pose = motion.shown.poses[game.valley.river[index].place]
+    <path class="flag" d="M{pose.at.svg()}m14-16v-34l24 9l-24 9"/>
+  }
 }
 
 fn capital(tile: Tile) -> Char { Char([tile.letter].upper_ascii()[0]) }

@@ -1,0 +1,36 @@
+import test_tabs { BrowserTab, css, open_tab }
+import ./playing { lakes, note, pinch, river }
+
+with test_tabs
+
+fn flagged(tab: BrowserTab) -> List<Text> { tab.texts(css(".flagged .tile")) }
+
+test "a new player is shown ALL and then SHOW, and is then left alone" {
+  tab = open_tab("/")
+  expect flagged(tab) == ["A", "L"]
+  pinch(tab, "ALL")
+  expect flagged(tab) == ["S", "W"]
+  pinch(tab, "SHOW")
+  expect flagged(tab).is_empty()
+  expect note(tab) == ["Lake Show. Nothing to see.", "11 letters left in the river."]
+}
+
+test "a hint flags a word's first letter, and a second hint names the word" {
+  tab = open_tab("/?river=elevenses")
+  pinch(tab, "CAKE")
+  tab.click("Hint")
+  expect flagged(tab) == ["T"] and note(tab)[0] == "It can be finished from here."
+  tab.click("Hint")
+  expect flagged(tab) == ["T", "A"] and note(tab)[1] == "The word is TEA. I assumed you knew."
+  pinch(tab, "TEA")
+  expect flagged(tab).is_empty()
+}
+
+test "in a ruined river, a hint offers to let in the lake that's to blame" {
+  tab = open_tab("/")
+  for word in ["EMU", "ALL"] { pinch(tab, word) }
+  tab.click("Hint")
+  expect note(tab)[0] == "It can't be finished from here. I would let in Lake Emu."
+  tab.click("Let it back in")
+  expect lakes(tab) == ["ALL"] and river(tab) == "CREMUDEDASHOWLM"
+}
