@@ -3,7 +3,7 @@ import ./playing { held, lakes, pinch, river, tile }
 
 with test_tabs
 
-test "the atlas says how each river stands, and keeps a stamp after an Undo" {
+test "the atlas says how each river stands, and keeps a stamp after starting over" {
   tab = open_tab("/?river=elevenses")
   for word in ["CAKE", "TEA", "POT"] { pinch(tab, word) }
   tab.visit("/?river=shallow")
@@ -13,7 +13,8 @@ test "the atlas says how each river stands, and keeps a stamp after an Undo" {
     == ["15 of 18 letters left", "Drained to FLAT", "19 letters"]
   tab.click(css("a", showing: "The Elevenses"))
   expect river(tab) == "FLAT" and tab.count(css("dialog")) == 0
-  tab.click("Undo")
+  tab.click("Start over")
+  tab.click("Let them in")
   tab.click("Atlas")
   expect tab.is_visible("1 of 12 surveyed") and tab.count(css(".stamp")) == 1
 }

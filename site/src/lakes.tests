@@ -14,7 +14,10 @@ test "each pinch leaves a lake with a sign, until the river is one word" {
   for word in ["SHOW", "MUD", "REED"] { pinch(tab, word) }
   expect river(tab) == "CALM" and lakes(tab) == ["ALL", "SHOW", "MUD", "REED"]
   expect tab.texts(css(".sign .name")) == ["Lake All.", "Lake Show.", "Lake Mud.", "Lake Reed."]
-  expect note(tab)[1] == "The River Calm runs straight. That concludes the survey."
+  expect note(tab) == [
+    "River Calm. Straight. I have seen worse.",
+    "18 letters drained to 4. 4 lakes, no facilities.",
+  ]
 }
 
 test "ruinous words are accepted, and the surveyor says when no word is left" {

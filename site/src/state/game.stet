@@ -1,7 +1,7 @@
 // The game that's being played, and what the player has hold of.
 import router
 import storage
-import ../rivers/atlas { River }
+import ../rivers/atlas { Length, River }
 import ../rules/advice { advise }
 import ../rules/chart { Span }
 import ../rules/grip { Grip }
@@ -109,4 +109,18 @@ pub fn start_over() {
   announce(:nothing)
   @valley = Valley(@river.chart.letters)
   save()
+}
+
+pub fn open_uncharted(length: Length) {
+  router.push("?river={atlas.uncharted(length, Random.below(atlas.serial_count)).id}")
+}
+
+// Opens the next named river that has yet to be finished, or else an uncharted one.
+pub fn move_on() {
+  after = (atlas.rivers.find_where(named => named.id == @river.id) else -1) + 1
+  in_turn = atlas.rivers[after..] + atlas.rivers[..after]
+  match in_turn.first_where(named => not @progress.was_finished(named.id)) {
+    some(next) => router.push("?river={next.id}")
+    none => open_uncharted(:river)
+  }
 }

@@ -4,6 +4,7 @@ import ../rules/valley { Lake, Valley, spell, text_of }
 import ../words/words
 import ./hints { Hint }
 import ./remarks { remark_on }
+import ./report
 
 // `flags` are the tiles that the note refers to, counting along the river.
 pub data Note { heading: Text, detail: Text, flags: List<Int> = [] }
@@ -32,6 +33,10 @@ pub fn sign_text(word: Str) -> Text { "{lake_name(word)}. {remark_on(word)}" }
 
 pub fn note_on_news(news: News, valley: Valley) -> Note {
   match news {
+    :nothing | :pinched(_) if valley.is_finished() => Note {
+      heading: report.verdict(valley),
+      detail: outlook(valley),
+    }
     :visited(lake) => Note { heading: sign_text(lake.word()), detail: way_back(lake, valley) }
     :let_in(lakes) => Note {
       heading: "{names_of(lakes)} let back in. I will keep the paperwork.",
@@ -86,7 +91,7 @@ fn objection(letters: Str) -> Text {
 fn outlook(valley: Valley) -> Text {
   left = valley.river.size.with_noun("letter", "letters")
   if valley.is_finished() {
-    "The River {as_name(text_of(valley.river))} runs straight. That concludes the survey."
+    report.findings(valley)
   } else if valley.lakes.is_empty() {
     "Drag from a word's first letter to its last, or tap each end."
   } else if valley.river.is_empty() {

@@ -1,5 +1,4 @@
 // The dialog for choosing a river.
-import router
 import time
 import ../rivers/atlas { Length, River }
 import ../rules/valley { Valley, text_of }
@@ -7,10 +6,6 @@ import ../state/game
 import ../surveyor/notes { capitals }
 import ./panel { Panel }
 import ./thumbnail { Thumbnail }
-
-pub fn open_uncharted(length: Length) {
-  router.push("?river={atlas.uncharted(length, Random.below(atlas.serial_count)).id}")
-}
 
 fn today() -> time.Date { time.date(Clock.now() + 1m * Window.utc_offset_minutes()) }
 
@@ -28,7 +23,7 @@ pub view AtlasDialog(on.close) {
           for length in Length.all {
             <button
               on.click={
-                open_uncharted(length)
+                game.open_uncharted(length)
                 on.close()
               }
             >

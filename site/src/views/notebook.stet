@@ -3,6 +3,7 @@ import icons { Icon }
 import widgets/dialog
 import ../state/game
 import ../surveyor/notes
+import ./report_dialog { ReportDialog }
 import ./signs { Surveyor }
 import ./tiles { focus_river }
 
@@ -42,8 +43,10 @@ view Actions() {
     >
       <Icon name={icons.waves}/>"Let it back in"
     </button>
+  } else if game.valley.is_finished() {
+    <FinishedActions/>
   } else {
-    <button disabled={game.valley.is_finished()} on.click={game.ask_for_hint()}>
+    <button on.click={game.ask_for_hint()}>
       <Icon name={icons.flag_triangle_right}/>"Hint"
     </button>
     <button disabled={game.valley.lakes.is_empty()} on.click={game.undo()}>
@@ -53,6 +56,17 @@ view Actions() {
       <Icon name={icons.rotate_ccw}/>"Start over"
     </button>
   }
+}
+
+view FinishedActions() {
+  var shows_report = false
+
+  <button on.click={await ask_to_start_over()}><Icon name={icons.rotate_ccw}/>"Start over"</button>
+  <button on.click={@shows_report = true}><Icon name={icons.clipboard_list}/>"Report"</button>
+  <button class="primary" on.click={game.move_on()}>
+    "Next river"<Icon name={icons.arrow_right}/>
+  </button>
+  if @shows_report { <ReportDialog on.close={@shows_report = false}/> }
 }
 
 fn ask_to_start_over() {

@@ -23,6 +23,8 @@ text { fill: var(--letter, var(--ink)); font: 700 29px var(--font-heading); text
   [role="button"]:hover .body { translate: 0 -2px }
 }
 
+.finished { --tile-face: #1f4f7a; --tile-edge: #102c45; --letter: #fff; --sheen: 0.08 }
+
 .flagged { --tile-face: #fbd877; --tile-edge: #a63a1a; --sheen: 0.45 }
 .flag {
   fill: var(--flag);
@@ -33,6 +35,6 @@ text { fill: var(--letter, var(--ink)); font: 700 29px var(--font-heading); text
   pointer-events: none;
 }
 
-[aria-pressed="true"] { --tile-face: #f7bd33; --tile-edge: #8a5a00; --sheen: 0.25 }
+[aria-pressed="true"] { --tile-face: #f7bd33; --tile-edge: #8a5a00; --letter: var(--ink); --sheen: 0.25 }
 [aria-pressed="true"] .body { scale: 1.07 }
 .word [aria-pressed="true"] { --tile-face: var(--flag); --tile-edge: #7c2410; --letter: #fff; --sheen: 0.1 }

@@ -38,7 +38,7 @@ fn handle_key(event: KeyEvent, index: Int) {
 }
 
 pub view RiverTiles() {
-  <g class="river-tiles" class.word={game.is_word_held}>
+  <g class="river-tiles" class.finished={game.valley.is_finished()} class.word={game.is_word_held}>
     for index, tile in game.valley.river {
       is_held = game.held is some(span) and span.from <= index < span.to
       <g

@@ -1,0 +1,28 @@
+// The surveyor's report on a finished river.
+import ../rules/valley { Valley, text_of }
+import ./notes { as_name, sign_text }
+
+const verdicts: List<Text> = [
+  "I have seen worse.",
+  "That appears to be that.",
+  "I am told this is exciting.",
+  "It will save on bridges.",
+  "I preferred it before.",
+  "No further questions.",
+  "Well done, presumably.",
+]
+
+pub fn verdict(valley: Valley) -> Text {
+  opinion = verdicts[valley.river.sum(tile => Int(tile.letter)) % verdicts.size]
+  "River {as_name(text_of(valley.river))}. Straight. {opinion}"
+}
+
+pub fn findings(valley: Valley) -> Text {
+  lakes = valley.lakes.size.with_noun("lake", "lakes")
+  "{valley.tiles.size} letters drained to {valley.river.size}. {lakes}, no facilities."
+}
+
+pub fn as_text(title: Str, valley: Valley) -> Text {
+  signs = valley.lakes.map(lake => sign_text(lake.word())).join("\n")
+  "{title}\n{findings(valley)}\n\n{signs}\n\n{verdict(valley)}"
+}

@@ -1,0 +1,45 @@
+// The report on a finished river, to read or to send to someone.
+import browser
+import icons { Icon }
+import ../state/game
+import ../state/motion
+import ../surveyor/notes { lake_name }
+import ../surveyor/remarks { remark_on }
+import ../surveyor/report
+import ./panel { Panel }
+import ./thumbnail { Thumbnail }
+
+pub view ReportDialog(on.close) {
+  var notice = ""
+
+  fn copy_report() {
+    link = "{window.location.origin}{window.location.pathname}?river={game.river.id}"
+    text = "{report.as_text(game.river.name, game.valley)}\n{link}"
+    @notice = if await Clipboard.write(text) {
+      "Copied, with a link to this river."
+    } else {
+      "This browser wouldn't copy it."
+    }
+  }
+
+  <Panel title={game.river.name} on.close={on.close()}>
+    <div class="picture">
+      <Thumbnail valley={game.valley}/><span class="stamp">"Surveyed"</span>
+    </div>
+    <p>{report.findings(game.valley)}</p>
+    <ol>
+      for i, lake in game.valley.lakes key lake.first() {
+        <li class="glaze-{motion.sites[i].glaze}">
+          <strong>"{lake_name(lake.word())}."</strong>" {remark_on(lake.word())}"
+        </li>
+      }
+    </ol>
+    <p><strong>{report.verdict(game.valley)}</strong></p>
+    <div class="row">
+      <button class="primary" on.click={await copy_report()}>
+        <Icon name={icons.clipboard}/>"Copy the report"
+      </button>
+      <span role="status">{@notice}</span>
+    </div>
+  </Panel>
+}
