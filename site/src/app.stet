@@ -1,11 +1,26 @@
+import site
 import widgets/dialog
+import widgets/shortcuts
 import ./state/game
+import ./views/help_dialog { commands }
 import ./views/map { Landscape }
 import ./views/masthead { Masthead }
 import ./views/notebook { Notebook }
 
+const config = site.Config { base: "./" }
+
+var listener = shortcuts.Listener()
+
+fn handle_key(event: KeyEvent) {
+  if event.key == "Escape" { game.let_go() }
+  match @listener.press(event, commands) else return {
+    :hint => game.ask_for_hint()
+    :undo => game.undo()
+  }
+}
+
 view Page() {
-  <main class="game light" on.keydown.escape={game.let_go()}>
+  <main class="game light" on.keydown={handle_key(event)}>
     <Masthead/>
     <Landscape/>
     <Notebook/>

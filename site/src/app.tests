@@ -1,0 +1,17 @@
+import test_tabs { open_tab }
+import ./playing { lakes, note, pinch }
+
+with test_tabs
+
+test "the shortcuts do what the help says, but not from behind it" {
+  tab = open_tab("/")
+  pinch(tab, "MUD")
+  tab.click("How to play")
+  expect tab.is_visible("Let the last lake back in")
+  tab.press("ctrl+z")
+  tab.click("Close")
+  expect lakes(tab) == ["MUD"]
+  tab.press("ctrl+z")
+  tab.press("h")
+  expect lakes(tab).is_empty() and note(tab)[0] == "It can be finished from here."
+}
