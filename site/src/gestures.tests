@@ -1,4 +1,4 @@
-import test_tabs { BrowserTab, css, open_tab }
+import test_tabs { BrowserTab, css, open_tab, wait }
 import ./playing { held, note, pinch, position, river, tile }
 
 with test_tabs
@@ -89,4 +89,26 @@ test "a touch that's interrupted does nothing" {
   expect held(tab) == "ALL"
   tab.cancel_touch()
   expect held(tab) == "" and river(tab) == whole
+}
+
+test "a press on the bank takes the nearest tile, and one out on the plain lets go" {
+  tab = open_tab("/")
+  (x, y) = position(tab, 12)
+  for (below, expected) in [(45.0, "L"), (120.0, "")] {
+    tab.finger_down(css("#map"), x, y + below)
+    tab.finger_up()
+    expect held(tab) == expected
+  }
+}
+
+test "a tap on a tile that's still moving takes just that tile" {
+  tab = open_tab("/")
+  for index in [9, 15] { tab.click(tile(index)) }
+  wait(400ms)
+  point_at(tab, 2)
+  tab.pointer_down()
+  (x, y) = position(tab, 2)
+  tab.point_at(css("#map"), x + 2.0, y)
+  tab.pointer_up()
+  expect held(tab) == "E"
 }

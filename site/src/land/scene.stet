@@ -55,7 +55,7 @@ pub fn Scene.course(self) -> List<Point> {
 pub fn Scene.tile_near(self, point: Point) -> Int? {
   distances = @river.map(place => @poses[place].at.distance_to(point))
   least = try distances.min()
-  if least < 1.5 * pitch { distances.find(least) } else { none }
+  if least < 1.2 * pitch { distances.find(least) } else { none }
 }
 
 // The scene part of the way to another on the same plain, with its waters joined as they are there.

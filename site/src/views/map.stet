@@ -1,4 +1,5 @@
 // The whole landscape.
+import page
 import ../land/point { Point }
 import ../rules/valley { text_of }
 import ../state/game
@@ -9,11 +10,19 @@ import ./signs { SurveyorOnSite }
 import ./tiles { Flags, RiverTiles }
 import ./water { Water }
 
-fn follow_pointer(event: PointerEvent) {
-  if game.held is none { return }
-  frame = Point { x: event.width, y: event.height }
-  point = motion.plain.point_at(Point { x: event.x, y: event.y }, frame)
-  game.move(motion.at_rest.tile_near(point), event.id)
+fn tile_near(event: PointerEvent) -> Int? {
+  frame = try page.rect("#map")
+  pixel = Point { x: event.client_x - frame.x, y: event.client_y - frame.y }
+  point = motion.plain.point_at(pixel, Point { x: frame.width, y: frame.height })
+
+  // A word gives when it's squeezed, and mustn't slip out from under the pointer by doing so.
+  if game.is_word_held { motion.at_rest.tile_near(point) } else { motion.shown.tile_near(point) }
+}
+
+// A press that only just misses a tile still counts.
+fn press_ground(event: PointerEvent) {
+  if event.button != 0 { return }
+  if tile_near(event) is some(tile) { game.press(tile, event.id) } else { game.let_go() }
 }
 
 pub view Landscape() {
@@ -30,11 +39,11 @@ pub view Landscape() {
       viewBox={view_box}
       role="group"
       aria-label="The river: {text_of(game.valley.river)}"
-      on.pointermove={follow_pointer(event)}
+      on.pointermove={if game.held is not none { game.move(tile_near(event), event.id) }}
       on.pointerup={game.release(event.id)}
       on.pointercancel={game.let_go()}
     >
-      <g on.pointerdown={game.let_go()}>
+      <g on.pointerdown={press_ground(event)} on.pointermove={}>
         <rect x="-5000" y="-5000" width="10000" height="10000" fill="transparent"/>
         <Water line={motion.shown.course()}/>
         <ReturningWater/>

@@ -18,7 +18,7 @@
 text { fill: var(--letter, var(--ink)); font: 700 29px var(--font-heading); text-anchor: middle }
 
 [role="button"] { cursor: pointer; outline: none }
-[role="button"]:focus-visible .reach { stroke: var(--ink); stroke-width: 3; fill: #ffffff80 }
+[role="button"]:focus-visible .reach { stroke: var(--ink); stroke-width: 3; fill: #fff; scale: 1.15 }
 @media (hover: hover) {
   [role="button"]:hover .body { translate: 0 -2px }
 }

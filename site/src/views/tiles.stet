@@ -81,7 +81,7 @@ pub view EnamelTile(tile: Tile, pose: Pose) {
     class="tile firing-{tile.letter % 4}"
     transform="translate({pose.at.svg()}) scale({pose.scale.to_fixed(3)})"
   >
-    <circle class="reach" r="36"/>
+    <circle class="reach" r="30"/>
     <g class="body">
       <path class="edge" d={outline} transform="translate(0 3.5) rotate({degrees})"/>
       <path class="face" d={outline} transform="rotate({degrees})"/>
