@@ -13,18 +13,25 @@ pub const lead_steps = 26
 // How far a full river turns from its general direction. Past a right angle, its bends have necks.
 const widest_swing = 2.0
 
+// There are few enough shapes of river that a test can try them all.
+const seed_count = 60
+
 // An upright plain suits a tall window, and its river runs down instead of across.
 pub data Plain { tile_count: Int, seed: Int, is_upright: Bool }
 
 pub fn Plain.new(letters: [u8], is_upright: Bool) -> Plain {
-  Plain { tile_count: letters.size, seed: letters.sum(letter => Int(letter)), is_upright }
+  Plain {
+    tile_count: letters.size,
+    seed: letters.sum(letter => Int(letter)) % seed_count,
+    is_upright,
+  }
 }
 
 // The part of the plain that always shows. A longer river needs more room for its lakes.
 pub fn Plain.size(self) -> Point {
   count = F64(@tile_count)
   if @is_upright {
-    Point { x: 470.0 + 6.0 * count, y: 560.0 + 20.0 * count }
+    Point { x: 450.0 + 8.0 * count, y: max(580.0 + 15.0 * count, 200.0 + 26.5 * count) }
   } else {
     Point { x: 800.0 + 16.0 * count, y: 400.0 + 8.0 * count }
   }
@@ -68,7 +75,10 @@ fn Plain.heading(self, count: Int, from_middle: F64) -> F64 {
 
   fullness = F64(count - longest_finish) / F64(@tile_count - longest_finish)
   calming = max(1.0 - steps_beyond(count, from_middle) / 6.0, 0.35)
-  widest_swing * fullness.pow(0.65) * calming * zigzag(@bends_to(from_middle))
+
+  // An upright river stays coiled for longer, so that its tiles can be larger on a phone.
+  coiling = fullness.pow(if @is_upright { 0.42 } else { 0.65 })
+  widest_swing * coiling * calming * zigzag(@bends_to(from_middle))
 }
 
 // How many bends lie between the middle and here. The sine makes some longer than others.

@@ -1,13 +1,11 @@
-type TileCount = Int where 12 <= it <= 44
+test "at every length, the tiles are on the plain and the bends don't touch" {
+  (tile_count, is_upright) = (each(12..=44), each(false, true))
+  for seed in 0..seed_count { expect_room(Plain { tile_count, seed, is_upright }) }
+}
 
-test "at every length, the tiles are on the plain and the bends don't touch" (
-  tile_count: TileCount,
-  seed: u16,
-  is_upright: Bool,
-) {
-  plain = Plain { tile_count, seed, is_upright }
+fn expect_room(plain: Plain) {
   corner = plain.size() / 2.0
-  for count in 0..=tile_count {
+  for count in 0..=plain.tile_count {
     tiles = plain.course(count)[lead_steps..lead_steps + count]
     for i, tile in tiles {
       expect tile.x.abs() + pitch / 2.0 < corner.x and tile.y.abs() + pitch / 2.0 < corner.y
