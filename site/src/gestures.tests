@@ -61,6 +61,7 @@ test "letters that aren't a word stay in the river, and the surveyor says why" {
   tab = open_tab("/")
   pinch(tab, letters)
   expect river(tab) == whole and note(tab) == ["{letters} is not a lake.", why]
+  expect tab.texts(css(".refused .tile")).join("") == letters
 }
 
 test "Escape, or a second tap on the same tile, lets go" {

@@ -16,7 +16,7 @@ test "each pinch leaves a lake with a sign, until the river is one word" {
   expect tab.texts(css(".sign .name")) == ["Lake All.", "Lake Show.", "Lake Mud.", "Lake Reed."]
   expect note(tab) == [
     "River Calm. Straight. I have seen worse.",
-    "18 letters drained to 4. 4 lakes, no facilities.",
+    "18 letters drained to 4, leaving 4 lakes and no facilities.",
   ]
 }
 

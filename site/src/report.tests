@@ -15,7 +15,8 @@ test "the report lists the player's own lakes in order, and can be copied" {
   expect tab.texts(css("dialog li")) == signs
   tab.click("Copy the report")
   copied = tab.copied() else ""
-  expect copied.lines()[..2] == ["The Shallow", "18 letters drained to 4. 3 lakes, no facilities."]
+  expect copied.lines()[..2]
+    == ["The Shallow", "18 letters drained to 4, leaving 3 lakes and no facilities."]
   expect copied.contains(signs.join("\n")) and copied.ends_with("/?river=shallow")
 }
 

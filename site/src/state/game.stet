@@ -84,7 +84,7 @@ fn pinch(span: Span) {
     announce(:pinched(letters))
     save()
   } else {
-    announce(:refused(letters))
+    announce(:refused(span))
   }
 }
 

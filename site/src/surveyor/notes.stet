@@ -1,5 +1,6 @@
 // What the surveyor has to say at the foot of the page.
 import ../rules/advice { words_showing }
+import ../rules/chart { Span }
 import ../rules/valley { Lake, Valley, spell, text_of }
 import ../words/words
 import ./hints { Hint }
@@ -13,7 +14,7 @@ pub data Note { heading: Text, detail: Text, flags: List<Int> = [] }
 pub type News =
   | nothing
   | pinched(word: Text)
-  | refused(letters: Text)
+  | refused(Span)
   | visited(Lake)
   | let_in(List<Lake>)
   | hinted(Hint)
@@ -45,9 +46,9 @@ pub fn note_on_news(news: News, valley: Valley) -> Note {
     :hinted(hint) => hint.note(valley)
     :nothing => Note { heading: "Drain the river down to one short word.", detail: outlook(valley) }
     :pinched(word) => Note { heading: sign_text(word), detail: outlook(valley) }
-    :refused(letters) => Note {
-      heading: "{capitals(letters)} is not a lake.",
-      detail: objection(letters),
+    :refused(span) => {
+      letters = text_of(valley.river[span.from..span.to])
+      Note { heading: "{quoted(letters)} is not a lake.", detail: objection(letters) }
     }
   }
 }
@@ -61,7 +62,12 @@ pub fn note_on_held(letters: Str) -> Note {
     objection(letters)
   }
 
-  Note { heading: capitals(letters), detail }
+  Note { heading: quoted(letters), detail }
+}
+
+// A whole river wouldn't fit in the note.
+fn quoted(letters: Str) -> Text {
+  capitals(if letters.size > 12 { "{letters[..5]}…{letters[letters.size - 5..]}" } else { letters })
 }
 
 fn names_of(lakes: [Lake]) -> Text {

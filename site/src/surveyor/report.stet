@@ -19,7 +19,7 @@ pub fn verdict(valley: Valley) -> Text {
 
 pub fn findings(valley: Valley) -> Text {
   lakes = valley.lakes.size.with_noun("lake", "lakes")
-  "{valley.tiles.size} letters drained to {valley.river.size}. {lakes}, no facilities."
+  "{valley.tiles.size} letters drained to {valley.river.size}, leaving {lakes} and no facilities."
 }
 
 pub fn as_text(title: Str, valley: Valley) -> Text {

@@ -8,7 +8,7 @@ import ./ground { Fields, Glazes }
 import ./lakes { Lakes, ReturningWater }
 import ./signs { SurveyorOnSite }
 import ./tiles { Flags, RiverTiles }
-import ./water { Water }
+import ./water { Current, Water }
 
 fn tile_near(event: PointerEvent) -> Int? {
   frame = try page.rect("#map")
@@ -46,6 +46,7 @@ pub view Landscape() {
       <g on.pointerdown={press_ground(event)} on.pointermove={}>
         <rect x="-5000" y="-5000" width="10000" height="10000" fill="transparent"/>
         <Water line={motion.shown.course()}/>
+        <Current scene={motion.shown}/>
         <ReturningWater/>
       </g>
       <Lakes/>

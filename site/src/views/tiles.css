@@ -38,3 +38,12 @@ text { fill: var(--letter, var(--ink)); font: 700 29px var(--font-heading); text
 [aria-pressed="true"] { --tile-face: #f7bd33; --tile-edge: #8a5a00; --letter: var(--ink); --sheen: 0.25 }
 [aria-pressed="true"] .body { scale: 1.07 }
 .word [aria-pressed="true"] { --tile-face: var(--flag); --tile-edge: #7c2410; --letter: #fff; --sheen: 0.1 }
+
+@media (prefers-reduced-motion: no-preference) {
+  .refused .body { animation: rattle 0.12s 3 }
+}
+
+@keyframes rattle {
+  25% { rotate: -7deg }
+  75% { rotate: 7deg }
+}

@@ -3,6 +3,7 @@ import ../land/scene { Pose }
 import ../rules/valley { Tile, spell }
 import ../state/game
 import ../state/motion
+import ../land/point
 
 // Only one tile is a tab stop, and the arrow keys move along the river from there.
 var last_focused = 0
@@ -44,6 +45,7 @@ pub view RiverTiles() {
       <g
         id="tile-{tile.place}"
         class.flagged={game.note.flags.has(index)}
+        class.refused={game.news is :refused(tried) and tried.from <= index < tried.to}
         role="button"
         tabindex={if index == @tab_stop { 0 } else { -1 }}
         aria-label="{capital(tile)}, letter {index + 1}"
@@ -59,11 +61,14 @@ pub view RiverTiles() {
   </g>
 }
 
-// These are drawn after all the tiles, so that no tile covers one.
+// These are drawn after all the tiles, so that no tile covers one. Each stands on the upper bank.
 pub view Flags() {
   for index in game.note.flags {
     pose = motion.shown.poses[game.valley.river[index].place]
-    <path class="flag" d="M{pose.at.svg()}m14-16v-34l24 9l-24 9"/>
+    side = point.Point.toward(pose.flow.angle()).quarter_turned()
+    bank = if side.y > 0.0 { side * -1.0 } else { side }
+    fly = 24.0.copysign(bank.x)
+    <path class="flag" d="M{(pose.at + bank * 27.0).svg()}v-36l{fly} 9l{-fly} 9"/>
   }
 }
 
