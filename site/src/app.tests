@@ -15,3 +15,10 @@ test "the shortcuts do what the help says, but not from behind it" {
   tab.press("h")
   expect lakes(tab).is_empty() and note(tab)[0] == "It can be finished from here."
 }
+
+test "the page survives a visitor who presses things at random" {
+  set_time_limit(240s)
+  tab = open_tab("/")
+  for word in ["ALL", "SHOW", "MUD"] { pinch(tab, word) }
+  tab.run_random_steps(60)
+}
