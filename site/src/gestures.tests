@@ -113,3 +113,9 @@ test "a tap on a tile that's still moving takes just that tile" {
   tab.pointer_up()
   expect held(tab) == "E"
 }
+
+test "the tap that makes a lake doesn't also choose it" {
+  tab = open_tab("/")
+  for index in [3, 5] { tab.tap(tile(index)) }
+  expect note(tab) == ["Lake Mud. As advertised.", "15 letters left in the river."]
+}

@@ -98,3 +98,14 @@ test "a lake glazes the ground only while it's there" {
   tab.click("Undo")
   expect tab.count(css(".band")) == 0
 }
+
+test "even the last word can be pinched off, and let back in" {
+  tab = open_tab("/")
+  for word in ["MUD", "SHALLOW", "REED", "CALM"] { pinch(tab, word) }
+  expect note(tab) == ["Lake Calm. So am I.", "There is now no river. Please let a lake back in."]
+  choose_lake(tab, "Mud")
+  expect note(tab)[1] == "Its way back is through Lakes Reed and Calm, which would go too."
+  tab.click("Let it back in")
+  wait(2s)
+  expect river(tab) == "CREMUDEDALM" and lakes(tab) == ["SHALLOW"]
+}

@@ -26,6 +26,9 @@ pub view ReturningWater() {
 }
 
 view OneLake(lake: Lake, site: Site) {
+  // A finger's click comes after it lifts, so it can land on the very lake that its tap has made.
+  var was_pressed = false
+
   poses = lake.tiles.map(tile => motion.shown.poses[tile.place])
 
   <g
@@ -34,7 +37,8 @@ view OneLake(lake: Lake, site: Site) {
     role="button"
     tabindex="0"
     aria-label={lake_name(lake.word())}
-    on.click={game.visit(lake)}
+    on.pointerdown={@was_pressed = true}
+    on.click={if @was_pressed or event.click_count == 0 { game.visit(lake) }}
     on.keydown.enter.prevent={game.visit(lake)}
     on.keydown.space.prevent={game.visit(lake)}
   >
