@@ -33,3 +33,11 @@ test "a link gives a friend the same river, and a broken link gives the first" {
   expect river(open_tab("/?river=meander-42", browser: "friend")) == river(mine)
   expect river(open_tab("/?river=styx", browser: "stranger")) == "CREMUDEDASHALLOWLM"
 }
+
+test "the sound stays off once it's turned off" {
+  tab = open_tab("/")
+  expect tab.attribute("Sound", "aria-pressed") == "true"
+  tab.click("Sound")
+  tab.reload()
+  expect tab.attribute("Sound", "aria-pressed") == "false"
+}

@@ -10,6 +10,7 @@ import ../rules/valley { Lake, Valley, text_of }
 import ../surveyor/hints { Hint, lesson }
 import ../surveyor/notes { News, note_on_news }
 import ../words/words
+import ./sound
 
 live saved = storage.slot("lake-all-progress", Progress {}, on.outside_change: catch_up())
 pub live progress = @saved.value
@@ -83,8 +84,11 @@ fn pinch(span: Span) {
   if @valley.pinch(span.from, span.to) {
     announce(:pinched(letters))
     save()
+    sound.plop()
+    if @valley.is_finished() { sound.fanfare() }
   } else {
     announce(:refused(span))
+    sound.clunk()
   }
 }
 
@@ -99,6 +103,7 @@ pub fn let_in(lake: Lake) {
   announce(:let_in(@valley.returning_with(lake.first())))
   @valley.let_in(lake.first())
   save()
+  sound.gurgle()
 }
 
 pub fn undo() {
