@@ -39,7 +39,7 @@ pub fn lesson(valley: Valley) -> Note? {
   match text_of(valley.river) {
     "cremudedashallowlm" => Note {
       heading: "Pinch out words until one short word is left.",
-      detail: "Start with ALL. Drag from flag to flag, or tap each end.",
+      detail: "Start with ALL. Drag from its A to its last L, or tap each end.",
       flags: [11, 13],
     }
     "cremudedashowlm" => Note {

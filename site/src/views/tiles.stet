@@ -1,9 +1,9 @@
 // The enamel tiles, and the presses and keys that take hold of them.
+import ../land/point { Point }
 import ../land/scene { Pose }
-import ../rules/valley { Tile, spell }
+import ../rules/valley { Tile }
 import ../state/game
 import ../state/motion
-import ../land/point
 
 // Only one tile is a tab stop, and the arrow keys move along the river from there.
 var last_focused = 0
@@ -65,7 +65,7 @@ pub view RiverTiles() {
 pub view Flags() {
   for index in game.note.flags {
     pose = motion.shown.poses[game.valley.river[index].place]
-    side = point.Point.toward(pose.flow.angle()).quarter_turned()
+    side = Point.toward(pose.flow.angle()).quarter_turned()
     bank = if side.y > 0.0 { side * -1.0 } else { side }
     fly = 24.0.copysign(bank.x)
     <path class="flag" d="M{(pose.at + bank * 27.0).svg()}v-36l{fly} 9l{-fly} 9"/>
