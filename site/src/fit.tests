@@ -40,3 +40,14 @@ test "a long remark stays on its sign" {
   expect tab.count(css(".sign text")) == 3
   expect tab.bounding_boxes(css(".sign text")).all(line => is_inside(line, plate))
 }
+
+test "a lake reads from left to right, clear of its sign and the river" {
+  tab = open_tab("/")
+  pinch(tab, each("MUD", "SHALLOW"))
+  tiles = tab.bounding_boxes(css(".lake .face"))
+  others = tab.bounding_boxes(css(".plate, .river-tiles .face"))
+  for i, tile in tiles {
+    expect i == 0 or tiles[i - 1].x < tile.x
+    expect not others.any(other => other.overlaps(tile))
+  }
+}

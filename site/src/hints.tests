@@ -34,3 +34,10 @@ test "in a ruined river, a hint offers to let in the lake that's to blame" {
   tab.click("Let it back in")
   expect lakes(tab) == ["ALL"] and river(tab) == "CREMUDEDASHOWLM"
 }
+
+test "a hint warns when only rarer words can finish the river" {
+  tab = open_tab("/")
+  pinch(tab, "LOW")
+  tab.click("Hint")
+  expect note(tab)[0] == "It can be finished, but now needs a rarer word."
+}

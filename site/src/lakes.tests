@@ -75,6 +75,8 @@ test "starting over asks first" {
   tab.click("Start over")
   tab.click("Let them in")
   expect river(tab) == "CREMUDEDASHALLOWLM" and lakes(tab).is_empty()
+  tab.reload()
+  expect lakes(tab).is_empty()
 }
 
 test "the river ends up straight, however fast the pinches come" {
