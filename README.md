@@ -63,4 +63,4 @@ The page uses Stet's look, icons, dialogs and shortcuts. It leaves these parts:
 
 - extra/undo, since undoing is letting in the last lake, and needs no history of its own.
 - extra/zoomable, since a drag and a two-finger pinch are already moves.
-- Toasts and tooltips, since the surveyor does all the talking, in one place that a finger can't cover.
+- Toasts and tooltips, since the surveyor does all the talking, at the foot of the page.

@@ -16,7 +16,7 @@ pub fn advise(valley: Valley) -> Advice? {
   if next_pinch(letters, words.vocabulary) is some(span) { return :rare_pinch(span) }
 
   // If no one lake is to blame, going back a lake at a time reaches a river that can be finished.
-  culprit = valley.lakes.last_where(lake => is_to_blame(valley, lake))
+  culprit = copy valley.lakes.last_where(lake => is_to_blame(valley, lake))
   :let_in(try (culprit else valley.lakes.last()))
 }
 

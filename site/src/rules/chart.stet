@@ -32,7 +32,7 @@ pub fn Chart.with_bend(self, at: Int, word: [u8]) -> Chart? {
 
   span = Span { from: at, to: at + word.size }
   letters = @letters[..at] + word + @letters[at..]
-  route = [span] + @route
+  route = [span] + copy @route
   prove letters[span.from..span.to] == word
   prove letters[..span.from] + letters[span.to..] == @letters
   prove route[1..] == @route

@@ -46,7 +46,7 @@ fn Search.grow(edit self, beginning: Word) {
 
   end = end_of(beginning)
   for next in end..@letters.size {
-    if @can_drain(end, next) { @grow(beginning + [next]) }
+    if @can_drain(end, next) { @grow(copy beginning + [next]) }
   }
 }
 
