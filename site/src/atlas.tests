@@ -31,11 +31,11 @@ test "Back returns to the last river, even in the middle of a pinch" {
 }
 
 test "the day's river goes by the player's own date" {
-  (time_zone, date) = each(("UTC", "1 March"), ("Pacific/Honolulu", "28 February"))
+  (time_zone, date) = each(("UTC", "1 Mar"), ("Pacific/Honolulu", "28 Feb"))
   tab = open_blank_tab()
   tab.set_time_zone(time_zone)
   tab.visit("/")
   tab.click("Atlas")
   tab.click(css(".fresh a"))
-  expect tab.texts(css("header strong")) == ["The River of {date} 2027"]
+  expect tab.texts(css("header strong")) == ["River of {date} 2027"]
 }

@@ -64,7 +64,7 @@ pub fn uncharted(length: Length, serial: Int) -> River {
 pub fn of_the_day(day: time.Date) -> River {
   River {
     id: "{day}",
-    name: "The River of {zone.format("%-d %B %Y", day.start_of_day())}",
+    name: "River of {zone.format("%-d %b %Y", day.start_of_day())}",
     note: "Everyone gets the same one.",
     chart: generate(day.day_number(), Length.river.least_letters),
   }
