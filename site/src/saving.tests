@@ -1,4 +1,4 @@
-import test_tabs { open_tab }
+import test_tabs { open_blank_tab, open_tab }
 import ./playing { held, lakes, pinch, river, tile }
 
 with test_tabs
@@ -32,6 +32,25 @@ test "a link gives a friend the same river, and a broken link gives the first" {
   expect river(mine).size >= 36
   expect river(open_tab("/?river=meander-42", browser: "friend")) == river(mine)
   expect river(open_tab("/?river=styx", browser: "stranger")) == "CREMUDEDASHALLOWLM"
+}
+
+// The page runs as JavaScript, while rivers/links.tests runs as native code.
+test "a generated river opens with the letters and lakes that the first version saved" {
+  tab = open_blank_tab()
+  tab.store(
+    :local,
+    "lake-all-progress",
+    """
+      \{"last_river": "2027-03-01", "surveys": \{
+        "2027-03-01": \{"cuts": [\{"first": 9, "last": 13}], "was_finished": false},
+        "meander-42": \{"cuts": [\{"first": 8, "last": 12}, \{"first": 28, "last": 30}]}
+      }}
+      """,
+  )
+  tab.visit("/")
+  expect river(tab) == "THABITCANEROLLLDNEWTUBE" and lakes(tab) == ["EARTH"]
+  tab.visit("/?river=meander-42")
+  expect river(tab) == "ESHATEAMGATDOSEENVETILEDECHO" and lakes(tab) == ["PEACE", "TOY"]
 }
 
 test "the sound stays off once it's turned off" {

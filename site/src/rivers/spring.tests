@@ -1,6 +1,7 @@
 import ../rules/solver { next_pinch }
 import ../rules/valley { is_finish }
 import ./atlas
+import ./links { fingerprint }
 
 expect decoys("cashowlm", 2, 6) == 4  // CASH, ASH, HOWL and OWL.
 expect is_rude("xxizanxx".bytes.reversed()) and not is_rude("shallow")
@@ -25,4 +26,9 @@ test "new rivers are the length asked for, all differ, and nearly all have a tra
   expect charts.all(chart => 26 <= chart.letters.size <= 30)
   expect Set.of(charts.map(chart => chart.letters)).size == 100
   expect charts.count(has_trap) >= 95
+}
+
+// An edit here would change just a few rivers, which the samples in links.tests could miss.
+test "the words that the generator avoids stay as they are" {
+  expect fingerprint(rude_backward) == "ea8846aede34cbe9"
 }
