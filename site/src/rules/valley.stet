@@ -1,6 +1,8 @@
 // The rules of play: pinching a lake off the river, and letting one back in.
 import ../words/words
 
+part proofs/valley
+
 // A tile's `place` is where it lay in the river at the start, counting from the source.
 pub data Tile { key place: Int, letter: u8 }
 
@@ -10,7 +12,7 @@ pub fn text_of(tiles: [Tile]) -> Text { spell(tiles).utf8_lossy() }
 
 spec fn are_in_order(tiles: [Tile]) -> Bool {
   every later in 0..tiles.size {
-    every earlier in 0..later { tiles[earlier].place <= tiles[later].place }
+    every earlier in 0..later { tiles[earlier].place < tiles[later].place }
   }
 }
 
@@ -24,6 +26,10 @@ pub fn Lake.word(self) -> Text { text_of(@tiles) }
 
 // Whether this lake was pinched from both sides of a place, or from the place itself.
 pub fn Lake.surrounds(self, place: Int) -> Bool { @first() <= place <= @last() }
+
+spec fn lie_outside(tiles: [Tile], lake: Lake) -> Bool {
+  every tile in tiles { tile.place < lake.first() or lake.last() < tile.place }
+}
 
 // The lakes are listed in the order that they were made.
 pub type Valley {
@@ -41,6 +47,11 @@ pub type Valley {
   claim every lake in @lakes { are_in_order(lake.tiles) }
   // Every lake is a word.
   claim every lake in @lakes { words.is_word(spell(lake.tiles)) }
+  // Lakes nest. Between a lake's ends there's no tile of the river, and none of a later lake.
+  claim every lake in @lakes { lie_outside(@river, lake) }
+  claim every later in 0..@lakes.size {
+    every earlier in 0..later { lie_outside(@lakes[later].tiles, @lakes[earlier]) }
+  }
 
 pub fn Valley.new(letters: [u8]) -> Valley {
   claim spell(result.river) == letters and result.tiles == result.river
@@ -80,10 +91,21 @@ pub fn Valley.let_in(edit self, place: Int) {
         == (old @river).count_of(tile) + @lakes[..at].sum(other => other.tiles.count_of(tile))
     }
 
-    if lake.surrounds(place) { @river.extend(lake.tiles) }
+    invariant every other in @lakes { other.surrounds(place) or lie_outside(@river, other) }
+
+    if lake.surrounds(place) {
+      prove every i, other in @lakes {
+        other.surrounds(place) or lie_outside(lake.tiles, other)
+      } by {
+        returns_outside(old self, at, i, place)
+      }
+
+      @river.extend(lake.tiles)
+    }
   }
 
   @river.sort_by(tile => tile.place)
+  proof has_no_ties(@river, @tiles)
   @lakes = @lakes.filter(lake => not lake.surrounds(place))
 }
 
