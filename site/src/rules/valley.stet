@@ -84,6 +84,19 @@ pub fn Valley.let_in(edit self, place: Int) {
   claim every lake in @lakes { lake.first() != place }
   claim @tiles == old @tiles
 
+  // No earlier lake is lost, so the newest one comes alone.
+  claim every at, lake in old @lakes {
+    if lake.first() == place { at <= @lakes.size and @lakes[..at] == (old @lakes)[..at] }
+  } by {
+    keeps_earlier_lakes(old self, at, place)
+  }
+
+  claim if (old @lakes).last() is some(newest) and newest.first() == place {
+    @lakes + [newest] == old @lakes
+  } by {
+    keeps_earlier_lakes(old self, (old @lakes).size - 1, place)
+  }
+
   for at, lake in @lakes {
     invariant every tile: Tile {
       staying = @lakes[..at].filter(other => not other.surrounds(place))
@@ -107,6 +120,29 @@ pub fn Valley.let_in(edit self, place: Int) {
   @river.sort_by(tile => tile.place)
   proof has_no_ties(@river, @tiles)
   @lakes = @lakes.filter(lake => not lake.surrounds(place))
+}
+
+// Undo puts the valley back just as it was before the pinch.
+pub fn undo_reverses_pinch(valley: Valley, from: Int, to: Int) -> Bool {
+  claim result
+
+  var played = copy valley
+  if played.pinch(from, to) and copy played.lakes.last() is some(newest) {
+    played.let_in(newest.first())
+  }
+
+  proof lakes_decide_river(played, valley)
+  played == valley
+}
+
+// The river is whatever the lakes have left, so a valley holds nothing that they don't record.
+pub proof fn lakes_decide_river(a: Valley, b: Valley) {
+  require a.tiles == b.tiles, a.lakes == b.lakes
+  claim a == b
+
+  prove is_permutation(a.river, b.river)
+
+  permutation_sorted(a.river, b.river, (one, other) => one.place < other.place)
 }
 
 // The lakes that `let_in(place)` would drain, including the one that begins there.

@@ -38,3 +38,20 @@ proof fn has_no_ties(water: [Tile], tiles: [Tile]) {
     if water[earlier] == water[later] { count_of_repeated(water, earlier, later) }
   }
 }
+
+proof fn keeps_earlier_lakes(valley: Valley, at: Int, place: Int) {
+  require 0 <= at < valley.lakes.size, valley.lakes[at].first() == place
+  claim valley.lakes.filter(lake => not lake.surrounds(place))
+    == valley.lakes[..at] + valley.lakes[at + 1..].filter(lake => not lake.surrounds(place))
+
+  prove valley.lakes == valley.lakes[..at] + [valley.lakes[at]] + valley.lakes[at + 1..]
+  prove valley.lakes[at].surrounds(place)
+
+  filter_all(valley.lakes[..at], lake => not lake.surrounds(place))
+  filter_join(valley.lakes[..at], [valley.lakes[at]], lake => not lake.surrounds(place))
+  filter_join(
+    valley.lakes[..at] + [valley.lakes[at]],
+    valley.lakes[at + 1..],
+    lake => not lake.surrounds(place),
+  )
+}
