@@ -49,6 +49,16 @@ test "the surveyor says which lakes would go too, and then just those go" {
   expect note(tab)[0] == "Lakes All and Show let back in. I will keep the paperwork."
 }
 
+test "three or more lakes that would go too are counted in the note, and marked on the map" {
+  tab = open_tab("/?river=allotment")
+  for word in ["SHED", "SLUG", "PEA", "ROSE", "RAKE"] { pinch(tab, word) }
+  tab.press_in("Lake Shed", "enter")
+  expect note(tab)[1] == "Its way back is through 3 lakes, which would go too."
+  expect tab.texts(css(".chosen .name")) == ["Lake Shed.", "Lake Slug.", "Lake Rose.", "Lake Rake."]
+  tab.click("Let it back in")
+  expect lakes(tab) == ["PEA"] and note(tab)[0] == "4 lakes let back in. I will keep the paperwork."
+}
+
 test "a lake that's chosen can be left alone" {
   tab = open_tab("/")
   pinch(tab, "ALL")
@@ -64,6 +74,14 @@ test "Undo lets in the last lake, and drops a pinch that was half made" {
   tab.click(tile(6))
   tab.click("Undo")
   expect river(tab) == "CREMUDEDASHOWLM" and held(tab) == ""
+}
+
+test "Undo takes nested lakes one at a time" {
+  tab = open_tab("/")
+  for word in ["ALL", "SHOW"] { pinch(tab, word) }
+  tab.click("Undo")
+  expect river(tab) == "CREMUDEDASHOWLM" and lakes(tab) == ["ALL"]
+  expect note(tab)[0] == "Lake Show let back in. I will keep the paperwork."
 }
 
 test "starting over asks first" {

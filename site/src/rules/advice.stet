@@ -21,8 +21,7 @@ pub fn advise(valley: Valley) -> Advice? {
 }
 
 fn is_to_blame(valley: Valley, lake: Lake) -> Bool {
-  var mended = copy valley
-  mended.let_in(lake.first())
+  mended = valley.after_letting_in(lake.first())
   mended.is_finished() or next_pinch(spell(mended.river), words.everyday) is not none
 }
 

@@ -145,8 +145,18 @@ pub proof fn lakes_decide_river(a: Valley, b: Valley) {
   permutation_sorted(a.river, b.river, (one, other) => one.place < other.place)
 }
 
+pub fn Valley.after_letting_in(self, place: Int) -> Valley {
+  var after = copy self
+  after.let_in(place)
+  after
+}
+
 // The lakes that `let_in(place)` would drain, including the one that begins there.
 pub fn Valley.returning_with(self, place: Int) -> List<Lake> {
+  claim if @after_letting_in(place) returns after {
+    result == @lakes.filter(lake => not after.lakes.has(lake))
+  }
+
   @lakes.filter(lake => lake.surrounds(place))
 }
 

@@ -29,6 +29,7 @@ pub live held = @grip.hold()?.span()
 pub live held_letters = @held.map(span => text_of(@valley.river[span.from..span.to]))
 pub live is_word_held = @held_letters is some(letters) and words.is_word(letters)
 pub live chosen_lake = if @held is none { @news.lake() } else { none }
+pub live lakes_to_go = @chosen_lake.map(lake => @valley.returning_with(lake.first())) else []
 
 live is_learning = @news is :nothing | :pinched(_) and not @progress.was_finished(@river.id)
 

@@ -79,6 +79,16 @@ fn names_of(lakes: [Lake]) -> Text {
 }
 
 pub fn way_back(lake: Lake, valley: Valley) -> Text {
+  // The surveyor warns of just the other lakes that are missing once this one has been let in.
+  claim if valley.after_letting_in(lake.first()) returns after {
+    lost = valley.lakes.filter(other => not after.lakes.has(other)).filter(other => other != lake)
+    if lost.is_empty() {
+      result == "It can go back where it came from."
+    } else {
+      result == "Its way back is through {names_of(lost)}, which would go too."
+    }
+  }
+
   others = valley.returning_with(lake.first()).filter(other => other != lake)
   if others.is_empty() { return "It can go back where it came from." }
   "Its way back is through {names_of(others)}, which would go too."

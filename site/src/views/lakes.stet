@@ -33,7 +33,7 @@ view OneLake(lake: Lake, site: Site) {
 
   <g
     class="lake glaze-{site.glaze}"
-    class.chosen={game.chosen_lake is some(chosen) and lake.surrounds(chosen.first())}
+    class.chosen={game.lakes_to_go.has(lake)}
     role="button"
     tabindex="0"
     aria-label={lake_name(lake.word())}
