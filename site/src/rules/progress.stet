@@ -1,7 +1,9 @@
 // What's saved between visits. Only the pinches are kept, and they're played again by the rules, so
 // a damaged save can't put the game in a position that breaks them.
 import json { Json }
-import ./valley { Valley }
+import ./valley { Lake, Tile, Valley, are_in_order, spell, lakes_decide_river }
+
+part proofs/progress
 
 // The places of a lake's first and last tiles.
 pub data Cut { first: Int, last: Int }
@@ -15,7 +17,26 @@ pub Cut is Json
 pub Survey is Json
 pub Progress is Json
 
+// Whether these are the cuts of a game that was played on these letters.
+spec fn are_cuts_of(cuts: [Cut], played: Valley, letters: [u8]) -> Bool {
+  spell(played.tiles) == letters
+    and cuts.size == played.lakes.size
+    and every at, lake in played.lakes {
+      cuts[at].first == lake.first() and cuts[at].last == lake.last()
+    }
+}
+
 pub fn Progress.record(edit self, id: Str, valley: Valley) {
+  claim @surveys.get(id) is some(survey) and are_cuts_of(survey.cuts, valley, spell(valley.tiles))
+
+  // A stamp is only earned by finishing, and is never lost.
+  claim @was_finished(id) == (valley.is_finished() or (old self).was_finished(id))
+
+  // Saving one river never touches another.
+  claim every other: Text {
+    other == id or @surveys.get(other) == (old @surveys).get(other)
+  }
+
   @surveys[id] = Survey {
     cuts: valley.lakes.map(lake => Cut { first: lake.first(), last: lake.last() }),
     was_finished: valley.is_finished() or @was_finished(id),
@@ -26,13 +47,53 @@ pub fn Progress.was_finished(self, id: Str) -> Bool { @surveys.get(id)?.was_fini
 
 // The valley as it was left, up to any cut that no longer makes a word.
 pub fn Progress.restore(self, id: Str, letters: [u8]) -> Valley {
+  claim spell(result.tiles) == letters
+  claim every played: Valley {
+    if @surveys.get(id) is some(saved) and are_cuts_of(saved.cuts, played, letters) {
+      result == played
+    }
+  }
+
   var valley = Valley(letters)
   survey = @surveys.get(id) else return valley
-  for cut in survey.cuts {
+  for at, cut in survey.cuts {
+    invariant spell(valley.tiles) == letters
+    invariant every played: Valley {
+      if are_cuts_of(survey.cuts, played, letters) {
+        valley.tiles == played.tiles and valley.lakes == played.lakes[..at]
+      }
+    }
+
+    prove every played: Valley {
+      if are_cuts_of(survey.cuts, played, letters) { is_showing(played.lakes[at], valley.river) }
+    } by {
+      next_lake_is_showing(valley, played, at)
+    }
+
     first = valley.river.find_where(tile => tile.place == cut.first) else break
     last = valley.river.find_where(tile => tile.place == cut.last) else break
     if not valley.pinch(first, last + 1) { break }
   }
 
+  prove every played: Valley {
+    if are_cuts_of(survey.cuts, played, letters) { valley == played }
+  } by {
+    lakes_decide_river(valley, played)
+  }
+
   valley
+}
+
+// Any game on any river comes back exactly, whatever else has been saved.
+pub fn game_comes_back(progress: Progress, id: Str, played: Valley) -> Bool {
+  claim result
+
+  var saved = copy progress
+  saved.record(id, played)
+  saved.restore(id, spell(played.tiles)) == played
+}
+
+// The browser keeps the progress as JSON.
+pub proof fn text_reads_back(progress: Progress) {
+  claim json.try_decode<Progress>(json.encode(progress)) == progress
 }

@@ -10,7 +10,7 @@ pub fn spell(tiles: [Tile]) -> List<u8> { tiles.map(tile => tile.letter) }
 
 pub fn text_of(tiles: [Tile]) -> Text { spell(tiles).utf8_lossy() }
 
-spec fn are_in_order(tiles: [Tile]) -> Bool {
+pub spec fn are_in_order(tiles: [Tile]) -> Bool {
   every later in 0..tiles.size {
     every earlier in 0..later { tiles[earlier].place < tiles[later].place }
   }

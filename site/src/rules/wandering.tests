@@ -1,0 +1,27 @@
+// Random rivers and random play, which several tests share.
+import random { Rng }
+import time
+import ../rivers/atlas { Length, River }
+import ./advice { words_showing }
+import ./valley { Valley, spell }
+
+// A daily river or an uncharted one, of any length.
+pub fn generated_river(edit rng: Rng) -> River {
+  if rng.chance(0.25) {
+    launch = time.Date.parse("2027-01-01") else panic("it's a date")
+    atlas.of_the_day(launch.plus_days(rng.below(36_500)) else panic("it's within a century"))
+  } else {
+    atlas.uncharted(Length.all[rng.below(Length.all.size)], rng.below(atlas.serial_count))
+  }
+}
+
+// One move in four lets a lake in, as does any where no word shows. The rest pinch a word.
+pub fn wander(edit valley: Valley, edit rng: Rng) {
+  lets_in = valley.lakes.size > 0 and rng.chance(0.25)
+  if not lets_in and rng.choice(words_showing(spell(valley.river))) is some(span) {
+    expect valley.pinch(span.from, span.to)
+  } else {
+    lake = rng.choice(valley.lakes) else panic("a whole river always shows a word")
+    valley.let_in(lake.first())
+  }
+}
