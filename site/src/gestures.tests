@@ -119,3 +119,33 @@ test "the tap that makes a lake doesn't also choose it" {
   for index in [3, 5] { tab.tap(tile(index)) }
   expect note(tab) == ["Lake Mud. As advertised.", "15 letters left in the river."]
 }
+
+// For a moment after a move, the picture's river still has the tiles that it had before.
+test "just after a pinch, a press on the bank takes the tile beside it" {
+  tab = open_tab("/")
+  for index in [3, 5] { tab.press_in(tile(index), "enter") }
+  wait(100ms)
+  (x, y) = position(tab, 14)
+  (before_x, before_y) = position(tab, 13)
+  tab.finger_down(css("#map"), x + 0.7 * (x - before_x), y + 0.7 * (y - before_y))
+  tab.finger_up()
+  expect held(tab) == "M" and note(tab) == ["M", "Now the other end of the word."]
+}
+
+test "just after a pinch or an Undo, a drag takes the tiles that it crosses" {
+  (undoes, first, left) = each((false, 8, "CREEDASHOWLM"), (true, 11, without_all))
+  tab = open_tab("/")
+  for index in [3, 5] { tab.press_in(tile(index), "enter") }
+  if undoes {
+    wait(1.5s)
+    tab.press("ctrl+z")
+  }
+
+  wait(100ms)
+  point_at(tab, first)
+  tab.pointer_down()
+  point_at(tab, first + 2)
+  expect held(tab) == "ALL"
+  tab.pointer_up()
+  expect river(tab) == left
+}

@@ -1,5 +1,5 @@
 // Where everything is drawn at one moment.
-import ../rules/valley { Valley }
+import ../rules/valley { Tile, Valley }
 import ./plain { Plain, lead_steps, pitch }
 import ./point { Point, tangent_at }
 import ./sites { Site, lake_scale }
@@ -51,9 +51,12 @@ pub fn Scene.course(self) -> List<Point> {
   @upstream + @river.map(place => @poses[place].at) + @downstream
 }
 
-// Which of the river's tiles is nearest to a point, unless they're all far from it.
-pub fn Scene.tile_near(self, point: Point) -> Int? {
-  distances = @river.map(place => @poses[place].at.distance_to(point))
+// Which of these tiles is nearest to a point, unless they're all far from it. The scene's own river
+// won't do for that, since it lags behind the game's while a lake is on its way.
+pub fn Scene.tile_near(self, point: Point, tiles: [Tile]) -> Int? {
+  claim if result is some(index) { 0 <= index < tiles.size }
+
+  distances = tiles.map(tile => @poses[tile.place].at.distance_to(point))
   least = try distances.min()
   if least < 1.2 * pitch { distances.find(least) } else { none }
 }

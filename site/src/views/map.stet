@@ -16,7 +16,8 @@ fn tile_near(event: PointerEvent) -> Int? {
   point = motion.plain.point_at(pixel, Point { x: frame.width, y: frame.height })
 
   // A word gives when it's squeezed, and mustn't slip out from under the pointer by doing so.
-  if game.is_word_held { motion.at_rest.tile_near(point) } else { motion.shown.tile_near(point) }
+  scene = if game.is_word_held { motion.at_rest } else { motion.shown }
+  scene.tile_near(point, game.valley.river)
 }
 
 // A press that only just misses a tile still counts.
