@@ -36,6 +36,9 @@ pub fn Grip.press(edit self, tile: Int, pointer: Int) {
 
 // `tile` is none if the pointer is far from the river, where letting go does nothing.
 pub fn Grip.move(edit self, tile: Int?, pointer: Int) {
+  // Moving never takes hold, lets go or shifts the first end.
+  claim @hold()?.anchor == (old self).hold()?.anchor
+
   if self is :dragging(hold, dragger, is_first_tap) and dragger == pointer {
     moved = Hold { ..hold, reach: tile else hold.anchor }
     self = :dragging(moved, pointer, is_first_tap and tile == hold.anchor)
@@ -53,6 +56,9 @@ pub fn Grip.point_at(edit self, tile: Int?) {
 
 // Returns the tiles to pinch, if lifting this pointer completes a pinch.
 pub fn Grip.release(edit self, pointer: Int) -> Span? {
+  // It takes just what was shown as held, and only once.
+  claim if result is some(span) { span == (old self).hold()?.span() and self is :open }
+
   match copy self {
     :dragging(hold, dragger, true) if dragger == pointer => self = :waiting(hold)
     :dragging(hold, dragger, false) if dragger == pointer => return @complete(hold)
@@ -65,6 +71,15 @@ pub fn Grip.release(edit self, pointer: Int) -> Span? {
 
 // Chooses one end by the keyboard, and returns the tiles to pinch if it's the second.
 pub fn Grip.choose(edit self, tile: Int) -> Span? {
+  claim if (old self).hold() is some(hold) and hold.anchor != tile {
+    result is some(span)
+      and span.from == min(hold.anchor, tile)
+      and span.to == max(hold.anchor, tile) + 1
+      and self is :open
+  } else {
+    result is none
+  }
+
   if @hold() is some(hold) { return @complete(Hold { ..hold, reach: tile }) }
   self = :waiting(Hold { anchor: tile, reach: tile })
   none

@@ -3,10 +3,10 @@ import router
 import storage
 import ../rivers/atlas { Length, River }
 import ../rules/advice { advise }
+import ../rules/board { Board }
 import ../rules/chart { Span }
-import ../rules/grip { Grip }
 import ../rules/progress { Progress }
-import ../rules/valley { Lake, Valley, text_of }
+import ../rules/valley { Lake, Valley, spell, text_of }
 import ../surveyor/hints { Hint, lesson }
 import ../surveyor/notes { News, note_on_news }
 import ../words/words
@@ -19,13 +19,19 @@ pub live progress = @saved.value
 var resumed: River = atlas.find(@saved.value.last_river) else atlas.rivers[0]
 live addressed = atlas.find(router.query("river") else "") else @resumed
 
-// These four change together, so that a grip or a note is never about another river.
+// These three change together, so that a grip or a note is never about another river.
 pub var river: River = @addressed
-pub var valley = @saved.value.restore(@river.id, @river.chart.letters)
+var board = Board(@saved.value.restore(@river.id, @river.chart.letters))
 pub var news = News.nothing
-pub var grip = Grip.open
 
-pub live held = @grip.hold()?.span()
+// The game is on the river that's named, and a note never points at something that has gone.
+tested claim spell(@valley.tiles) == @river.chart.letters
+tested claim if @news.lake() is some(lake) { @valley.lakes.has(lake) }
+tested claim every flag in @note.flags { 0 <= flag < @valley.river.size }
+
+pub live valley = @board.valley
+pub live grip = @board.grip
+pub live held = @board.held()
 pub live held_letters = @held.map(span => text_of(@valley.river[span.from..span.to]))
 pub live is_word_held = @held_letters is some(letters) and words.is_word(letters)
 pub live chosen_lake = if @held is none { @news.lake() } else { none }
@@ -50,7 +56,7 @@ fn catch_up() {
   restored = @saved.value.restore(@river.id, @river.chart.letters)
   if restored == @valley { return }
   announce(:nothing)
-  @valley = restored
+  @board = Board(restored)
 }
 
 fn save() {
@@ -58,22 +64,22 @@ fn save() {
   @saved.change(it => it.record(id, played))
 }
 
-// A grip counts tiles along the river, so it can't outlast a change to the river.
+// While tiles are held the note is about those, and would hide the news.
 fn announce(take event: News) {
-  @grip = :open
+  @board.let_go()
   @news = event
 }
 
-pub fn press(tile: Int, pointer: Int) { @grip.press(tile, pointer) }
-pub fn move(tile: Int?, pointer: Int) { @grip.move(tile, pointer) }
-pub fn point_at(tile: Int) { @grip.point_at(tile) }
+pub fn press(tile: Int, pointer: Int) { @board.press(tile, pointer) }
+pub fn move(tile: Int?, pointer: Int) { @board.move(tile, pointer) }
+pub fn point_at(tile: Int) { @board.point_at(tile) }
 
 pub fn release(pointer: Int) {
-  if @grip.release(pointer) is some(span) { pinch(span) }
+  if @board.release(pointer) is some(span) { pinch(span) }
 }
 
 pub fn choose(tile: Int) {
-  if @grip.choose(tile) is some(span) { pinch(span) }
+  if @board.choose(tile) is some(span) { pinch(span) }
 }
 
 pub fn let_go() {
@@ -82,7 +88,7 @@ pub fn let_go() {
 
 fn pinch(span: Span) {
   letters = text_of(@valley.river[span.from..span.to])
-  if @valley.pinch(span.from, span.to) {
+  if @board.pinch(span) {
     announce(:pinched(letters))
     save()
     sound.plop()
@@ -102,7 +108,7 @@ pub fn visit(lake: Lake) { announce(:visited(lake)) }
 
 pub fn let_in(lake: Lake) {
   announce(:let_in(@valley.returning_with(lake.first())))
-  @valley.let_in(lake.first())
+  @board.let_in(lake.first())
   save()
   sound.gurgle()
 }
@@ -113,7 +119,7 @@ pub fn undo() {
 
 pub fn start_over() {
   announce(:nothing)
-  @valley = Valley(@river.chart.letters)
+  @board = Board(Valley(@river.chart.letters))
   save()
 }
 

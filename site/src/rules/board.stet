@@ -1,0 +1,89 @@
+// The valley, and what the player has hold of. A grip counts tiles along the river, so the two are
+// kept together, and any change to the river opens the grip.
+import ../words/words
+import ./chart { Span }
+import ./grip { Grip }
+import ./valley { Valley, spell }
+
+spec fn is_within(span: Span, valley: Valley) -> Bool {
+  0 <= span.from < span.to <= valley.river.size
+}
+
+pub type Board { pub readonly valley: Valley, pub readonly grip: Grip }
+  // What's held always lies within the river.
+  claim if @grip.hold() is some(hold) {
+    0 <= hold.anchor < @valley.river.size and 0 <= hold.reach < @valley.river.size
+  }
+
+pub fn Board.new(take valley: Valley) -> Board { Board { valley, grip: :open } }
+
+pub fn Board.held(self) -> Span? {
+  claim (result is none) == (@grip is :open)
+  claim if result is some(span) { is_within(span, @valley) }
+
+  @grip.hold()?.span()
+}
+
+// An event names a tile as it was last drawn, and the river may have shortened since.
+fn Board.has_tile(self, tile: Int) -> Bool { 0 <= tile < @valley.river.size }
+
+pub fn Board.press(edit self, tile: Int, pointer: Int) {
+  claim @valley == old @valley
+  claim if 0 <= tile < @valley.river.size and old @grip is not :squeezing(_) {
+    @grip.hold()?.reach == tile
+  }
+
+  if @has_tile(tile) { @grip.press(tile, pointer) }
+}
+
+pub fn Board.move(edit self, tile: Int?, pointer: Int) {
+  claim @valley == old @valley
+
+  on_river = if tile is some(index) and @has_tile(index) { tile } else { none }
+  @grip.move(on_river, pointer)
+}
+
+pub fn Board.point_at(edit self, tile: Int) {
+  claim @valley == old @valley
+
+  if @has_tile(tile) { @grip.point_at(tile) }
+}
+
+pub fn Board.release(edit self, pointer: Int) -> Span? {
+  claim @valley == old @valley
+  claim if result is some(span) { is_within(span, @valley) and span == (old self).held() }
+
+  @grip.release(pointer)
+}
+
+pub fn Board.choose(edit self, tile: Int) -> Span? {
+  claim @valley == old @valley
+  claim if result is some(span) { is_within(span, @valley) }
+
+  if @has_tile(tile) { @grip.choose(tile) } else { none }
+}
+
+pub fn Board.let_go(edit self) { @grip = :open }
+
+pub fn Board.pinch(edit self, span: Span) -> Bool {
+  spec was = old @valley
+  claim result == (is_within(span, was) and words.is_word(spell(was.river[span.from..span.to])))
+  claim if result {
+    @valley.river == was.river[..span.from] + was.river[span.to..]
+  } else {
+    @valley == was
+  }
+
+  claim @grip is :open
+
+  @grip = :open
+  @valley.pinch(span.from, span.to)
+}
+
+pub fn Board.let_in(edit self, place: Int) {
+  claim if (old @valley).after_letting_in(place) returns after { @valley == after }
+  claim @grip is :open
+
+  @grip = :open
+  @valley.let_in(place)
+}
