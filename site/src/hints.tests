@@ -1,5 +1,5 @@
 import test_tabs { BrowserTab, css, open_tab }
-import ./playing { lakes, note, pinch, river }
+import ./playing { lakes, note, pinch, river, tile }
 
 with test_tabs
 
@@ -40,4 +40,25 @@ test "a hint warns when only rarer words can finish the river" {
   pinch(tab, "LOW")
   tab.click("Hint")
   expect note(tab)[0] == "It can be finished, but now needs a rarer word."
+}
+
+test "a player who does only what the hints say finishes a daily river that they had ruined" {
+  set_time_limit(120s)
+  tab = open_tab("/?river=2027-03-01")
+  for word in ["CANE", "HERO"] { pinch(tab, word) }
+  tab.click("Hint")
+  expect note(tab)[0] == "It can't be finished from here. I would let in Lake Hero."
+  tab.click("Let it back in")
+
+  for _ in 0..8 {
+    if tab.is_visible("Report") { break }
+    for _ in 0..2 { tab.click("Hint") }
+    expect note(tab)[0] == "It can be finished from here."
+    first = river(tab).size - 1 - tab.count(css(".flagged ~ g"))
+    last = river(tab).size - 1 - tab.count(css(".flagged ~ .flagged ~ g"))
+    expect note(tab)[1] == "The word is {river(tab)[first..last + 1]}. I assumed you knew."
+    for end in [first, last] { tab.press_in(tile(end), "enter") }
+  }
+
+  expect tab.is_visible("Report")
 }

@@ -1,3 +1,7 @@
+import random
+import ../rivers/atlas
+import ./wandering { generated_river, wander }
+
 expect words_showing("xshowz") == [Span { from: 1, to: 5 }, Span { from: 2, to: 5 }]
 expect words_showing("xz").is_empty()
 
@@ -28,4 +32,27 @@ test "after any pinches, following the advice finishes the river" (choices: [u8;
   }
 
   expect valley.is_finished()
+}
+
+// Once the surveyor has said that a river can be finished, no lake has to go back. And once it can
+// be finished with everyday words, it never comes to need a rarer one.
+fn expect_advice_to_finish(take valley: Valley) {
+  while advise(valley) is some(:let_in(lake)) {
+    expect valley.lakes.has(lake)
+    valley.let_in(lake.first())
+  }
+
+  while advise(valley) is some(:rare_pinch(span)) { expect valley.pinch(span.from, span.to) }
+  while advise(valley) is some(:pinch(span)) { expect valley.pinch(span.from, span.to) }
+  expect valley.is_finished()
+}
+
+test "following the advice finishes any river, from wherever careless play leads" (seed: u32) {
+  set_time_limit(120s)
+  var rng = random.new(seed)
+  for river in [atlas.rivers[rng.below(atlas.rivers.size)], generated_river(edit rng)] {
+    var valley = Valley(river.chart.letters)
+    for _ in 0..rng.below(16) { wander(edit valley, edit rng) }
+    expect_advice_to_finish(valley)
+  }
 }

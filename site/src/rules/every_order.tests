@@ -1,0 +1,110 @@
+// Checks the advice against trying every order of pinches, with the real word lists. This model
+// shares neither the solver's search nor its way of looking up a word.
+import random
+import ../rivers/atlas
+import ../words/words
+import ./advice { advise }
+import ./chart { Span }
+import ./valley { Valley, spell }
+import ./wandering { generated_river, wander }
+
+// `verdicts` remembers which rivers can be finished, since many orders lead to the same one.
+type Model { known: Set<List<u8>>, verdicts: Map<List<u8>, Bool> = Map() }
+
+fn Model.new(word_list: [Text]) -> Model {
+  var known = Set<List<u8>>()
+  for word in word_list { known.add(word.bytes) }
+  Model { known }
+}
+
+fn Model.is_short_word(self, letters: [u8]) -> Bool { letters.size <= 5 and @known.has(letters) }
+
+fn Model.pinches(self, letters: [u8]) -> List<Span> {
+  var found = List<Span>()
+  for to in 0..=letters.size {
+    for from in max(to - 8, 0)..to {
+      if @known.has(letters[from..to]) { found.push(Span { from, to }) }
+    }
+  }
+
+  found
+}
+
+fn Model.can_finish(edit self, letters: [u8]) -> Bool {
+  if @verdicts.get(letters) is some(verdict) { return verdict }
+  can_finish = @is_short_word(letters) or @pinches(letters).any(span => @is_winning(letters, span))
+  @verdicts[letters] = can_finish
+  can_finish
+}
+
+fn Model.is_winning(edit self, letters: [u8], span: Span) -> Bool {
+  @known.has(letters[span.from..span.to]) and @can_finish(letters[..span.from] + letters[span.to..])
+}
+
+type Outlook = finished | everyday | rare | ruined
+
+type Judge { everyday: Model, vocabulary: Model, seen: List<Outlook> = [] }
+
+fn Judge.new() -> Judge {
+  Judge { everyday: Model(words.everyday), vocabulary: Model(words.vocabulary) }
+}
+
+fn Judge.outlook(edit self, valley: Valley) -> Outlook {
+  letters = spell(valley.river)
+  if @vocabulary.is_short_word(letters) { return :finished }
+  if @everyday.can_finish(letters) { return :everyday }
+  if @vocabulary.can_finish(letters) { :rare } else { :ruined }
+}
+
+fn Judge.expect_true_advice(edit self, valley: Valley) {
+  (letters, outlook) = (spell(valley.river), @outlook(valley))
+  @seen.push(outlook)
+  match advise(valley) {
+    none => expect outlook == :finished
+    some(:pinch(span)) => expect outlook == :everyday and @everyday.is_winning(letters, span)
+    some(:rare_pinch(span)) => expect outlook == :rare and @vocabulary.is_winning(letters, span)
+    some(:let_in(lake)) => {
+      expect outlook == :ruined
+      cures = valley.lakes.filter(
+        other => @outlook(valley.after_letting_in(other.first())) is :finished | :everyday
+      )
+      expect lake == if cures.is_empty() { valley.lakes.last() } else { cures.last() }
+    }
+  }
+}
+
+fn Judge.has_seen_each_outlook(self, times: Int) -> Bool {
+  Outlook.all.all(outlook => @seen.count(other => other == outlook) >= times)
+}
+
+test "the advice is true of every river that the first nine named ones can be pinched into" {
+  set_time_limit(120s)
+  var judge = Judge(), visited = Set<List<u8>>()
+  var waiting = atlas.rivers[..9].map(river => Valley(river.chart.letters))
+  while waiting.pop() is some(valley) {
+    if visited.has(spell(valley.river)) { continue }
+    visited.add(spell(valley.river))
+    judge.expect_true_advice(valley)
+    for span in judge.vocabulary.pinches(spell(valley.river)) {
+      var next = copy valley
+      expect next.pinch(span.from, span.to)
+      waiting.push(next)
+    }
+  }
+
+  expect judge.has_seen_each_outlook(10)
+}
+
+test "the advice stays true in careless play, on every named river and on generated ones" {
+  set_time_limit(120s)
+  var judge = Judge(), rng = random.new(1)
+  for river in atlas.rivers + List.filled_by(100, _ => generated_river(edit rng)) {
+    var valley = Valley(river.chart.letters)
+    for _ in 0..20 {
+      judge.expect_true_advice(valley)
+      wander(edit valley, edit rng)
+    }
+  }
+
+  expect judge.has_seen_each_outlook(10)
+}
