@@ -1,5 +1,17 @@
+import ../rivers/atlas { Length }
+import ../words/words { most_letters }
+
+const fewest_tiles = 12
+const most_tiles = 44
+
+// `generate` is proved to overshoot the length that's asked for by less than one word.
+test "every river's length is among those that are tried below" {
+  expect atlas.rivers.all(river => fewest_tiles <= river.chart.letters.size <= most_tiles)
+  expect Length.all.all(length => fewest_tiles <= length.least_letters <= most_tiles - most_letters)
+}
+
 test "at every length, the tiles are on the plain and the bends don't touch" {
-  (tile_count, is_upright) = (each(12..=44), each(false, true))
+  (tile_count, is_upright) = (each(fewest_tiles..=most_tiles), each(false, true))
   for seed in 0..seed_count { expect_room(Plain { tile_count, seed, is_upright }) }
 }
 

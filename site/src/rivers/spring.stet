@@ -7,8 +7,10 @@ import ../words/words
 // Each bend is the best of this many tries.
 const tries = 24
 
-// The same seed gives the same river, for as long as the word lists stay as they are.
+// The same seed gives the same river, and links depend on that never changing (links.tests).
 pub fn generate(seed: Int, least_letters: Int) -> Chart {
+  claim if least_letters > 0 { least_letters <= result.letters.size < least_letters + words.most_letters }
+
   var rng = random.new(seed)
   var used: List<Text> = [pick_word(edit rng)]
   var chart = Chart.straight(used[0]) else panic("every everyday word is short")
