@@ -20,6 +20,11 @@ pub fn is_word(letters: [u8]) -> Bool {
 pub type Entry = word | beginning | nothing
 
 pub fn look_up(sorted_words: [Text], letters: [u8]) -> Entry {
+  // Nothing but a listed word is accepted. A test tries every one of those, to see that it's found.
+  claim if result == :word {
+    any word in sorted_words { word.bytes == letters }
+  }
+
   at = sorted_words.partition_point(word => word.bytes < letters)
   next = sorted_words.get(at) else return :nothing
   if not next.bytes.starts_with(letters) { return :nothing }
