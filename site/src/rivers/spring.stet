@@ -9,7 +9,9 @@ const tries = 24
 
 // The same seed gives the same river, and links depend on that never changing (links.tests).
 pub fn generate(seed: Int, least_letters: Int) -> Chart {
-  claim if least_letters > 0 { least_letters <= result.letters.size < least_letters + words.most_letters }
+  claim if least_letters > 0 {
+    least_letters <= result.letters.size < least_letters + words.most_letters
+  }
 
   var rng = random.new(seed)
   var used: List<Text> = [pick_word(edit rng)]

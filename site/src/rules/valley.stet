@@ -141,8 +141,6 @@ pub proof fn lakes_decide_river(a: Valley, b: Valley) {
   claim a == b
 
   prove is_permutation(a.river, b.river)
-
-  permutation_sorted(a.river, b.river, (one, other) => one.place < other.place)
 }
 
 pub fn Valley.after_letting_in(self, place: Int) -> Valley {

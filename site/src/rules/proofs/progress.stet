@@ -14,6 +14,8 @@ proof fn next_lake_is_showing(so_far: Valley, played: Valley, at: Int) {
   claim is_showing(played.lakes[at], so_far.river)
 
   lake = played.lakes[at]
+
+  // The river has all of the lake's tiles, and nothing else between its ends.
   prove every tile in lake.tiles { so_far.river.has(tile) } by {
     is_in_both(so_far, played, at, tile)
   }
@@ -34,15 +36,11 @@ proof fn is_in_both(so_far: Valley, played: Valley, at: Int, tile: Tile) {
   claim so_far.river.has(tile) == played.lakes[at].tiles.has(tile)
 
   (lake, later) = (played.lakes[at], played.lakes[at + 1..])
-  count_of_positive(played.river, tile)
-  prove played.river.count_of(tile) == 0
-  prove every other in later { other.tiles.count_of(tile) == 0 } by {
-    count_of_positive(other.tiles, tile)
-  }
 
+  // The tile isn't in the final river or a later lake, so only this lake can have taken it.
+  prove not played.river.has(tile)
+  prove every other in later { other.tiles.count_of(tile) == 0 }
   prove later.sum(other => other.tiles.count_of(tile)) == 0
-  prove played.lakes == so_far.lakes + [lake] + later
-  prove so_far.river.count_of(tile) == lake.tiles.count_of(tile)
   count_of_positive(so_far.river, tile)
   count_of_positive(lake.tiles, tile)
 }
@@ -56,13 +54,8 @@ proof fn is_one_stretch(lake: Lake, river: [Tile]) {
 
   claim is_showing(lake, river)
 
-  prove river.has(lake.tiles[0]) and river.has(lake.tiles[lake.tiles.size - 1])
-
   first = river.find_where(tile => tile.place == lake.first()) else return
   last = river.find_where(tile => tile.place == lake.last()) else return
-  prove first <= last
   stretch = river[first..last + 1]
-  prove every tile in stretch { lake.tiles.has(tile) }
-  prove every tile in lake.tiles { stretch.has(tile) }
   same_members_sorted(stretch, lake.tiles, (one, other) => one.place < other.place)
 }

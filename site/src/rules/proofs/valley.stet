@@ -12,10 +12,7 @@ proof fn occurs_once(tiles: [Tile], tile: Tile) {
   require every place, other in tiles { other.place == place }
   claim tiles.count_of(tile) == if tiles.get(tile.place) == tile { 1 } else { 0 }
 
-  if tiles.size > 0 {
-    occurs_once(tiles[..tiles.size - 1], tile)
-    count_of_last(tiles, tile)
-  }
+  if tiles.size > 0 { occurs_once(tiles[..tiles.size - 1], tile) }
 }
 
 // Sorting leaves a water in strict order, since no two of its tiles have the same place.
@@ -48,10 +45,4 @@ proof fn keeps_earlier_lakes(valley: Valley, at: Int, place: Int) {
   prove valley.lakes[at].surrounds(place)
 
   filter_all(valley.lakes[..at], lake => not lake.surrounds(place))
-  filter_join(valley.lakes[..at], [valley.lakes[at]], lake => not lake.surrounds(place))
-  filter_join(
-    valley.lakes[..at] + [valley.lakes[at]],
-    valley.lakes[at + 1..],
-    lake => not lake.surrounds(place),
-  )
 }
