@@ -3,6 +3,11 @@ expect next_pinch("zooshallow", ["shallow", "zoo"]) == Span { from: 3, to: 10 }
 expect next_pinch("qcatz", words.vocabulary) is none
 expect next_pinch("calm", words.everyday) is none and next_pinch("", words.everyday) is none
 
+test "a word of any length is found, when only pinching that would finish the river" {
+  word = each("jug", "jazz", "fjord", "rhythm", "jukebox", "squeezed")
+  expect next_pinch("qu{word}iz", words.vocabulary) == Span { from: 2, to: 2 + word.size }
+}
+
 // With two letters and a few words, about half of all short rivers can be finished.
 const tiny_list: List<Text> = ["aab", "aba", "abbabb", "abbb", "baab", "bba", "bbbbb"]
 
