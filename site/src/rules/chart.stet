@@ -49,11 +49,13 @@ pub fn Chart.parse(text: [u8]) -> Chart? {
 
 // Plays the chart's route by the same rules as a player, which ties `drains` to the real game.
 pub fn Chart.played_out(self) -> Valley {
+  claim spell(result.tiles) == @letters
   claim result.is_finished() and words.is_everyday(spell(result.river))
   claim every lake in result.lakes { words.is_everyday(spell(lake.tiles)) }
 
   var played = Valley(@letters)
   for at, span in @route {
+    invariant spell(played.tiles) == @letters
     invariant drains(spell(played.river), @route[at..])
     invariant every lake in played.lakes { words.is_everyday(spell(lake.tiles)) }
 
