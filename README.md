@@ -22,6 +22,16 @@ It's written in Stet, whose pages are experimental. It has been tried only in Ch
 3. Letters never change order or vanish.
 4. Any lake can be let back in.
 
+Players also rely on these, which the brief doesn't mention.
+
+5. Undo takes back one pinch and no more.
+6. The surveyor warns of just the lakes that would go too.
+7. A saved game comes back exactly.
+8. What's held always lies within the river.
+9. A link always opens the same letters.
+10. Hints are true, and following them finishes the river.
+11. Every lake and sign has room.
+
 The brief left these open, and they were settled as follows.
 
 - The vocabulary's words have 3 to 8 letters, and read downstream.
@@ -31,33 +41,40 @@ The brief left these open, and they were settled as follows.
 
 ## What's proved
 
-- **Rule 1** ([chart.stet](site/src/rules/chart.stet)). Every river, named or generated, is a `Chart`. Each has a route that, played by the game's own pinch, takes only everyday words and leaves a short one.
+- **Rule 1** ([chart.stet](site/src/rules/chart.stet)). Every river, named or generated, is a `Chart`. Each has a route that, played by the game's own pinch, takes only everyday words and leaves a short one. That the generator always comes up with a river is only tested.
 - **Rule 2** ([valley.stet](site/src/rules/valley.stet)). A pinch succeeds exactly when its tiles spell a word. It moves just those tiles to a new lake, and a refused pinch changes nothing.
 - **Rule 3** (the same file). Each tile is always in exactly one water, the tiles in each water are in their first order, and every lake spells a word.
-- **Rule 4** (the same file). Letting in a lake always returns it to the river, along with just those lakes that have tiles on both sides of its first.
+- **Rule 4** (the same file). Letting in a lake always returns it to the river, along with just those lakes that have tiles on both sides of its first. No earlier lake goes.
+- **Rule 5** (the same file). Lakes nest: between a lake's ends there's no tile of the river, and none of a later lake. So the newest lake comes back alone, and that puts everything as it was before its pinch. That the Undo button picks the newest is only tested.
+- **Rule 6** ([notes.stet](site/src/surveyor/notes.stet)). The warning is made from exactly the other lakes that are missing once the chosen one is let in, and is left out only if there are none. Writing out their names, and marking them on the map, are only tested.
+- **Rule 7** ([progress.stet](site/src/rules/progress.stet)). Any game on any letters is restored exactly from its record, and the records read back the same from JSON. Recording one river leaves the others alone, and a stamp is earned only by finishing and is kept. A damaged record still gives a lawful game on the right letters. When the page saves and loads, and the browser's storage, are only tested.
+- **Rule 8** ([board.stet](site/src/rules/board.stet), [grip.stet](site/src/rules/grip.stet)). It holds after any presses, moves and keys, in any order. If lifting a pointer makes a pinch, that's of just what was held, and a pinch or a lake let in opens the grip. That each gesture does make a pinch, and which tile is under the pointer, are only tested.
 
-In those claims, a word is whatever the lookup finds. That it finds every word in the two lists is only tested, and which words count as everyday is a matter of taste.
+In those claims, a word is whatever the lookup finds. It's proved to find only words in the list that it's given, and a test tries every word in both lists. Which words count as everyday is a matter of taste. No claim says that the page can't panic or hang, or what it draws.
 
 ## What's only tested
 
-- Hints. The solver is compared with trying every order, on all short rivers of a two-letter alphabet.
+- **Rule 9** ([links.tests](site/src/rivers/links.tests)). The letters of the named rivers and 11 generated ones are written out. Fingerprints pin every day of 2027, 300 uncharted rivers and the word lists. The page itself opens a save that's written out in a test.
+- **Rule 10** ([every_order.tests](site/src/rules/every_order.tests)). With the real lists, the advice is compared with trying every order, on all 14,000 or so rivers that the first nine named ones can be pinched into, and in random play on all twelve and 100 generated ones. It's also followed to a finish from random positions. The solver alone is compared on all short rivers of a two-letter alphabet.
+- **Rule 11** ([sites.tests](site/src/land/sites.tests)). The river fits the plain in every shape that it can have. Once they've settled, lakes and signs keep clear of it and of each other on samples of named and generated rivers, after pinches and after lakes are let in, and with as many as 14 lakes. A lake that found no room would overlap something.
 - That each named river has a tempting word that ruins it, as do at least 95 of 100 generated ones.
-- That a saved game comes back exactly, and that two tabs agree.
-- That the river fits the plain, and that lakes and signs keep clear of it and of each other once they've settled.
-- The gestures, the surveyor's notes, the report, and what the page draws. No test listens to the sounds.
+- That two tabs agree.
+- That the game is on the river that's named, and that no note offers a lake or flags a tile that isn't there. These are checked after every event of every page test ([game.stet](site/src/state/game.stet)).
+- The gestures, the surveyor's other notes, the report, and what the page draws. No test listens to the sounds.
 
 ## The code
 
 | In site/src | |
 |-|-|
 | rules/ | Pinching, charts, the solver, gestures and saved games |
+| rules/proofs/ | Lemmas for the claims about lakes and saved games |
 | words/ | The word lists |
 | rivers/ | The named rivers, and the generator |
 | surveyor/ | Signs, notes, hints and reports |
 | land/ | The river's curve, sites for lakes, motion and paving |
 | state/, views/ | The only folders with vars or views |
 
-The everyday list has 1,540 words, chosen by hand. The vocabulary has about 43,700, taken from the English spelling file that comes with Vim, less the abbreviations and slurs that were noticed. Check that file's terms before you publish the site. Changing either list can change the generated rivers, and so what their links open.
+The everyday list has 1,540 words, chosen by hand. The vocabulary has about 43,700, taken from the English spelling file that comes with Vim, less the abbreviations and slurs that were noticed. Check that file's terms before you publish the site. Changing the everyday list or the generator changes what links open, and taking a word out of the vocabulary loses any saved lake that spells it, with those made after it. A test fails in each case.
 
 The page uses Stet's look, icons, dialogs and shortcuts. It leaves these parts:
 
