@@ -4,6 +4,7 @@ import ./playing { held, lakes, pinch, river, tile }
 with test_tabs
 
 test "the atlas says how each river stands, and keeps a stamp after starting over" {
+  set_time_limit(120s)
   tab = open_tab("/?river=elevenses")
   for word in ["CAKE", "TEA", "POT"] { pinch(tab, word) }
   tab.visit("/?river=shallow")

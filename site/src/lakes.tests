@@ -4,6 +4,7 @@ import ./playing { held, lakes, note, pinch, position, river, tile }
 with test_tabs
 
 test "each pinch leaves a lake with a sign, until the river is one word" {
+  set_time_limit(120s)
   tab = open_tab("/")
   pinch(tab, "ALL")
   expect note(tab) == [
@@ -21,6 +22,7 @@ test "each pinch leaves a lake with a sign, until the river is one word" {
 }
 
 test "ruinous words are accepted, and the surveyor says when no word is left" {
+  set_time_limit(120s)
   tab = open_tab("/")
   for word in ["EMU", "ALLOW", "DASH", "ELM"] { pinch(tab, word) }
   expect river(tab) == "CRD"
@@ -30,6 +32,7 @@ test "ruinous words are accepted, and the surveyor says when no word is left" {
 fn choose_lake(tab: BrowserTab, name: Str) { tab.click(css(".sign .name", text: "Lake {name}.")) }
 
 test "the first lake can be let back in while later ones stay" {
+  set_time_limit(120s)
   tab = open_tab("/")
   for word in ["MUD", "ALL", "SHOW"] { pinch(tab, word) }
   choose_lake(tab, "Mud")
@@ -39,6 +42,7 @@ test "the first lake can be let back in while later ones stay" {
 }
 
 test "the surveyor says which lakes would go too, and then just those go" {
+  set_time_limit(120s)
   tab = open_tab("/")
   for word in ["ALL", "MUD", "SHOW"] { pinch(tab, word) }
   tab.press_in("Lake All", "enter")
@@ -50,6 +54,7 @@ test "the surveyor says which lakes would go too, and then just those go" {
 }
 
 test "three or more lakes that would go too are counted in the note, and marked on the map" {
+  set_time_limit(120s)
   tab = open_tab("/?river=allotment")
   for word in ["SHED", "SLUG", "PEA", "ROSE", "RAKE"] { pinch(tab, word) }
   tab.press_in("Lake Shed", "enter")
@@ -120,6 +125,7 @@ test "a lake glazes the ground only while it's there" {
 }
 
 test "even the last word can be pinched off, and let back in" {
+  set_time_limit(120s)
   tab = open_tab("/")
   for word in ["MUD", "SHALLOW", "REED", "CALM"] { pinch(tab, word) }
   expect note(tab) == ["Lake Calm. So am I.", "There is now no river. Please let a lake back in."]

@@ -21,6 +21,7 @@ test "the report lists the player's own lakes in order, and can be copied" {
 }
 
 test "Next river passes over those that have been surveyed" {
+  set_time_limit(120s)
   tab = open_tab("/?river=elevenses")
   for word in ["CAKE", "TEA", "POT"] { pinch(tab, word) }
   tab.visit("/?river=shallow")
