@@ -60,3 +60,9 @@ test "the sound stays off once it's turned off" {
   tab.reload()
   expect tab.attribute("Sound", "aria-pressed") == "false"
 }
+
+test "the address of a river that was picked up from the last visit takes a friend there" {
+  mine = open_tab("/?river=brook-7")
+  mine.visit("/")
+  expect river(open_tab(mine.address(), browser: "friend")) == "SPILOWARMVALLENSL"
+}
