@@ -66,3 +66,16 @@ test "the address of a river that was picked up from the last visit takes a frie
   mine.visit("/")
   expect river(open_tab(mine.address(), browser: "friend")) == "SPILOWARMVALLENSL"
 }
+
+test "however a river was reached, its address keeps to it, here and in any other browser" {
+  set_time_limit(120s)
+  tab = open_blank_tab()
+  if each(false, true) { tab.visit("/?river=brook-7") }
+  tab.visit(each("/", "/?river=styx", "/?from=friend", "/?river=muck"))
+  letters = river(tab)
+  expect river(open_tab(tab.address(), browser: "friend")) == letters
+
+  _ = open_tab("/?river=drizzle")
+  tab.reload()
+  expect river(tab) == letters
+}
