@@ -49,6 +49,9 @@ task follow_address {
   catch_up()
   id = @river.id
   @saved.change(it => it.last_river = copy id)
+
+  // Otherwise a reload, or a friend who's sent the address, could get another river.
+  if router.query("river") != id { router.replace(router.with_current_query("?river={id}")) }
 }
 
 // Picks up the river as it was last saved, which may have been by another tab.
