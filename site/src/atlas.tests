@@ -40,3 +40,13 @@ test "the day's river goes by the player's own date" {
   tab.click(css(".fresh a"))
   expect tab.texts(css("header strong")) == ["River of {date} 2027"]
 }
+
+test "a game on an uncharted river can be found again after opening another" {
+  set_time_limit(120s)
+  tab = open_tab("/?river=brook-7")
+  pinch(tab, "WARM")
+  tab.visit("/?river=muck")
+  tab.click("Atlas")
+  tab.click(css("a", showing: "Brook No. 7"))
+  expect lakes(tab) == ["WARM"]
+}
