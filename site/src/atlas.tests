@@ -1,5 +1,11 @@
+import json
+import random
 import test_tabs { css, open_blank_tab, open_tab }
 import ./playing { held, lakes, pinch, river, tile }
+import ./rivers/atlas
+import ./rules/progress { Progress }
+import ./rules/valley { Valley }
+import ./rules/wandering { generated_river, wander }
 
 with test_tabs
 
@@ -49,4 +55,23 @@ test "a game on an uncharted river can be found again after opening another" {
   tab.click("Atlas")
   tab.click(css("a", showing: "Brook No. 7"))
   expect lakes(tab) == ["WARM"]
+}
+
+test "the atlas has one link to every saved game, of whatever kind and however many there are" {
+  set_time_limit(120s)
+  var rng = random.new(1), progress = Progress {}
+  today = atlas.find("2027-03-01") else panic("it's a date")
+  played = [today, atlas.rivers[4]] + List.filled_by(each(1, 9), _ => generated_river(edit rng))
+  for i, one in played {
+    var valley = Valley(one.chart.letters)
+    wander(edit valley, edit rng)
+    progress.record(one.id, if i % 3 == 0 { one.chart.played_out() } else { valley })
+  }
+
+  tab = open_blank_tab()
+  tab.store(:local, "lake-all-progress", json.encode(progress))
+  tab.visit("/")
+  tab.click("Atlas")
+  while tab.is_visible("Show earlier ones") { tab.click("Show earlier ones") }
+  for one in played { expect tab.count(css("a[href$='?river={one.id}']")) == 1 }
 }
