@@ -45,6 +45,11 @@ pub fn Progress.record(edit self, id: Str, valley: Valley) {
 
 pub fn Progress.was_finished(self, id: Str) -> Bool { @surveys.get(id)?.was_finished else false }
 
+// The ids of the rivers that have a lake or a stamp, starting with the last to be begun.
+pub fn Progress.played_ids(self) -> List<Text> {
+  @surveys.filter((_, survey) => survey.was_finished or survey.cuts.size > 0).keys().reversed()
+}
+
 // The valley as it was left, up to any cut that no longer makes a word.
 pub fn Progress.restore(self, id: Str, letters: [u8]) -> Valley {
   claim spell(result.tiles) == letters

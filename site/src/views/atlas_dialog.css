@@ -1,5 +1,5 @@
 .fresh { display: grid; grid-template-columns: minmax(0, 17rem) 1fr; gap: 1.5rem; align-items: center }
-.named { display: grid; grid-template-columns: repeat(auto-fill, minmax(12rem, 1fr)); gap: 0.9rem }
+.named, .others { display: grid; grid-template-columns: repeat(auto-fill, minmax(12rem, 1fr)); gap: 0.9rem }
 .uncharted { display: grid; gap: 0.5rem }
 h3, p { margin: 0 }
 small { margin-left: 0.5rem; font: 0.85rem var(--font-sans) }
@@ -23,5 +23,5 @@ strong { padding: 0.5rem 0.65rem 0; font: 700 0.9rem var(--font-heading) }
 
 @media (max-width: 600px) {
   .fresh { grid-template-columns: 1fr; gap: 1rem }
-  .named { grid-template-columns: 1fr 1fr; gap: 0.6rem }
+  .named, .others { grid-template-columns: 1fr 1fr; gap: 0.6rem }
 }

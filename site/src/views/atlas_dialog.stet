@@ -37,7 +37,30 @@ pub view AtlasDialog(on.close) {
     <div class="named">
       for river in atlas.rivers { <Card river={river} on.open={on.close()}/> }
     </div>
+    <OtherRivers daily={@daily} on.open={on.close()}/>
   </Panel>
+}
+
+// Each card's river has to be made and laid out again, and a daily player has hundreds.
+const cards_at_a_time = 8
+
+// The player's games on uncharted rivers and on other days' rivers, which nothing else leads to.
+view OtherRivers(daily: River, on.open) {
+  var shown = cards_at_a_time
+  live ids = game.progress
+    .played_ids()
+    .filter(id => id != daily.id and not atlas.rivers.any(named => named.id == id))
+  live rivers = @ids[..min(@shown, @ids.size)].filter_map(id => atlas.find(id))
+
+  if @ids.size > 0 {
+    <h3>"Your other rivers"</h3>
+    <div class="others">
+      for river in @rivers { <Card river={river} on.open={on.open()}/> }
+    </div>
+    if @shown < @ids.size {
+      <button on.click={@shown += cards_at_a_time}>"Show earlier ones"</button>
+    }
+  }
 }
 
 view Card(river: River, on.open) {
