@@ -149,3 +149,15 @@ test "just after a pinch or an Undo, a drag takes the tiles that it crosses" {
   tab.pointer_up()
   expect river(tab) == left
 }
+
+test "just after a pinch, a drag keeps its word when the pointer trembles on the last tile" {
+  tab = open_tab("/")
+  for index in [3, 5] { tab.press_in(tile(index), "enter") }
+  wait(100ms)
+  point_at(tab, 8)
+  tab.pointer_down()
+  (x, y) = position(tab, 10)
+  for tremble in [0.0, 2.0] { tab.point_at(css("#map"), x + tremble, y) }
+  tab.pointer_up()
+  expect river(tab) == "CREEDASHOWLM"
+}
