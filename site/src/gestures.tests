@@ -161,3 +161,38 @@ test "just after a pinch, a drag keeps its word when the pointer trembles on the
   tab.pointer_up()
   expect river(tab) == "CREEDASHOWLM"
 }
+
+test "at any moment after a move, a drag reaches just the tile that's drawn under the pointer" {
+  set_time_limit(240s)
+  tab = open_tab("/")
+  tab.set_frame_rate(10)
+  for index in [3, 5] { tab.press_in(tile(index), "enter") }
+  if each(false, true) {
+    wait(2s)
+    tab.press("ctrl+z")
+  }
+
+  wait(each(200ms, 800ms, 2s))
+  from = river(tab).find_bytes("SHALLOW") else panic("it hasn't been touched")
+  point_at(tab, from)
+  tab.pointer_down()
+  for letters in ["SHAL", "SHALL", "SHALLO", "SHALLOW", "SHALL", "SHA"] {
+    point_at(tab, from + letters.size - 1)
+    expect held(tab) == letters
+    wait(200ms)
+  }
+}
+
+test "a word that gives under a drag doesn't slip out from under the pointer" {
+  set_time_limit(120s)
+  tab = open_tab("/")
+  (x, y) = position(tab, 15)
+  (beside_x, beside_y) = position(tab, each(14, 16))
+  point_at(tab, 9)
+  tab.pointer_down()
+  for way in [0.47, 0.48] {
+    tab.point_at(css("#map"), x + way * (beside_x - x), y + way * (beside_y - y))
+    wait(500ms)
+    expect held(tab) == "SHALLOW" and position(tab, 15) != (x, y)
+  }
+}
