@@ -30,14 +30,23 @@ pub live shown = if @frame is some(frame) and frame.plain == @plain {
   @at_rest
 }
 
+// The scene at rest, once the water has got there.
+var settled: Scene? = none
+
+// Where the pointer finds tiles. A word gives when it's squeezed, and mustn't slip out from under
+// the pointer by doing so. But while the river is on its way, its tiles are where they're drawn.
+pub live aimed_at = @settled else @shown
+
 task flow_toward_goal {
   restart on @goal
 
+  if @settled != @at_rest { @settled = none }
   if @shown != @goal and not Window.matches_media("(prefers-reduced-motion: reduce)") {
     for leg in legs_between(@shown, @goal) { await travel(leg) }
   }
 
   @frame = Frame { plain: @plain, scene: @goal }
+  @settled = @at_rest
 }
 
 fn travel(leg: Leg) {

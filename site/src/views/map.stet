@@ -14,10 +14,7 @@ fn tile_near(event: PointerEvent) -> Int? {
   frame = try page.rect("#map")
   pixel = Point { x: event.client_x - frame.x, y: event.client_y - frame.y }
   point = motion.plain.point_at(pixel, Point { x: frame.width, y: frame.height })
-
-  // A word gives when it's squeezed, and mustn't slip out from under the pointer by doing so.
-  scene = if game.is_word_held { motion.at_rest } else { motion.shown }
-  scene.tile_near(point, game.valley.river)
+  motion.aimed_at.tile_near(point, game.valley.river)
 }
 
 // A press that only just misses a tile still counts.
