@@ -196,3 +196,12 @@ test "a word that gives under a drag doesn't slip out from under the pointer" {
     expect held(tab) == "SHALLOW" and position(tab, 15) != (x, y)
   }
 }
+
+test "two fingers take the word between them, even after a stray tap" {
+  tab = open_tab("/")
+  tab.tap(tile(9))
+  touch(tab, 11, 1)
+  touch(tab, 13, 2)
+  for finger in [1, 2] { tab.finger_up(finger: finger) }
+  expect river(tab) == without_all
+}
