@@ -47,8 +47,7 @@ const cards_at_a_time = 8
 // The player's games on uncharted rivers and on other days' rivers, which nothing else leads to.
 view OtherRivers(daily: River, on.open) {
   var shown = cards_at_a_time
-  live ids = game.progress
-    .played_ids()
+  live ids = game.progress.played_ids()
     .filter(id => id != daily.id and not atlas.rivers.any(named => named.id == id))
   live rivers = @ids[..min(@shown, @ids.size)].filter_map(id => atlas.find(id))
 
