@@ -87,3 +87,25 @@ pub fn Board.let_in(edit self, place: Int) {
   @grip = :open
   @valley.let_in(place)
 }
+
+pub type Gesture = drag | two_taps | two_fingers | keys
+
+// Each gesture takes just the tiles from one of its ends to the other. An earlier tap is the first
+// end of whatever one pointer or key does next, but two fingers bring both of their own.
+pub fn take_ends(edit board: Board, gesture: Gesture, one: Int, other: Int) -> Span? {
+  require board.has_tile(one), board.has_tile(other), one != other
+  require board.grip is :open or (gesture == :two_fingers and board.grip is :waiting(_))
+  claim result is some(span) and span.from == min(one, other) and span.to == max(one, other) + 1
+
+  if gesture == :keys { return board.choose(one) else board.choose(other) }
+
+  board.press(one, 1)
+  if gesture == :drag {
+    board.move(other, 1)
+    return board.release(1)
+  }
+
+  if gesture == :two_taps and board.release(1) is some(early) { return early }
+  board.press(other, 2)
+  board.release(2)
+}

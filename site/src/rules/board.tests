@@ -1,24 +1,5 @@
 const letters: Str = "cashallowlm"
 
-type Gesture = drag | two_taps | two_fingers | keys
-
-fn take_ends(edit board: Board, gesture: Gesture, one: Int, other: Int) -> Span? {
-  if gesture == :keys {
-    expect board.choose(one) is none
-    return board.choose(other)
-  }
-
-  board.press(one, 1)
-  if gesture == :drag {
-    board.move(other, 1)
-    return board.release(1)
-  }
-
-  if gesture == :two_taps { expect board.release(1) is none }
-  board.press(other, 2)
-  board.release(2)
-}
-
 test "each gesture can take any stretch of the river, from either end" {
   gesture = each(Gesture.all)
   for last in 0..letters.size {
