@@ -14,6 +14,7 @@ pub type Board { pub readonly valley: Valley, pub readonly grip: Grip }
   claim if @grip.hold() is some(hold) {
     0 <= hold.anchor < @valley.river.size and 0 <= hold.reach < @valley.river.size
   }
+  claim if @grip is :dragging(_, press, _) { 0 <= press.tile < @valley.river.size }
 
 pub fn Board.new(take valley: Valley) -> Board { Board { valley, grip: :open } }
 

@@ -9,10 +9,13 @@ pub fn Hold.span(self) -> Span {
   Span { from: min(@anchor, @reach), to: max(@anchor, @reach) + 1 }
 }
 
+// A pointer that's down, and the tile where it landed.
+pub data Press { pointer: Int, tile: Int }
+
 pub type Grip =
   | open
   // A pointer is down. `is_first_tap` holds until it leaves the tile where the grip began.
-  | dragging(hold: Hold, pointer: Int, is_first_tap: Bool)
+  | dragging(hold: Hold, press: Press, is_first_tap: Bool)
   // One end has been tapped, and the other is still to be chosen.
   | waiting(hold: Hold)
   // There's a finger on each end. They slide together, so they no longer choose tiles.
@@ -26,11 +29,13 @@ pub fn Grip.hold(self) -> Hold? {
 }
 
 pub fn Grip.press(edit self, tile: Int, pointer: Int) {
+  press = Press { pointer, tile }
   self = match self {
-    :waiting(hold) => :dragging(Hold { ..hold, reach: tile }, pointer, false)
-    :dragging(hold, first, _) if first != pointer => :squeezing(Hold { ..hold, reach: tile })
+    :waiting(hold) => :dragging(Hold { ..hold, reach: tile }, press, false)
+    :dragging(_, first, _) if first.pointer != pointer =>
+      :squeezing(Hold { anchor: first.tile, reach: tile })
     :squeezing(hold) => :squeezing(hold)
-    :open | :dragging(_, _, _) => :dragging(Hold { anchor: tile, reach: tile }, pointer, true)
+    :open | :dragging(_, _, _) => :dragging(Hold { anchor: tile, reach: tile }, press, true)
   }
 }
 
@@ -39,9 +44,9 @@ pub fn Grip.move(edit self, tile: Int?, pointer: Int) {
   // Moving never takes hold, lets go or shifts the first end.
   claim @hold()?.anchor == (old self).hold()?.anchor
 
-  if self is :dragging(hold, dragger, is_first_tap) and dragger == pointer {
+  if self is :dragging(hold, press, is_first_tap) and press.pointer == pointer {
     moved = Hold { ..hold, reach: tile else hold.anchor }
-    self = :dragging(moved, pointer, is_first_tap and tile == hold.anchor)
+    self = :dragging(moved, press, is_first_tap and tile == hold.anchor)
   } else {
     @point_at(tile)
   }
@@ -60,8 +65,8 @@ pub fn Grip.release(edit self, pointer: Int) -> Span? {
   claim if result is some(span) { span == (old self).hold()?.span() and self is :open }
 
   match copy self {
-    :dragging(hold, dragger, true) if dragger == pointer => self = :waiting(hold)
-    :dragging(hold, dragger, false) if dragger == pointer => return @complete(hold)
+    :dragging(hold, press, true) if press.pointer == pointer => self = :waiting(hold)
+    :dragging(hold, press, false) if press.pointer == pointer => return @complete(hold)
     :squeezing(hold) => return @complete(hold)
     else => {}
   }
