@@ -13,7 +13,9 @@ var listener = shortcuts.Listener()
 
 fn handle_key(event: KeyEvent) {
   if event.key == "Escape" { game.let_go() }
-  match @listener.press(event, commands) else return {
+  shortcut = @listener.press(event, commands) else return
+  if event.repeat { return }
+  match shortcut {
     :hint => game.ask_for_hint()
     :undo => game.undo()
   }
