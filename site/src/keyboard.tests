@@ -33,3 +33,11 @@ test "a key that makes a move does no more when it's held than when it's pressed
   tab.key_repeat(keys[keys.size - 1])
   expect pressed != before and tab.screen() == pressed
 }
+
+test "after an Undo upstream, Shift+Tab still leaves the river" {
+  tab = open_tab("/")
+  for index in [3, 5] { tab.press_in(tile(index), "enter") }
+  tab.press("ctrl+z")
+  tab.press("shift+tab")
+  expect tab.is_focused("How to play")
+}
