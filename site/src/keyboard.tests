@@ -1,4 +1,4 @@
-import test_tabs { open_tab }
+import test_tabs { BrowserTab, css, open_tab }
 import ./playing { lakes, pinch, tile }
 
 with test_tabs
@@ -40,4 +40,24 @@ test "after an Undo upstream, Shift+Tab still leaves the river" {
   tab.press("ctrl+z")
   tab.press("shift+tab")
   expect tab.is_focused("How to play")
+}
+
+test "the focused tile stays the river's one tab stop, as lakes come and go on either side of it" {
+  set_time_limit(120s)
+  (tab, other) = (open_tab("/"), open_tab("/"))
+  tab.focus(tile(each(0, 8, 17)))
+  for index in [11, 13, 3, 5] {
+    other.press_in(tile(index), "enter")
+    expect_one_tab_stop(tab)
+  }
+
+  for _ in 0..2 {
+    tab.press("ctrl+z")
+    expect_one_tab_stop(tab)
+  }
+}
+
+fn expect_one_tab_stop(tab: BrowserTab) {
+  stop = css(".river-tiles [tabindex='0']")
+  expect tab.count(stop) == 1 and tab.is_focused(stop)
 }
