@@ -6,8 +6,10 @@ import ../state/game
 import ../state/motion
 
 // Only one tile is a tab stop, and the arrow keys move along the river from there.
-var last_focused = 0
-live tab_stop = min(@last_focused, game.valley.river.size - 1)
+var focused_place = 0
+
+live tab_stop = game.valley.river.find_where(tile => tile.place >= @focused_place)
+  else (game.valley.river.size - 1)
 
 fn focus_tile(index: Int) {
   tile = game.valley.river.get(index) else return
@@ -52,7 +54,7 @@ pub view RiverTiles() {
         aria-pressed={is_held}
         on.pointerdown={if event.button == 0 { game.press(index, event.id) }}
         on.pointermove={}
-        on.focus={@last_focused = index}
+        on.focus={@focused_place = tile.place}
         on.keydown={handle_key(event, index)}
       >
         <EnamelTile tile={tile} pose={motion.shown.poses[tile.place]}/>
