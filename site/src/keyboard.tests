@@ -24,7 +24,7 @@ test "a key that makes a move does no more when it's held than when it's pressed
     ("Undo", "enter"),
   )
   tab = open_tab("/")
-  for word in ["ALL", "SHOW"] { pinch(tab, word) }
+  for index in [11, 13, 9, 12] { tab.press_in(tile(index), "enter") }
   tab.focus(target)
   before = tab.screen()
   keys = chord.split('+').list()
