@@ -33,6 +33,15 @@ test "the longest notes fit, on a phone either way up and on a tablet" {
   expect_to_fit(tab)
 }
 
+test "a long note fits in a window that's both narrow and short" {
+  set_time_limit(120s)
+  tab = open_tab("/")
+  for word in ["EMU", "ALLOW", "DASH", "ELM"] { pinch(tab, word) }
+  tab.click("Hint")
+  tab.resize(400, 450)
+  expect_to_fit(tab)
+}
+
 test "a long remark stays on its sign" {
   tab = open_tab("/?river=allotment")
   pinch(tab, "PEA")
