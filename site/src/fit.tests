@@ -33,13 +33,17 @@ test "the longest notes fit, on a phone either way up and on a tablet" {
   expect_to_fit(tab)
 }
 
-test "a long note fits in a window that's both narrow and short" {
+test "a long note fits in a window of any shape" {
   set_time_limit(120s)
   tab = open_tab("/")
   for word in ["EMU", "ALLOW", "DASH", "ELM"] { pinch(tab, word) }
   tab.click("Hint")
-  tab.resize(400, 450)
-  expect_to_fit(tab)
+  for width in 320..=800 by 40 {
+    for height in [256, 450, 568] {
+      tab.resize(width, height)
+      expect_to_fit(tab)
+    }
+  }
 }
 
 test "a long remark stays on its sign" {
