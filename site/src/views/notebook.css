@@ -32,7 +32,7 @@ footer {
   .actions button { flex: auto }
 }
 
-@media (max-height: 480px) {
+@media (max-height: 480px) and (min-width: 560px) {
   footer { display: flex; height: 4rem; padding: 0 0.75rem }
   .portrait { display: none }
   .heading { font-size: 0.9rem }
