@@ -7,5 +7,6 @@
   outline: none;
 }
 .lake:hover { --bank: #fff }
-.lake:focus-visible { --bank: var(--ink) }
+/* The sign shows the focus too, since the banks may be marked as chosen. */
+.lake:focus-visible { --bank: var(--ink); --sign-edge: var(--ink) }
 .lake.chosen { --bank: var(--flag) }

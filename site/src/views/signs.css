@@ -1,6 +1,6 @@
 .posts { stroke: #7a6248; stroke-width: 5; stroke-linecap: round }
 .shadow { fill: var(--ink); opacity: 0.3 }
-.plate { fill: #fffdf6 }
+.plate { fill: #fffdf6; stroke: var(--sign-edge, none); stroke-width: 4 }
 .border { fill: none; stroke: var(--glaze); stroke-width: 1.6 }
 
 text { text-anchor: middle }
