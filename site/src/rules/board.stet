@@ -3,7 +3,7 @@
 import ../words/words
 import ./chart { Span }
 import ./grip { Grip }
-import ./valley { Valley, spell }
+import ./valley { Lake, Valley, spell }
 
 spec fn is_within(span: Span, valley: Valley) -> Bool {
   0 <= span.from < span.to <= valley.river.size
@@ -16,7 +16,11 @@ pub type Board { pub readonly valley: Valley, pub readonly grip: Grip }
   }
   claim if @grip is :dragging(_, press, _) { 0 <= press.tile < @valley.river.size }
 
-pub fn Board.new(take valley: Valley) -> Board { Board { valley, grip: :open } }
+pub fn Board.new(take valley: Valley) -> Board {
+  claim result.valley == valley and result.grip is :open
+
+  Board { valley, grip: :open }
+}
 
 pub fn Board.held(self) -> Span? {
   claim (result is none) == (@grip is :open)
@@ -64,13 +68,18 @@ pub fn Board.choose(edit self, tile: Int) -> Span? {
   if @has_tile(tile) { @grip.choose(tile) } else { none }
 }
 
-pub fn Board.let_go(edit self) { @grip = :open }
+pub fn Board.let_go(edit self) {
+  claim @valley == old @valley and @grip is :open
+
+  @grip = :open
+}
 
 pub fn Board.pinch(edit self, span: Span) -> Bool {
   spec was = old @valley
   claim result == (is_within(span, was) and words.is_word(spell(was.river[span.from..span.to])))
   claim if result {
     @valley.river == was.river[..span.from] + was.river[span.to..]
+      and @valley.lakes == was.lakes + [Lake { tiles: was.river[span.from..span.to] }]
   } else {
     @valley == was
   }
