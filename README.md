@@ -13,7 +13,7 @@ It's written in Stet, whose pages are experimental. It has been tried only in Ch
 - **Pinch** a word by dragging from one end to the other, tapping each end, or squeezing the ends with two fingers. By keyboard, follow the river with the arrows and press Enter on each end.
 - **Let a lake back in** by choosing it, or use Undo for the last one.
 - **Hint** flags where a useful word begins, and a second press names it. If the river is ruined, it names a lake to let in.
-- **The Atlas** has twelve named rivers, one for each day, and uncharted ones in three lengths. Progress is kept in the browser. A finished river's report can be copied, with a link to that river.
+- **The Atlas** has twelve named rivers, one for each day, and uncharted ones in three lengths. Progress is kept in the browser, and the Atlas lists every river where you have a lake or a stamp. The address always names the open river, and a finished river's report can be copied with that link.
 
 ## The rules
 
@@ -38,6 +38,10 @@ The brief left these open, and they were settled as follows.
 - A river is finished when it's any word of 3 to 5 letters, and not only the one it was made from.
 - A pinch may take the whole river, even a finished one. That leaves it dry, which isn't a finish.
 - Letting in a lake also lets in any that were later pinched *around* it, so ALL brings back SHOW. The surveyor says so first. Other lakes stay lakes, though later ones may move or change glaze.
+- Undo always lets in the newest lake. It doesn't bring back lakes that were let in.
+- After a tap on one tile, the next tap or drag chooses the word's other end.
+- An address that names no river opens the one from the last visit.
+- If the saved text can't be read, every river starts afresh. The text is kept under the key `lake-all-progress.unread`.
 
 ## What's proved
 
@@ -47,20 +51,20 @@ The brief left these open, and they were settled as follows.
 - **Rule 4** (the same file). Letting in a lake always returns it to the river, along with just those lakes that have tiles on both sides of its first. No earlier lake goes.
 - **Rule 5** (the same file). Lakes nest: between a lake's ends there's no tile of the river, and none of a later lake. So the newest lake comes back alone, and that puts everything as it was before its pinch. That the Undo button picks the newest is only tested.
 - **Rule 6** ([notes.stet](site/src/surveyor/notes.stet)). The warning is made from exactly the other lakes that are missing once the chosen one is let in, and is left out only if there are none. Writing out their names, and marking them on the map, are only tested.
-- **Rule 7** ([progress.stet](site/src/rules/progress.stet)). Any game on any letters is restored exactly from its record, and the records read back the same from JSON. Recording one river leaves the others alone, and a stamp is earned only by finishing and is kept. A damaged record still gives a lawful game on the right letters. When the page saves and loads, and the browser's storage, are only tested.
-- **Rule 8** ([board.stet](site/src/rules/board.stet), [grip.stet](site/src/rules/grip.stet)). It holds after any presses, moves and keys, in any order. If lifting a pointer makes a pinch, that's of just what was held, and a pinch or a lake let in opens the grip. That each gesture does make a pinch, and which tile is under the pointer, are only tested.
+- **Rule 7** ([progress.stet](site/src/rules/progress.stet)). Any game on any letters is restored exactly from its record, and the records read back the same from JSON. Recording one river leaves the others alone, and a stamp is earned only by finishing and is kept. A record with damaged pinches still gives a lawful game on the right letters. When the page saves and loads, and the browser's storage, are only tested.
+- **Rule 8** ([board.stet](site/src/rules/board.stet), [grip.stet](site/src/rules/grip.stet)). It holds after any presses, moves and keys, in any order. If lifting a pointer makes a pinch, that's of just what was held, and a pinch or a lake let in opens the grip. With nothing held, each of the four gestures takes just the tiles between its ends, and two fingers do so even after a tap. Passing the browser's events on, and which tile is under the pointer, are only tested.
 
 In those claims, a word is whatever the lookup finds. It's proved to find only words in the list that it's given, and a test tries every word in both lists. Which words count as everyday is a matter of taste. No claim says that the page can't panic or hang, or what it draws.
 
 ## What's only tested
 
-- **Rule 9** ([links.tests](site/src/rivers/links.tests)). The letters of the named rivers and 11 generated ones are written out. Fingerprints pin every day of 2027, 300 uncharted rivers and the word lists. The page itself opens a save that's written out in a test.
+- **Rule 9** ([links.tests](site/src/rivers/links.tests)). The letters of the named rivers and 11 generated ones are written out. Fingerprints pin every day of 2027, 300 uncharted rivers and the word lists. The page itself opens a save that's written out in a test, and its address is tried in another browser.
 - **Rule 10** ([every_order.tests](site/src/rules/every_order.tests)). With the real lists, the advice is compared with trying every order, on all 14,000 or so rivers that the first nine named ones can be pinched into, and in random play on all twelve and 100 generated ones. It's also followed to a finish from random positions. The solver alone is compared on all short rivers of a two-letter alphabet.
 - **Rule 11** ([sites.tests](site/src/land/sites.tests)). The river fits the plain in every shape that it can have. Once they've settled, lakes and signs keep clear of it and of each other on samples of named and generated rivers, after pinches and after lakes are let in, and with as many as 14 lakes. A lake that found no room would overlap something.
 - That each named river has a tempting word that ruins it, as do at least 95 of 100 generated ones.
-- That two tabs agree.
+- That two tabs agree, and that the Atlas leads to every saved game.
 - That the game is on the river that's named, and that no note offers a lake or flags a tile that isn't there. These are checked after every event of every page test ([game.stet](site/src/state/game.stet)).
-- The gestures, the surveyor's other notes, the report, and what the page draws. No test listens to the sounds.
+- The pointer and the keyboard, the surveyor's other notes, the report, and what the page draws. No test listens to the sounds or sees the colors.
 
 ## The code
 
