@@ -205,3 +205,13 @@ test "two fingers take the word between them, even after a stray tap" {
   for finger in [1, 2] { tab.finger_up(finger: finger) }
   expect river(tab) == without_all
 }
+
+test "a slur is refused like any other letters, and a word inside it is accepted" {
+  set_time_limit(120s)
+  tab = open_tab("/?river=2027-04-26")
+  for letters in ["LOT", "CHINK"] { pinch(tab, letters) }
+  expect river(tab) == "CHINKHHATSHIFTEAROWLCKORK"
+  expect note(tab)[1] == "It isn't in my vocabulary. Words read downstream."
+  pinch(tab, "INK")
+  expect river(tab) == "CHHHATSHIFTEAROWLCKORK"
+}

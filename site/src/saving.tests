@@ -1,5 +1,5 @@
-import test_tabs { open_blank_tab, open_tab }
-import ./playing { held, lakes, pinch, river, tile }
+import test_tabs { css, open_blank_tab, open_tab }
+import ./playing { held, lakes, note, pinch, river, tile }
 
 with test_tabs
 
@@ -78,4 +78,24 @@ test "however a river was reached, its address keeps to it, here and in any othe
   _ = open_tab("/?river=drizzle")
   tab.reload()
   expect river(tab) == letters
+}
+
+// The second of the three cuts spells the slur, and the third, OWL, could still be made.
+test "a saved game with a slur for a lake opens as it was before that pinch, with its stamp" {
+  tab = open_blank_tab()
+  tab.store(
+    :local,
+    "lake-all-progress",
+    """
+      \{"last_river": "2027-04-26", "surveys": \{"2027-04-26": \{
+        "cuts": [\{"first": 1, "last": 3}, \{"first": 0, "last": 7}, \{"first": 20, "last": 22}],
+        "was_finished": true
+      }}}
+      """,
+  )
+  tab.visit("/")
+  expect river(tab) == "CHINKHHATSHIFTEAROWLCKORK" and lakes(tab) == ["LOT"]
+  expect note(tab) == ["Drain the river down to one short word.", "25 letters left in the river."]
+  tab.click("Atlas")
+  expect tab.texts(css("a[href$='?river=2027-04-26'] .stamp")) == ["Surveyed"]
 }
