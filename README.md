@@ -26,7 +26,7 @@ Players also rely on these, which the brief doesn't mention.
 
 5. Undo takes back one pinch and no more.
 6. The surveyor warns of just the lakes that would go too.
-7. A saved game comes back exactly.
+7. A saved game comes back exactly, if its lakes are all still words.
 8. What's held always lies within the river.
 9. A link always opens the same letters.
 10. Hints are true, and following them finishes the river.
@@ -35,6 +35,9 @@ Players also rely on these, which the brief doesn't mention.
 The brief left these open, and they were settled as follows.
 
 - The vocabulary's words have 3 to 8 letters, and read downstream.
+- It leaves out words that would be read on a sign as a slur on a people, a sexuality or a disability. They were screened by hand, which may have missed some. A word whose usual meaning is innocent stays, such as PANSY, as does one that only contains or resembles a slur, such as SPICE.
+- Letters that a player's pinches happen to join up in the river aren't screened.
+- A saved game with a lake that's no longer a word opens as it was just before that pinch, and keeps its stamp.
 - A river is finished when it's any word of 3 to 5 letters, and not only the one it was made from.
 - A pinch may take the whole river, even a finished one. That leaves it dry, which isn't a finish.
 - Letting in a lake also lets in any that were later pinched *around* it, so ALL brings back SHOW. The surveyor says so first. Other lakes stay lakes, though later ones may move or change glaze.
@@ -62,6 +65,7 @@ In those claims, a word is whatever the lookup finds. It's proved to find only w
 - **Rule 10** ([every_order.tests](site/src/rules/every_order.tests)). With the real lists, the advice is compared with trying every order, on all 14,000 or so rivers that the first nine named ones can be pinched into, and in random play on all twelve and 100 generated ones. It's also followed to a finish from random positions. The solver alone is compared on all short rivers of a two-letter alphabet.
 - **Rule 11** ([sites.tests](site/src/land/sites.tests)). The river fits the plain in every shape that it can have. Once they've settled, lakes and signs keep clear of it and of each other on samples of named and generated rivers, after pinches and after lakes are let in, and with as many as 14 lakes. A lake that found no room would overlap something.
 - That each named river has a tempting word that ruins it, as do at least 95 of 100 generated ones.
+- That none of a list of slurs is a word, and nor are their plurals ([words.tests](site/src/words/words.tests)). That a saved game stops just before such a lake.
 - That two tabs agree, and that the Atlas leads to every saved game.
 - That the game is on the river that's named, and that no note offers a lake or flags a tile that isn't there. These are checked after every event of every page test ([game.stet](site/src/state/game.stet)).
 - The pointer and the keyboard, the surveyor's other notes, the report, and what the page draws. No test listens to the sounds or sees the colors.

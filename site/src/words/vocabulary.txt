@@ -5236,8 +5236,6 @@ bushiest
 bushing
 bushings
 bushland
-bushman
-bushmen
 bushy
 busied
 busier
@@ -6615,10 +6613,8 @@ chin
 china
 chine
 chines
-chink
 chinked
 chinking
-chinks
 chinless
 chinned
 chinning
@@ -7598,7 +7594,6 @@ colophon
 color
 colorant
 colored
-coloreds
 colorful
 coloring
 colorist
@@ -8641,8 +8636,6 @@ crest
 crested
 cresting
 crests
-cretin
-cretins
 cretonne
 crevasse
 crevice
@@ -8693,10 +8686,7 @@ crinkled
 crinkles
 crinkly
 cripes
-cripple
-crippled
 crippler
-cripples
 crises
 crisis
 crisp
@@ -13286,9 +13276,7 @@ faffing
 faffs
 fagged
 fagging
-fagot
 fagoting
-fagots
 faience
 fail
 failed
@@ -16060,9 +16048,6 @@ gimmes
 gimmick
 gimmicks
 gimmicky
-gimped
-gimping
-gimpy
 gin
 ginger
 gingered
@@ -16078,8 +16063,6 @@ ginning
 gins
 ginseng
 ginsengs
-gipsies
-gipsy
 giraffe
 giraffes
 gird
@@ -16438,9 +16421,7 @@ golfer
 golfers
 golfing
 golfs
-gollies
 golly
-gollywog
 gonad
 gonadal
 gonads
@@ -16740,8 +16721,6 @@ grazes
 grazing
 grease
 greased
-greaser
-greasers
 greases
 greasier
 greasily
@@ -16843,8 +16822,6 @@ grinder
 grinders
 grinding
 grinds
-gringo
-gringos
 grinned
 grinner
 grinning
@@ -17234,12 +17211,8 @@ gymnasts
 gyms
 gymslip
 gymslips
-gypsies
-gypster
-gypsters
 gypsum
 gypsums
-gypsy
 gyrate
 gyrated
 gyrates
@@ -17358,8 +17331,6 @@ halfback
 halftime
 halftone
 halfway
-halfwit
-halfwits
 halibut
 halibuts
 halide
@@ -17552,8 +17523,6 @@ hardy
 hare
 harebell
 hared
-harelip
-harelips
 harem
 harems
 hares
@@ -19121,7 +19090,6 @@ imagoes
 imagos
 imam
 imams
-imbecile
 imbibe
 imbibed
 imbiber
@@ -20865,8 +20833,6 @@ kowtowed
 kowtows
 kraal
 kraals
-kraut
-krauts
 krill
 krona
 krone
@@ -21545,8 +21511,6 @@ leopard
 leopards
 leotard
 leotards
-leper
-lepers
 leprosy
 leprous
 lepta
@@ -21783,8 +21747,6 @@ limed
 limekiln
 limerick
 limes
-limey
-limeys
 limier
 limiest
 liming
@@ -22222,10 +22184,8 @@ looms
 loon
 loonie
 loonier
-loonies
 looniest
 loons
-loony
 loop
 looped
 looper
@@ -22468,8 +22428,6 @@ lunacies
 lunacy
 lunar
 lunate
-lunatic
-lunatics
 lunation
 lunch
 lunchbox
@@ -22789,11 +22747,9 @@ mamma
 mammal
 mammals
 mammary
-mammies
 mammon
 mammoth
 mammoths
-mammy
 man
 manacle
 manacled
@@ -23592,8 +23548,6 @@ middy
 midfield
 midge
 midges
-midget
-midgets
 midi
 midis
 midland
@@ -24172,8 +24126,6 @@ moneys
 monger
 mongered
 mongers
-mongol
-mongols
 mongoose
 mongrel
 mongrels
@@ -24315,9 +24267,6 @@ morning
 mornings
 morns
 morocco
-moron
-moronic
-morons
 morose
 morosely
 morph
@@ -25212,8 +25161,6 @@ nifties
 niftiest
 niftily
 nifty
-niggard
-niggards
 niggle
 niggled
 niggler
@@ -25795,7 +25742,6 @@ octavos
 octet
 octets
 octopus
-octoroon
 ocular
 oculars
 oculist
@@ -26183,7 +26129,6 @@ orgy
 oriel
 oriels
 orient
-oriental
 oriented
 orients
 orifice
@@ -26726,7 +26671,6 @@ palazzi
 palazzo
 pale
 paled
-paleface
 palely
 paleness
 paler
@@ -26867,8 +26811,6 @@ papers
 papery
 papilla
 papillae
-papist
-papists
 papoose
 papooses
 pappies
@@ -28582,8 +28524,6 @@ pomander
 pommel
 pommeled
 pommels
-pommies
-pommy
 pomp
 pompano
 pompanos
@@ -28591,13 +28531,9 @@ pompom
 pompoms
 pompous
 pomps
-ponce
-ponced
-ponces
 poncho
 ponchos
 poncing
-poncy
 pond
 ponder
 pondered
@@ -29469,8 +29405,6 @@ psyches
 psychic
 psychics
 psyching
-psycho
-psychos
 psychs
 ptomaine
 pub
@@ -29790,8 +29724,6 @@ puzzling
 pwned
 pwning
 pyaemia
-pygmies
-pygmy
 pyjama
 pyjamas
 pyknic
@@ -29910,13 +29842,11 @@ queened
 queening
 queenly
 queens
-queer
 queered
 queerer
 queerest
 queering
 queerly
-queers
 quell
 quelled
 queller
@@ -30781,8 +30711,6 @@ redials
 redid
 redirect
 redivide
-redneck
-rednecks
 redness
 redo
 redoes
@@ -33217,9 +33145,7 @@ scherzos
 schism
 schisms
 schist
-schizo
 schizoid
-schizos
 schlep
 schleps
 schlock
@@ -34117,7 +34043,6 @@ sheds
 sheen
 sheenier
 sheens
-sheeny
 sheep
 sheepdog
 sheepish
@@ -34727,10 +34652,6 @@ sis
 sisal
 sisals
 sises
-sissier
-sissies
-sissiest
-sissy
 sister
 sisterly
 sisters
@@ -35683,7 +35604,6 @@ sodding
 sodium
 sodomies
 sodomise
-sodomite
 sodomize
 sodomy
 sods
@@ -40411,12 +40331,10 @@ twinged
 twinges
 twinging
 twining
-twink
 twinkle
 twinkled
 twinkles
 twinkly
-twinks
 twinned
 twinning
 twins
@@ -42529,11 +42447,6 @@ wellness
 wells
 welly
 welsh
-welshed
-welsher
-welshers
-welshes
-welshing
 welt
 welted
 welter
