@@ -1,5 +1,5 @@
 import test_tabs { BrowserTab, css, open_tab, wait }
-import ./playing { held, note, pinch, position, river, tile }
+import ./playing { held, lakes, note, pinch, position, river, tile }
 
 with test_tabs
 
@@ -214,4 +214,52 @@ test "a slur is refused like any other letters, and a word inside it is accepted
   expect note(tab)[1] == "It isn't in my vocabulary. Words read downstream."
   pinch(tab, "INK")
   expect river(tab) == "CHHHATSHIFTEAROWLCKORK"
+}
+
+test "a drag takes its own word, though an end was chosen before it" {
+  set_time_limit(240s)
+  (chosen, by_key) = each((9, false), (11, false), (13, false), (9, true))
+  (from, to) = each((11, 13), (13, 11))
+  tab = open_tab("/")
+  if by_key { tab.press_in(tile(chosen), "enter") } else { tab.click(tile(chosen)) }
+  point_at(tab, from)
+  tab.pointer_down()
+  point_at(tab, to)
+  expect held(tab) == "ALL" and note(tab) == ["ALL", "That would be Lake All."]
+  tab.pointer_up()
+  expect river(tab) == without_all and held(tab) == ""
+}
+
+test "a finger's drag takes its own word after a stray tap" {
+  tab = open_tab("/")
+  tab.tap(tile(9))
+  touch(tab, 3, 1)
+  (x, y) = position(tab, 5)
+  tab.finger_move(css("#map"), x, y)
+  tab.finger_up()
+  expect river(tab) == "CREEDASHALLOWLM" and lakes(tab) == ["MUD"] and held(tab) == ""
+}
+
+test "after a tap, a drag that comes back to where it began lets go" {
+  tab = open_tab("/")
+  before = note(tab)
+  tab.click(tile(9))
+  point_at(tab, 13)
+  tab.pointer_down()
+  for index in [14, 13] { point_at(tab, index) }
+  tab.pointer_up()
+  expect river(tab) == whole and held(tab) == "" and note(tab) == before
+}
+
+test "a second tap that trembles and lingers still chooses the other end" {
+  tab = open_tab("/")
+  tab.set_frame_rate(10)
+  tab.click(tile(9))
+  (x, y) = position(tab, 15)
+  point_at(tab, 15)
+  tab.pointer_down()
+  tab.point_at(css("#map"), x + 2.0, y)
+  wait(1s)
+  tab.pointer_up()
+  expect river(tab) == "CREMUDEDALM" and lakes(tab) == ["SHALLOW"]
 }
