@@ -263,3 +263,53 @@ test "a second tap that trembles and lingers still chooses the other end" {
   tab.pointer_up()
   expect river(tab) == "CREMUDEDALM" and lakes(tab) == ["SHALLOW"]
 }
+
+test "a second tap keeps its tile, however far the river moves under it" {
+  set_time_limit(240s)
+  tab = open_tab("/")
+  tab.set_frame_rate(10)
+  for index in [9, 15] { tab.press_in(tile(index), "enter") }
+  if each(false, true) {
+    wait(2s)
+    tab.press("ctrl+z")
+  }
+
+  wait(200ms)
+  tab.press_in(tile(3), "enter")
+  (x, y) = position(tab, 5)
+  by_finger = each(false, true)
+  if by_finger {
+    touch(tab, 5, 1)
+  } else {
+    point_at(tab, 5)
+    tab.pointer_down()
+  }
+
+  for tremble in [2.0, -2.0, 15.0, 0.0] {
+    wait(600ms)
+    if by_finger {
+      tab.finger_move(css("#map"), x + tremble, y)
+    } else {
+      tab.point_at(css("#map"), x + tremble, y)
+    }
+
+    expect held(tab) == "MUD"
+  }
+
+  expect (position(tab, 5).0 - x).abs() + (position(tab, 5).1 - y).abs() > 60.0
+  if by_finger { tab.finger_up() } else { tab.pointer_up() }
+  expect lakes(tab).last() == "MUD"
+}
+
+test "a second tap keeps its tile when it trembles at the very edge" {
+  set_time_limit(120s)
+  tab = open_tab("/")
+  tab.click(tile(9))
+  (x, y) = position(tab, 15)
+  (beside_x, beside_y) = position(tab, each(14, 16))
+  tab.point_at(css("#map"), x + 0.46 * (beside_x - x), y + 0.46 * (beside_y - y))
+  tab.pointer_down()
+  tab.point_at(css("#map"), x + 0.52 * (beside_x - x), y + 0.52 * (beside_y - y))
+  tab.pointer_up()
+  expect lakes(tab) == ["SHALLOW"]
+}

@@ -119,3 +119,35 @@ pub fn take_ends(edit board: Board, gesture: Gesture, one: Int, other: Int) -> S
   board.press(other, 2)
   board.release(2)
 }
+
+// A pointer lands on `start`, moves over each step of its `way`, and is lifted. A step is none if
+// it's far from the river.
+pub fn stroke(edit board: Board, start: Int, way: [Int?]) -> Span? {
+  require board.grip is :open | :waiting(_)
+  require board.has_tile(start), way.all(step => board.has_tile(step else start))
+  spec is_drag = any step in way { step is some(tile) and tile != start }
+
+  // A drag takes just the tiles from where it began to where it ended, whatever was chosen before.
+  claim if is_drag {
+    if way[way.size - 1] is some(end) and end != start {
+      result is some(span) and span.from == min(start, end) and span.to == max(start, end) + 1
+    } else {
+      result is none
+    }
+  }
+
+  claim if is_drag { board.grip is :open }
+
+  // A press that never leaves its tile is the other end of whatever was chosen before.
+  claim if old board.grip is :waiting(hold)
+      and hold.anchor != start
+      and every step in way { step == start } {
+    result is some(span)
+      and span.from == min(hold.anchor, start)
+      and span.to == max(hold.anchor, start) + 1
+  }
+
+  board.press(start, 1)
+  for step in way { board.move(step, 1) }
+  board.release(1)
+}
