@@ -42,7 +42,8 @@ The brief left these open, and they were settled as follows.
 - A pinch may take the whole river, even a finished one. That leaves it dry, which isn't a finish.
 - Letting in a lake also lets in any that were later pinched *around* it, so ALL brings back SHOW. The surveyor says so first. Other lakes stay lakes, though later ones may move or change glaze.
 - Undo always lets in the newest lake. It doesn't bring back lakes that were let in.
-- After a tap on one tile, the next tap or drag chooses the word's other end.
+- Once one end has been chosen, by a tap or a key, a press that's lifted without leaving its tile chooses the other. A press that goes on to another tile is a drag, and the earlier end is forgotten. One that only strays onto the plain lets go if it's lifted there, and still chooses the other end if it comes back.
+- A tremble, or the river moving under a still pointer, never makes a press a drag.
 - An address that names no river opens the one from the last visit.
 - If the saved text can't be read, every river starts afresh. The text is kept under the key `lake-all-progress.unread`.
 
@@ -55,7 +56,7 @@ The brief left these open, and they were settled as follows.
 - **Rule 5** (the same file). Lakes nest: between a lake's ends there's no tile of the river, and none of a later lake. So the newest lake comes back alone, and that puts everything as it was before its pinch. That the Undo button picks the newest is only tested.
 - **Rule 6** ([notes.stet](site/src/surveyor/notes.stet)). The warning is made from exactly the other lakes that are missing once the chosen one is let in, and is left out only if there are none. Writing out their names, and marking them on the map, are only tested.
 - **Rule 7** ([progress.stet](site/src/rules/progress.stet)). Any game on any letters is restored exactly from its record, and the records read back the same from JSON. Recording one river leaves the others alone, and a stamp is earned only by finishing and is kept. A record with damaged pinches still gives a lawful game on the right letters. When the page saves and loads, and the browser's storage, are only tested.
-- **Rule 8** ([board.stet](site/src/rules/board.stet), [grip.stet](site/src/rules/grip.stet)). It holds after any presses, moves and keys, in any order. If lifting a pointer makes a pinch, that's of just what was held, and a pinch or a lake let in opens the grip. With nothing held, each of the four gestures takes just the tiles between its ends, and two fingers do so even after a tap. Passing the browser's events on, and which tile is under the pointer, are only tested.
+- **Rule 8** ([board.stet](site/src/rules/board.stet), [grip.stet](site/src/rules/grip.stet)). It holds after any presses, moves and keys, in any order. If lifting a pointer makes a pinch, that's of just what was held, and a pinch or a lake let in opens the grip. With nothing held, each of the four gestures takes just the tiles between its ends. A drag, by any route, and two fingers do so even after an end has been chosen, while a press that stays on its tile takes the tiles from that end. Passing the browser's events on, which tile is under the pointer, and telling a tremble from a move are only tested.
 
 In those claims, a word is whatever the lookup finds. It's proved to find only words in the list that it's given, and a test tries every word in both lists. Which words count as everyday is a matter of taste. No claim says that the page can't panic or hang, or what it draws.
 

@@ -2,7 +2,7 @@
 // kept together, and any change to the river opens the grip.
 import ../words/words
 import ./chart { Span }
-import ./grip { Grip }
+import ./grip { Grip, Press }
 import ./valley { Lake, Valley, spell }
 
 spec fn is_within(span: Span, valley: Valley) -> Bool {
@@ -101,10 +101,10 @@ pub fn Board.let_in(edit self, place: Int) {
 pub type Gesture = drag | two_taps | two_fingers | keys
 
 // Each gesture takes just the tiles from one of its ends to the other. An earlier tap is the first
-// end of whatever one pointer or key does next, but two fingers bring both of their own.
+// end for the next tap or key, but a drag or two fingers bring both of their own.
 pub fn take_ends(edit board: Board, gesture: Gesture, one: Int, other: Int) -> Span? {
   require board.has_tile(one), board.has_tile(other), one != other
-  require board.grip is :open or (gesture == :two_fingers and board.grip is :waiting(_))
+  require board.grip is :open or (gesture is :drag | :two_fingers and board.grip is :waiting(_))
   claim result is some(span) and span.from == min(one, other) and span.to == max(one, other) + 1
 
   if gesture == :keys { return board.choose(one) else board.choose(other) }
@@ -120,15 +120,19 @@ pub fn take_ends(edit board: Board, gesture: Gesture, one: Int, other: Int) -> S
   board.release(2)
 }
 
+spec fn goes_on(start: Int, way: [Int?]) -> Bool {
+  any step in way { step is some(tile) and tile != start }
+}
+
 // A pointer lands on `start`, moves over each step of its `way`, and is lifted. A step is none if
 // it's far from the river.
 pub fn stroke(edit board: Board, start: Int, way: [Int?]) -> Span? {
   require board.grip is :open | :waiting(_)
   require board.has_tile(start), way.all(step => board.has_tile(step else start))
-  spec is_drag = any step in way { step is some(tile) and tile != start }
+  spec stays = every step in way { step == start }
 
   // A drag takes just the tiles from where it began to where it ended, whatever was chosen before.
-  claim if is_drag {
+  claim if goes_on(start, way) {
     if way[way.size - 1] is some(end) and end != start {
       result is some(span) and span.from == min(start, end) and span.to == max(start, end) + 1
     } else {
@@ -136,18 +140,31 @@ pub fn stroke(edit board: Board, start: Int, way: [Int?]) -> Span? {
     }
   }
 
-  claim if is_drag { board.grip is :open }
+  claim if goes_on(start, way) { board.grip is :open }
 
   // A press that never leaves its tile is the other end of whatever was chosen before.
-  claim if old board.grip is :waiting(hold)
-      and hold.anchor != start
-      and every step in way { step == start } {
+  claim if stays and old board.grip is :waiting(hold) and hold.anchor != start {
     result is some(span)
       and span.from == min(hold.anchor, start)
       and span.to == max(hold.anchor, start) + 1
   }
 
   board.press(start, 1)
-  for step in way { board.move(step, 1) }
+  spec pressed = board.grip
+  for at, step in way {
+    invariant board.valley == old board.valley
+    invariant board.grip is :dragging(hold, press, phase)
+      and pressed is :dragging(first_hold, _, first_phase)
+      and press == Press { pointer: 1, tile: start }
+      and hold.reach == (if at == 0 { start } else { way[at - 1] else hold.anchor })
+      and if goes_on(start, way[..at]) {
+        phase == :drag and hold.anchor == start
+      } else {
+        hold.anchor == first_hold.anchor and (phase == :second_tap) == (first_phase == :second_tap)
+      }
+
+    board.move(step, 1)
+  }
+
   board.release(1)
 }

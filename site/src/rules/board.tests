@@ -43,3 +43,9 @@ test "a third finger doesn't change what two are squeezing" {
   expect board.release(0) == Span { from: 4, to: 7 }
   expect board.release(1) is none and board.release(2) is none
 }
+
+test "a second tap that strays off the river and back, by way of no other tile, is still a tap" {
+  var board = Board(Valley(letters))
+  expect stroke(edit board, 2, []) is none
+  expect stroke(edit board, 6, [none, 6]) == Span { from: 2, to: 7 }
+}

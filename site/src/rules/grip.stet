@@ -12,10 +12,13 @@ pub fn Hold.span(self) -> Span {
 // A pointer that's down, and the tile where it landed.
 pub data Press { pointer: Int, tile: Int }
 
+// A press is a tap until it goes on to another tile, and a drag from then on.
+pub type Phase = first_tap | second_tap | drag
+
 pub type Grip =
   | open
-  // A pointer is down. `is_first_tap` holds until it leaves the tile where the grip began.
-  | dragging(hold: Hold, press: Press, is_first_tap: Bool)
+  // A pointer is down.
+  | dragging(hold: Hold, press: Press, phase: Phase)
   // One end has been tapped, and the other is still to be chosen.
   | waiting(hold: Hold)
   // There's a finger on each end. They slide together, so they no longer choose tiles.
@@ -28,25 +31,43 @@ pub fn Grip.hold(self) -> Hold? {
   }
 }
 
+// The tile of a press that's still down, and hasn't become a drag.
+pub fn Grip.tapped_tile(self) -> Int? {
+  if self is :dragging(_, press, :first_tap | :second_tap) { press.tile } else { none }
+}
+
 pub fn Grip.press(edit self, tile: Int, pointer: Int) {
   press = Press { pointer, tile }
   self = match self {
-    :waiting(hold) => :dragging(Hold { ..hold, reach: tile }, press, false)
+    :waiting(hold) => :dragging(Hold { ..hold, reach: tile }, press, :second_tap)
     :dragging(_, first, _) if first.pointer != pointer =>
       :squeezing(Hold { anchor: first.tile, reach: tile })
     :squeezing(hold) => :squeezing(hold)
-    :open | :dragging(_, _, _) => :dragging(Hold { anchor: tile, reach: tile }, press, true)
+    :open | :dragging(_, _, _) => :dragging(Hold { anchor: tile, reach: tile }, press, :first_tap)
   }
 }
 
 // `tile` is none if the pointer is far from the river, where letting go does nothing.
 pub fn Grip.move(edit self, tile: Int?, pointer: Int) {
-  // Moving never takes hold, lets go or shifts the first end.
-  claim @hold()?.anchor == (old self).hold()?.anchor
+  // Moving never takes hold or lets go. It shifts the first end only when a second tap goes on to
+  // another tile, and then to where that tap landed.
+  claim if old self is :dragging(_, press, :second_tap)
+      and press.pointer == pointer
+      and (tile else press.tile) != press.tile {
+    @hold()?.anchor == press.tile
+  } else {
+    @hold()?.anchor == (old self).hold()?.anchor
+  }
 
-  if self is :dragging(hold, press, is_first_tap) and press.pointer == pointer {
-    moved = Hold { ..hold, reach: tile else hold.anchor }
-    self = :dragging(moved, press, is_first_tap and tile == hold.anchor)
+  if self is :dragging(hold, press, phase) and press.pointer == pointer {
+    next: Phase = match phase {
+      :first_tap if tile == press.tile => :first_tap
+      :second_tap if tile == press.tile or tile is none => :second_tap
+      else => :drag
+    }
+
+    anchor = if phase == :second_tap and next == :drag { press.tile } else { hold.anchor }
+    self = :dragging(Hold { anchor, reach: tile else anchor }, press, next)
   } else {
     @point_at(tile)
   }
@@ -65,8 +86,8 @@ pub fn Grip.release(edit self, pointer: Int) -> Span? {
   claim if result is some(span) { span == (old self).hold()?.span() and self is :open }
 
   match copy self {
-    :dragging(hold, press, true) if press.pointer == pointer => self = :waiting(hold)
-    :dragging(hold, press, false) if press.pointer == pointer => return @complete(hold)
+    :dragging(hold, press, :first_tap) if press.pointer == pointer => self = :waiting(hold)
+    :dragging(hold, press, _) if press.pointer == pointer => return @complete(hold)
     :squeezing(hold) => return @complete(hold)
     else => {}
   }

@@ -1,26 +1,18 @@
 // The whole landscape.
-import page
-import ../land/point { Point }
 import ../rules/valley { text_of }
 import ../state/game
 import ../state/motion
+import ../state/pointer
 import ./ground { Fields, Glazes }
 import ./lakes { Lakes, ReturningWater }
 import ./signs { SurveyorOnSite }
 import ./tiles { Flags, RiverTiles }
 import ./water { Current, Water }
 
-fn tile_near(event: PointerEvent) -> Int? {
-  frame = try page.rect("#map")
-  pixel = Point { x: event.client_x - frame.x, y: event.client_y - frame.y }
-  point = motion.plain.point_at(pixel, Point { x: frame.width, y: frame.height })
-  motion.aimed_at.tile_near(point, game.valley.river)
-}
-
 // A press that only just misses a tile still counts.
 fn press_ground(event: PointerEvent) {
   if event.button != 0 { return }
-  if tile_near(event) is some(tile) { game.press(tile, event.id) } else { game.let_go() }
+  if pointer.tile_near(event) is some(tile) { pointer.press(tile, event) } else { game.let_go() }
 }
 
 pub view Landscape() {
@@ -37,7 +29,7 @@ pub view Landscape() {
       viewBox={view_box}
       role="group"
       aria-label="The river: {text_of(game.valley.river)}"
-      on.pointermove={if game.held is not none { game.move(tile_near(event), event.id) }}
+      on.pointermove={pointer.move(event)}
       on.pointerup={game.release(event.id)}
       on.pointercancel={game.let_go()}
     >

@@ -4,6 +4,7 @@ import ../land/scene { Pose }
 import ../rules/valley { Tile }
 import ../state/game
 import ../state/motion
+import ../state/pointer
 
 // Only one tile is a tab stop, and the arrow keys move along the river from there.
 var focused_place = 0
@@ -52,7 +53,7 @@ pub view RiverTiles() {
         tabindex={if index == @tab_stop { 0 } else { -1 }}
         aria-label="{capital(tile)}, letter {index + 1}"
         aria-pressed={is_held}
-        on.pointerdown={if event.button == 0 { game.press(index, event.id) }}
+        on.pointerdown={if event.button == 0 { pointer.press(index, event) }}
         on.pointermove={}
         on.focus={@focused_place = tile.place}
         on.keydown={handle_key(event, index)}
