@@ -1,4 +1,4 @@
-import test_tabs { css, open_blank_tab, open_tab }
+import test_tabs { BrowserTab, css, open_blank_tab, open_tab }
 import ./playing { held, lakes, note, pinch, river, tile }
 
 with test_tabs
@@ -98,4 +98,34 @@ test "a saved game with a slur for a lake opens as it was before that pinch, wit
   expect note(tab) == ["Drain the river down to one short word.", "25 letters left in the river."]
   tab.click("Atlas")
   expect tab.texts(css("a[href$='?river=2027-04-26'] .stamp")) == ["Surveyed"]
+}
+
+const unread_note: List<Text> = [
+  "My earlier notes could not be read.",
+  "Every river starts afresh. These things happen.",
+]
+
+const spoiled_save = """
+  \{"last_river": "shallow", "surveys": \{
+    "shallow": \{"cuts": [\{"first": 11, "last": 13}], "was_finished": true},
+    "muck": \{"cuts": "x"}
+  }}
+  """
+
+fn open_with_save(text: Str?, address: Str) -> BrowserTab {
+  tab = open_blank_tab()
+  tab.store(:local, "lake-all-progress", text)
+  tab.visit(address)
+  tab
+}
+
+test "the surveyor says that a save couldn't be read, on that visit alone, and it's kept" {
+  set_time_limit(120s)
+  tab = open_with_save(spoiled_save, "/?river=shallow")
+  expect river(tab) == "CREMUDEDASHALLOWLM" and note(tab) == unread_note
+  pinch(tab, "ALL")
+  expect note(tab)[0] == "Lake All. Smaller than expected."
+  tab.reload()
+  expect lakes(tab) == ["ALL"] and note(tab)[0] == "Lake All. Smaller than expected."
+  expect tab.stored(:local, "lake-all-progress.unread") == spoiled_save
 }
