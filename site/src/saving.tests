@@ -129,3 +129,54 @@ test "the surveyor says that a save couldn't be read, on that visit alone, and i
   expect lakes(tab) == ["ALL"] and note(tab)[0] == "Lake All. Smaller than expected."
   expect tab.stored(:local, "lake-all-progress.unread") == spoiled_save
 }
+
+const sound_save =
+  `{"surveys": {"shallow": {"cuts": [{"first": 11, "last": 13}], "was_finished": true}}}`
+
+test "however a save is spoiled, the surveyor says so once, on whichever river opens" {
+  set_time_limit(120s)
+  text: Text = each(
+    "",
+    "null",
+    "[]",
+    sound_save[..40],
+    sound_save.replace("13", "1e99"),
+    sound_save.replace("true", "7"),
+  )
+  tab = open_with_save(text, each("/", "/?river=muck", "/?river=brook-7"))
+  expect note(tab) == unread_note and tab.count(css(".flag")) == 0
+  tab.reload()
+  expect note(tab) != unread_note and tab.stored(:local, "lake-all-progress.unread") == text
+}
+
+test "the surveyor also says so if the save is spoiled during a visit" {
+  set_time_limit(120s)
+  tab = open_with_save(sound_save, each("/?river=shallow", "/?river=muck"))
+  is_heard = each(true, false)
+  tab.store(:local, "lake-all-progress", spoiled_save, is_heard: is_heard)
+
+  // A tab that missed the change finds out when it next saves.
+  if not is_heard { pinch(tab, "MUD") }
+  expect note(tab) == unread_note
+}
+
+test "nothing is said of unread notes on a first visit, or if a record is only cut short" {
+  text: Text? = each(none, `{}`, sound_save, sound_save.replace("13", "99"))
+  expect note(open_with_save(text, "/"))[0] != unread_note[0]
+}
+
+test "the note about an unreadable save gives way as any other does" {
+  tab = open_with_save(spoiled_save, "/")
+  tab.press_in(tile(0), "enter")
+  expect note(tab) == ["C", "Now the other end of the word."]
+  tab.press("escape")
+  expect note(tab) == unread_note
+  if each(true, false) {
+    tab.click("Hint")
+    expect note(tab)[0] == "It can be finished from here."
+  } else {
+    tab.click("Atlas")
+    tab.click(css("a", showing: "The Muck"))
+    expect note(tab)[0] == "Drain the river down to one short word."
+  }
+}
