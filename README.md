@@ -43,9 +43,10 @@ The brief left these open, and they were settled as follows.
 - Letting in a lake also lets in any that were later pinched *around* it, so ALL brings back SHOW. The surveyor says so first. Other lakes stay lakes, though later ones may move or change glaze.
 - Undo always lets in the newest lake. It doesn't bring back lakes that were let in.
 - Once one end has been chosen, by a tap or a key, a press that's lifted without leaving its tile chooses the other. A press that goes on to another tile is a drag, and the earlier end is forgotten. One that only strays onto the plain lets go if it's lifted there, and still chooses the other end if it comes back.
-- A tremble, or the river moving under a still pointer, never makes a press a drag.
+- A tremble, or the river moving under a still pointer, doesn't make a press a drag.
 - An address that names no river opens the one from the last visit.
-- If the saved text can't be read, every river starts afresh. The text is kept under the key `lake-all-progress.unread`.
+- If the saved text can't be read when the page opens, every river starts afresh, and the text is kept under the key `lake-all-progress.unread`. The surveyor says so on that visit, ahead of the first lesson. It isn't said again, unless the browser couldn't save over that text.
+- A browser that's killed may lose its last minute of saves.
 
 ## What's proved
 
@@ -55,7 +56,7 @@ The brief left these open, and they were settled as follows.
 - **Rule 4** (the same file). Letting in a lake always returns it to the river, along with just those lakes that have tiles on both sides of its first. No earlier lake goes.
 - **Rule 5** (the same file). Lakes nest: between a lake's ends there's no tile of the river, and none of a later lake. So the newest lake comes back alone, and that puts everything as it was before its pinch. That the Undo button picks the newest is only tested.
 - **Rule 6** ([notes.stet](site/src/surveyor/notes.stet)). The warning is made from exactly the other lakes that are missing once the chosen one is let in, and is left out only if there are none. Writing out their names, and marking them on the map, are only tested.
-- **Rule 7** ([progress.stet](site/src/rules/progress.stet)). Any game on any letters is restored exactly from its record, and the records read back the same from JSON. Recording one river leaves the others alone, and a stamp is earned only by finishing and is kept. A record with damaged pinches still gives a lawful game on the right letters. When the page saves and loads, and the browser's storage, are only tested.
+- **Rule 7** ([progress.stet](site/src/rules/progress.stet)). Any game that today's vocabulary allows, on any letters, is restored exactly from its record, and the records read back the same from JSON. Recording one river leaves the others alone, and a stamp is earned only by finishing and is kept. A record with damaged pinches still gives a lawful game on the right letters. When the page saves and loads, and the browser's storage, are only tested.
 - **Rule 8** ([board.stet](site/src/rules/board.stet), [grip.stet](site/src/rules/grip.stet)). It holds after any presses, moves and keys, in any order. If lifting a pointer makes a pinch, that's of just what was held, and a pinch or a lake let in opens the grip. With nothing held, each of the four gestures takes just the tiles between its ends. A drag, by any route, and two fingers do so even after an end has been chosen, while a press that stays on its tile takes the tiles from that end. Passing the browser's events on, which tile is under the pointer, and telling a tremble from a move are only tested.
 
 In those claims, a word is whatever the lookup finds. It's proved to find only words in the list that it's given, and a test tries every word in both lists. Which words count as everyday is a matter of taste. No claim says that the page can't panic or hang, or what it draws.
@@ -67,6 +68,7 @@ In those claims, a word is whatever the lookup finds. It's proved to find only w
 - **Rule 11** ([sites.tests](site/src/land/sites.tests)). The river fits the plain in every shape that it can have. Once they've settled, lakes and signs keep clear of it and of each other on samples of named and generated rivers, after pinches and after lakes are let in, and with as many as 14 lakes. A lake that found no room would overlap something.
 - That each named river has a tempting word that ruins it, as do at least 95 of 100 generated ones.
 - That none of a list of slurs is a word, and nor are their plurals ([words.tests](site/src/words/words.tests)). That a saved game stops just before such a lake.
+- That the surveyor says when a save couldn't be read, and not on a first visit or when a record is only cut short ([saving.tests](site/src/saving.tests)).
 - That two tabs agree, and that the Atlas leads to every saved game.
 - That the game is on the river that's named, and that no note offers a lake or flags a tile that isn't there. These are checked after every event of every page test ([game.stet](site/src/state/game.stet)).
 - The pointer and the keyboard, the surveyor's other notes, the report, and what the page draws. No test listens to the sounds or sees the colors.
@@ -83,7 +85,7 @@ In those claims, a word is whatever the lookup finds. It's proved to find only w
 | land/ | The river's curve, sites for lakes, motion and paving |
 | state/, views/ | The only folders with vars or views |
 
-The everyday list has 1,540 words, chosen by hand. The vocabulary has about 43,700, taken from the English spelling file that comes with Vim, less the abbreviations and slurs that were noticed. Check that file's terms before you publish the site. Changing the everyday list or the generator changes what links open, and taking a word out of the vocabulary loses any saved lake that spells it, with those made after it. A test fails in each case.
+The everyday list has 1,540 words, chosen by hand. The vocabulary has about 43,700, taken from the English spelling file that comes with Vim, less the abbreviations and slurs that were noticed. That file's terms must be checked before the site is published. Changing the everyday list or the generator changes what links open, and taking a word out of the vocabulary loses any saved lake that spells it, with those made after it. A test fails in each case.
 
 The page uses Stet's look, icons, dialogs and shortcuts. It leaves these parts:
 

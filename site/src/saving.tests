@@ -130,7 +130,7 @@ test "the surveyor says that a save couldn't be read, on that visit alone, and i
   expect tab.stored(:local, "lake-all-progress.unread") == spoiled_save
 }
 
-const sound_save =
+const good_save =
   `{"surveys": {"shallow": {"cuts": [{"first": 11, "last": 13}], "was_finished": true}}}`
 
 test "however a save is spoiled, the surveyor says so once, on whichever river opens" {
@@ -139,9 +139,9 @@ test "however a save is spoiled, the surveyor says so once, on whichever river o
     "",
     "null",
     "[]",
-    sound_save[..40],
-    sound_save.replace("13", "1e99"),
-    sound_save.replace("true", "7"),
+    good_save[..40],
+    good_save.replace("13", "1e99"),
+    good_save.replace("true", "7"),
   )
   tab = open_with_save(text, each("/", "/?river=muck", "/?river=brook-7"))
   expect note(tab) == unread_note and tab.count(css(".flag")) == 0
@@ -149,19 +149,17 @@ test "however a save is spoiled, the surveyor says so once, on whichever river o
   expect note(tab) != unread_note and tab.stored(:local, "lake-all-progress.unread") == text
 }
 
-test "the surveyor also says so if the save is spoiled during a visit" {
+test "if the save is spoiled during a visit, the next move puts back what it held" {
   set_time_limit(120s)
-  tab = open_with_save(sound_save, each("/?river=shallow", "/?river=muck"))
-  is_heard = each(true, false)
-  tab.store(:local, "lake-all-progress", spoiled_save, is_heard: is_heard)
-
-  // A tab that missed the change finds out when it next saves.
-  if not is_heard { pinch(tab, "MUD") }
-  expect note(tab) == unread_note
+  tab = open_with_save(good_save, "/?river=muck")
+  tab.store(:local, "lake-all-progress", spoiled_save, is_heard: each(true, false))
+  pinch(tab, "MUD")
+  tab.visit("/?river=shallow")
+  expect lakes(tab) == ["ALL"] and note(tab)[0] == "Drain the river down to one short word."
 }
 
 test "nothing is said of unread notes on a first visit, or if a record is only cut short" {
-  text: Text? = each(none, `{}`, sound_save, sound_save.replace("13", "99"))
+  text: Text? = each(none, `{}`, good_save, good_save.replace("13", "99"))
   expect note(open_with_save(text, "/"))[0] != unread_note[0]
 }
 

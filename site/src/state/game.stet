@@ -22,7 +22,7 @@ live addressed = atlas.find(router.query("river") else "") else @resumed
 // These three change together, so that a grip or a note is never about another river.
 pub var river: River = @addressed
 var board = Board(@saved.value.restore(@river.id, @river.chart.letters))
-pub var news = News.nothing
+pub var news: News = if @saved.is_unreadable { :unreadable_save } else { :nothing }
 
 // The game is on the river that's named, and a note never points at something that has gone.
 tested claim spell(@valley.tiles) == @river.chart.letters

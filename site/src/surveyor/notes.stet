@@ -18,6 +18,7 @@ pub type News =
   | visited(Lake)
   | let_in(List<Lake>)
   | hinted(Hint)
+  | unreadable_save
 
 // The lake that the note offers to let back in.
 pub fn News.lake(self) -> Lake? {
@@ -44,6 +45,10 @@ pub fn note_on_news(news: News, valley: Valley) -> Note {
       detail: outlook(valley),
     }
     :hinted(hint) => hint.note(valley)
+    :unreadable_save => Note {
+      heading: "My earlier notes could not be read.",
+      detail: "Every river starts afresh. These things happen.",
+    }
     :nothing => Note { heading: "Drain the river down to one short word.", detail: outlook(valley) }
     :pinched(word) => Note { heading: sign_text(word), detail: outlook(valley) }
     :refused(span) => {
