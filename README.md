@@ -12,8 +12,9 @@ It's written in Stet, whose pages are experimental. It has been tried only in Ch
 
 - **Pinch** a word by dragging from one end to the other, tapping each end, or squeezing the ends with two fingers. By keyboard, follow the river with the arrows and press Enter on each end.
 - **Let a lake back in** by choosing it, or use Undo for the last one.
-- **Hint** flags where a useful word begins, and a second press names it. If the river is ruined, it names a lake to let in.
-- **The Atlas** has twelve named rivers, one for each day, and uncharted ones in three lengths. Progress is kept in the browser, and the Atlas lists every river where you have a lake or a stamp. The address always names the open river, and a finished river's report can be copied with that link.
+- **Hint** flags where a useful word begins, and a second press names it. If the river is ruined, it names a lake to let in. Once a river has an ending, and while a mouth is missing, hints aim only at the missing mouths.
+- **Mouths** are the everyday words that a river can be finished as, using only everyday words. Any other ending is a *backwater*. A river with several mouths shows a count, which lists the endings so far when it's chosen. Any finish earns the stamp "Surveyed", and finding all of several mouths earns "Exhausted". While one is missing, a finished river offers "Find another", which lets every lake back in without asking.
+- **The Atlas** has twelve named rivers, one for each day, uncharted ones in three lengths, and deltas. Progress is kept in the browser, and the Atlas lists every river where you have a lake or a stamp. The address always names the open river, and a finished river's report can be copied with that link.
 
 ## The rules
 
@@ -31,6 +32,10 @@ Players also rely on these, which the brief doesn't mention.
 9. A link always opens the same letters.
 10. Hints are true, and following them finishes the river.
 11. Every lake and sign has room.
+12. The count is honest. Every mouth can be reached with everyday words, and none is left out.
+13. Whenever a river stands finished, its word is recorded as an ending, once, in the order found. Play records nothing else, and never loses one.
+14. When hints aim at missing mouths, following them from any position reaches one.
+15. A delta has 20 to 28 letters and three to six mouths. At least three can be reached, with everyday words, without pinching its first tile.
 
 The brief left these open, and they were settled as follows.
 
@@ -44,6 +49,10 @@ The brief left these open, and they were settled as follows.
 - Undo always lets in the newest lake. It doesn't bring back lakes that were let in.
 - Once one end has been chosen, by a tap or a key, a press that's lifted without leaving its tile chooses the other. A press that goes on to another tile is a drag, and the earlier end is forgotten. One that only strays onto the plain lets go if it's lifted there, and still chooses the other end if it comes back.
 - A tremble, or the river moving under a still pointer, doesn't make a press a drag.
+- A mouth counts even if rarer words led to it. A game that the earlier version saved as finished has that ending, and an old stamp alone gives none.
+- A river with one mouth has no count, no "Exhausted", and no word from the surveyor on whether an ending is new. Its report still lists its endings, and after a backwater it still offers "Find another" and hints toward its mouth.
+- "Find another" is offered only while the river stands finished. At other times the button is "Start over", which asks first.
+- The surveyor calls an ending new only at the move that found it. After a reload, or in another tab, he has it already.
 - An address that names no river opens the one from the last visit.
 - If the saved text can't be read when the page opens, every river starts afresh, and the text is kept under the key `lake-all-progress.unread`. The surveyor says so on that visit, ahead of the first lesson. It isn't said again, unless the browser couldn't save over that text.
 - A browser that's killed may lose its last minute of saves.
