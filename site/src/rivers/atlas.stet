@@ -2,16 +2,19 @@
 import time
 import zone
 import ../rules/chart { Chart }
+import ../rules/solver { mouths_of }
 import ./spring { generate }
 
-pub data River { key id: Text, name: Text, note: Text, chart: Chart }
+pub data River { key id: Text, name: Text, note: Text, chart: Chart, mouths: List<Text> }
+
+fn River.new(id: Str, name: Str, note: Str, take chart: Chart) -> River {
+  River { id, name, note, mouths: mouths_of(chart.letters), chart }
+}
 
 // A river that couldn't be finished would stop the build here.
-pub const rivers: List<River> = Charted.all.map(entry => River {
-  id: entry.name,
-  name: entry.title,
-  note: entry.note,
-  chart: Chart.parse(bends_of(entry)) else panic("a river in the atlas has a rare word"),
+pub const rivers: List<River> = Charted.all.map(entry => {
+  chart = Chart.parse(bends_of(entry)) else panic("a river in the atlas has a rare word")
+  River(entry.name, entry.title, entry.note, chart)
 })
 
 table Charted | title: Str             | note: Str {
@@ -53,21 +56,19 @@ pub table Length | title: Str | least_letters: Int {
 pub const serial_count = 100_000
 
 pub fn uncharted(length: Length, serial: Int) -> River {
-  River {
-    id: "{length.name}-{serial}",
-    name: "{length.title} No. {serial}",
-    note: "Not previously of interest.",
-    chart: generate((Int(length) + 1) * serial_count + serial, length.least_letters),
-  }
+  chart = generate((Int(length) + 1) * serial_count + serial, length.least_letters)
+  River(
+    "{length.name}-{serial}",
+    "{length.title} No. {serial}",
+    "Not previously of interest.",
+    chart,
+  )
 }
 
 pub fn of_the_day(day: time.Date) -> River {
-  River {
-    id: "{day}",
-    name: "River of {zone.format("%-d %b %Y", day.start_of_day())}",
-    note: "Everyone gets the same one.",
-    chart: generate(day.day_number(), Length.river.least_letters),
-  }
+  name = "River of {zone.format("%-d %b %Y", day.start_of_day())}"
+  chart = generate(day.day_number(), Length.river.least_letters)
+  River("{day}", name, "Everyone gets the same one.", chart)
 }
 
 // An id is all that's needed to make a river again, so a link or a saved game holds just that.

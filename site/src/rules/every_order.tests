@@ -1,6 +1,7 @@
-// Checks the advice against trying every order of pinches, with the real word lists. This model
-// shares neither the solver's search nor its way of looking up a word.
+// Checks the advice and the mouths against trying every order of pinches, with the real word lists.
+// This model shares neither the solver's search nor its way of looking up a word.
 import random
+import time
 import ../rivers/atlas
 import ../words/words
 import ./advice { advise }
@@ -39,6 +40,35 @@ fn Model.can_finish(edit self, letters: [u8]) -> Bool {
 
 fn Model.is_winning(edit self, letters: [u8], span: Span) -> Bool {
   @known.has(letters[span.from..span.to]) and @can_finish(letters[..span.from] + letters[span.to..])
+}
+
+// Every word that the river can be finished as, in order.
+fn Model.finishes(self, letters: [u8]) -> List<Text> {
+  var visited = Set<List<u8>>(), waiting: List<List<u8>> = [letters], found = List<Text>()
+  while waiting.pop() is some(river) {
+    if visited.has(river) { continue }
+    visited.add(river)
+    if @is_short_word(river) { found.push(river.utf8_lossy()) }
+    for span in @pinches(river) { waiting.push(river[..span.from] + river[span.to..]) }
+  }
+
+  found.sorted()
+}
+
+test "the mouths are those of trying every order, on named, daily and uncharted rivers" {
+  set_time_limit(120s)
+  var rng = random.new(2)
+  model = Model(words.everyday)
+  new_year = time.Date.parse("2027-01-01") else panic("it's a date")
+  days = List.filled_by(365, i => new_year.plus_days(i) else panic("it's within the year"))
+  rivers = atlas.rivers
+    + days.map(day => atlas.of_the_day(day))
+    + List.filled_by(200, _ => generated_river(edit rng))
+  for river in rivers {
+    expect river.mouths.sorted() == model.finishes(river.chart.letters)
+  }
+
+  expect rivers.count(river => river.mouths.size > 1) >= 100
 }
 
 type Outlook = finished | everyday | rare | ruined

@@ -1,7 +1,7 @@
-// Finds a way to finish a river from any position.
+// Finds the words that a river can be finished as, and a way there, from any position.
 //
 // A stretch can be drained if it's a row of words, where each word's letters may have drainable
-// stretches between them. So working from the mouth back to the source finds every such stretch,
+// stretches between them. So working from the end back to the source finds every such stretch,
 // without trying the pinches in each possible order.
 import ../words/words
 import ./chart { Span }
@@ -21,26 +21,49 @@ type Search {
 // The first pinch of a way to finish that uses only `word_list`, which has to be sorted. It's none
 // if there's no way that takes at least one pinch.
 pub fn next_pinch(letters: [u8], word_list: [Text]) -> Span? {
-  var search = Search { letters, word_list }
-  for start in reverse 0..letters.size { search.grow([start]) }
-
+  search = Search(letters, word_list)
   finish = try search.short_words.first_where(word => search.can_finish_as(word))
   search.first_pinch(0, finish[0])
     else search.first_pinch_inside(finish)
     else search.first_pinch(end_of(finish), letters.size)
 }
 
+// The different words of `word_list` that the river can be finished as, using only that list.
+pub fn finishes(letters: [u8], word_list: [Text]) -> List<Text> {
+  claim every word in result { result.count_of(word) == 1 }
+
+  search = Search(letters, word_list)
+  var found = List<Text>()
+  for word in search.short_words {
+    if not search.can_finish_as(word) { continue }
+    text = search.spell(word).utf8_lossy()
+    if not found.has(text) { found.push(text) }
+  }
+
+  found
+}
+
+pub fn mouths_of(letters: [u8]) -> List<Text> { finishes(letters, words.everyday) }
+
+fn Search.new(letters: [u8], word_list: [Text]) -> Search {
+  var search = Search { letters, word_list }
+  for start in reverse 0..letters.size { search.grow([start]) }
+  search
+}
+
+fn Search.spell(self, word: Word) -> List<u8> { word.map(at => @letters[at]) }
+
 fn end_of(word: Word) -> Int { word[word.size - 1] + 1 }
 
 fn Search.can_drain(self, from: Int, to: Int) -> Bool { from == to or @openers.has((from, to)) }
 
 fn Search.can_finish_as(self, word: Word) -> Bool {
-  word.size < @letters.size and @can_drain(0, word[0]) and @can_drain(end_of(word), @letters.size)
+  @can_drain(0, word[0]) and @can_drain(end_of(word), @letters.size)
 }
 
 // Records every word that begins with the letters at these positions.
 fn Search.grow(edit self, beginning: Word) {
-  entry = words.look_up(@word_list, beginning.map(at => @letters[at]))
+  entry = words.look_up(@word_list, @spell(beginning))
   if entry == :nothing { return }
   if entry == :word { @record(beginning) }
 
