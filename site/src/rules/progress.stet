@@ -1,14 +1,14 @@
-// What's saved between visits. Only the pinches are kept, and they're played again by the rules, so
-// a damaged save can't put the game in a position that breaks them.
+// What's saved between visits. A game is kept as its pinches, and they're played again by the
+// rules, so a damaged save can't put it in a position that breaks them.
 import json { Json }
-import ./valley { Lake, Tile, Valley, are_in_order, spell, lakes_decide_river }
+import ./valley { Lake, Tile, Valley, are_in_order, spell, text_of, lakes_decide_river }
 
 part proofs/progress
 
 // The places of a lake's first and last tiles.
 pub data Cut { first: Int, last: Int }
 
-pub data Survey { cuts: List<Cut> = [], was_finished: Bool = false }
+pub data Survey { cuts: List<Cut> = [], was_finished: Bool = false, endings: List<Text> = [] }
 
 // Surveys are kept by their rivers' ids.
 pub data Progress { last_river: Text = "", surveys: Map<Text, Survey> = Map() }
@@ -26,21 +26,58 @@ spec fn are_cuts_of(cuts: [Cut], played: Valley, letters: [u8]) -> Bool {
     }
 }
 
-pub fn Progress.record(edit self, id: Str, valley: Valley) {
+// Returns whether the game stands finished as a word that's new for this river.
+pub fn Progress.record(edit self, id: Str, valley: Valley) -> ignorable Bool {
   claim @surveys.get(id) is some(survey) and are_cuts_of(survey.cuts, valley, spell(valley.tiles))
 
   // A stamp is only earned by finishing, and is never lost.
   claim @was_finished(id) == (valley.is_finished() or (old self).was_finished(id))
+
+  // The earlier endings stay, in order. Only a word that the river stands as is added, and once.
+  claim if (old self).endings(id, spell(valley.tiles)) returns earlier {
+    result == (valley.is_finished() and not earlier.has(text_of(valley.river)))
+      and @written_endings(id) == if result { earlier + [text_of(valley.river)] } else { earlier }
+  }
 
   // Saving one river never touches another.
   claim every other: Text {
     other == id or @surveys.get(other) == (old @surveys).get(other)
   }
 
+  var endings = @endings(id, spell(valley.tiles))
+  is_new = add_ending(edit endings, valley)
   @surveys[id] = Survey {
     cuts: valley.lakes.map(lake => Cut { first: lake.first(), last: lake.last() }),
     was_finished: valley.is_finished() or @was_finished(id),
+    endings,
   }
+
+  is_new
+}
+
+// The words that the river has been finished as, in the order found. The earlier version wrote none
+// down, so a game that it saved as finished has its ending only in its cuts.
+pub fn Progress.endings(self, id: Str, letters: [u8]) -> List<Text> {
+  claim if @restore(id, letters) returns saved {
+    if saved.is_finished() and not @written_endings(id).has(text_of(saved.river)) {
+      result == @written_endings(id) + [text_of(saved.river)]
+    } else {
+      result == @written_endings(id)
+    }
+  }
+
+  var endings = @written_endings(id)
+  _ = add_ending(edit endings, @restore(id, letters))
+  endings
+}
+
+fn Progress.written_endings(self, id: Str) -> List<Text> { copy @surveys.get(id)?.endings else [] }
+
+fn add_ending(edit endings: List<Text>, valley: Valley) -> Bool {
+  word = text_of(valley.river)
+  is_new = valley.is_finished() and not endings.has(word)
+  if is_new { endings.push(word) }
+  is_new
 }
 
 pub fn Progress.was_finished(self, id: Str) -> Bool { @surveys.get(id)?.was_finished else false }

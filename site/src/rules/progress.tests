@@ -61,3 +61,59 @@ test "a cut that makes no sense is dropped" {
   progress.surveys["x"] = Survey { cuts: [cut] }
   expect progress.restore("x", "shallow") == Valley("shallow")
 }
+
+const brook = "ccoacanoechownustart"
+
+fn after_pinching(pinched: [Str]) -> Valley {
+  var valley = Valley(brook)
+  for word in pinched {
+    from = spell(valley.river).find_bytes(word) else panic("that word isn't in the river")
+    expect valley.pinch(from, from + word.size)
+  }
+
+  valley
+}
+
+test "an ending is recorded once, in the order found, and a dry river isn't one" {
+  var progress = Progress {}
+  expect progress.record("x", after_pinching(["canoe", "coach", "star", "cow"]))
+  expect not progress.record("x", after_pinching(["canoe", "coach", "star", "cow", "nut"]))
+  expect progress.record("x", after_pinching(["canoe", "coach", "star", "nut"]))
+  expect not progress.record("x", after_pinching(["star", "canoe", "coach", "cow"]))
+  expect not progress.record("x", Valley(brook))
+  expect progress.endings("x", brook) == ["nut", "cow"] and progress.endings("y", brook).is_empty()
+}
+
+test "a game that the earlier version saved as finished keeps that ending, and a stamp gives none" {
+  var progress = json.decode<Progress>("""
+    \{"surveys": \{
+      "finished": \{"was_finished": true, "cuts": [
+        \{"first": 4, "last": 8}, \{"first": 1, "last": 10},
+        \{"first": 15, "last": 18}, \{"first": 13, "last": 19}
+      ]},
+      "stamped": \{"was_finished": true, "cuts": []}
+    }}
+    """)
+  for _ in 0..2 {
+    expect progress.endings("finished", brook) == ["cow"]
+    expect progress.endings("stamped", brook).is_empty() and progress.was_finished("stamped")
+    for id in ["finished", "stamped"] { expect not progress.record(id, Valley(brook)) }
+  }
+}
+
+test "two players who share a save keep every ending of both, and no other" (seed: u32) {
+  var rng = random.new(seed), text = json.encode(Progress {}), seen = List<Text>()
+  var games = [Valley("cownutcalm"), Valley("cownutcalm")]
+  for _ in 0..40 {
+    turn = rng.below(2)
+    wander(edit games[turn], edit rng)
+    word = text_of(games[turn].river)
+    is_new = games[turn].is_finished() and not seen.has(word)
+    if is_new { seen.push(word) }
+
+    var progress = json.decode<Progress>(text)
+    expect progress.record("x", games[turn]) == is_new
+    text = json.encode(progress)
+    expect json.decode<Progress>(text).endings("x", "cownutcalm") == seen
+  }
+}

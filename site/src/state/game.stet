@@ -64,7 +64,7 @@ fn catch_up() {
 
 fn save() {
   (id, played) = (@river.id, @valley)
-  @saved.change(it => it.record(id, played))
+  _ = @saved.change(it => it.record(id, played))
 }
 
 // While tiles are held the note is about those, and would hide the news.
