@@ -41,14 +41,3 @@ button:not(.primary, .ghost) { background: #fff; color: var(--ink) }
 button:not(.primary, .ghost, :disabled):hover { background: #fbeec8 }
 
 dialog { border: 2px solid var(--ink); background: var(--enamel); color: var(--ink) }
-
-.stamp {
-  padding: 0.05rem 0.4rem;
-  border: 1.5px solid;
-  border-radius: 4px;
-  background: var(--enamel);
-  color: #b23c1c;
-  font-size: 0.7rem;
-  font-weight: 700;
-  rotate: 5deg;
-}

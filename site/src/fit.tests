@@ -64,3 +64,24 @@ test "a lake reads from left to right, clear of its sign and the river" {
     expect not others.any(other => other.overlaps(tile))
   }
 }
+
+test "all of a long list of mouths shows at once on a phone" {
+  tab = open_tab("/?river=2027-02-01")
+  tab.resize(390, 800)
+  tab.click("0 of 18 mouths")
+  rows = tab.bounding_boxes(css(".endings .word"))
+  dialog = tab.bounding_box(css("dialog"))
+  expect is_inside(dialog, tab.bounding_box(css("html"))) and rows.size == 18
+  for i, row in rows {
+    expect is_inside(row, dialog) and not rows[..i].any(other => other.overlaps(row))
+  }
+}
+
+test "the count fits in a window of any width" {
+  set_time_limit(120s)
+  tab = open_tab("/?river=2027-02-01")
+  for width in 320..=800 by 20 {
+    tab.resize(width, 568)
+    expect_to_fit(tab)
+  }
+}

@@ -17,6 +17,14 @@ pub fn pinch(tab: BrowserTab, letters: Str) {
   wait(2.5s)
 }
 
+// Pinches each word in turn, where it first shows, by keyboard and without waiting for the water.
+pub fn pinch_all(tab: BrowserTab, pinched: [Str]) {
+  for word in pinched {
+    from = river(tab).find_bytes(word) else panic("those letters aren't in the river")
+    for end in [from, from + word.size - 1] { tab.press_in(tile(end), "enter") }
+  }
+}
+
 // Where a tile of the river is drawn, in the map's coordinates.
 pub fn position(tab: BrowserTab, index: Int) -> (F64, F64) {
   transform = tab.attribute(css(".river-tiles > :nth-child({index + 1}) .tile"), "transform")

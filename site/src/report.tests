@@ -12,7 +12,7 @@ test "the report lists the player's own lakes in order, and can be copied" {
     "Lake Shallow. Accurate.",
     "Lake Reed. There is one.",
   ]
-  expect tab.texts(css("dialog li")) == signs
+  expect tab.texts(css("dialog ol li")) == signs
   tab.click("Copy the report")
   copied = tab.copied() else ""
   expect copied.lines()[..2]

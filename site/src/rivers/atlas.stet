@@ -2,13 +2,19 @@
 import time
 import zone
 import ../rules/chart { Chart }
+import ../rules/progress { Progress }
 import ../rules/solver { mouths_of }
+import ../rules/tally { Tally }
 import ./spring { generate }
 
 pub data River { key id: Text, name: Text, note: Text, chart: Chart, mouths: List<Text> }
 
 fn River.new(id: Str, name: Str, note: Str, take chart: Chart) -> River {
   River { id, name, note, mouths: mouths_of(chart.letters), chart }
+}
+
+pub fn River.tally(self, progress: Progress) -> Tally {
+  Tally { mouths: @mouths, endings: progress.endings(@id, @chart.letters) }
 }
 
 // A river that couldn't be finished would stop the build here.

@@ -30,6 +30,7 @@ tested claim if @news.lake() is some(lake) { @valley.lakes.has(lake) }
 tested claim every flag in @note.flags { 0 <= flag < @valley.river.size }
 
 pub live valley = @board.valley
+pub live tally = @river.tally(@progress)
 pub live grip = @board.grip
 pub live held = @board.held()
 pub live held_letters = @held.map(span => text_of(@valley.river[span.from..span.to]))
@@ -65,6 +66,9 @@ fn catch_up() {
 fn save() {
   (id, played) = (@river.id, @valley)
   _ = @saved.change(it => it.record(id, played))
+
+  // Saving may bring word of another tab's move, and put that on the board. But this one came later.
+  catch_up()
 }
 
 // While tiles are held the note is about those, and would hide the news.

@@ -1,4 +1,5 @@
 // The surveyor's report on a finished river.
+import ../rules/tally { Tally }
 import ../rules/valley { Valley, text_of }
 import ./notes { as_name, sign_text }
 
@@ -22,7 +23,9 @@ pub fn findings(valley: Valley) -> Text {
   "{valley.tiles.size} letters drained to {valley.river.size}, leaving {lakes} and no facilities."
 }
 
-pub fn as_text(title: Str, valley: Valley) -> Text {
+// The other endings are left out, so as not to spoil the river for whoever is sent it.
+pub fn as_text(title: Str, valley: Valley, tally: Tally) -> Text {
+  count = tally.count().map(text => "\n{text}.") else ""
   signs = valley.lakes.map(lake => sign_text(lake.word())).join("\n")
-  "{title}\n{findings(valley)}\n\n{signs}\n\n{verdict(valley)}"
+  "{title}\n{findings(valley)}{count}\n\n{signs}\n\n{verdict(valley)}"
 }

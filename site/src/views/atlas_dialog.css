@@ -18,8 +18,8 @@ a {
 a:hover { box-shadow: 0 0 0 2px var(--ink) }
 a[aria-current="page"] { border-color: var(--flag); box-shadow: 0 0 0 2px var(--flag) }
 strong { padding: 0.5rem 0.65rem 0; font: 700 0.9rem var(--font-heading) }
-.standing { padding: 0 0.65rem 0.45rem; color: var(--faded-ink); font-size: 0.85rem }
-.stamp { position: absolute; top: 0.45rem; right: 0.4rem }
+.standing, .count { padding: 0 0.65rem 0.45rem; color: var(--faded-ink); font-size: 0.85rem }
+.count { margin-top: -0.45rem }
 
 @media (max-width: 600px) {
   .fresh { grid-template-columns: 1fr; gap: 1rem }

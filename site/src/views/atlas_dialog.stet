@@ -5,6 +5,7 @@ import ../rules/valley { Valley, text_of }
 import ../state/game
 import ../surveyor/notes { capitals }
 import ./panel { Panel }
+import ./stamps { Stamps }
 import ./thumbnail { Thumbnail }
 
 fn today() -> time.Date { time.date(Clock.now() + 1m * Window.utc_offset_minutes()) }
@@ -64,6 +65,7 @@ view OtherRivers(daily: River, on.open) {
 
 view Card(river: River, on.open) {
   live valley = game.progress.restore(river.id, river.chart.letters)
+  live tally = river.tally(game.progress)
 
   <a
     href="?river={river.id}"
@@ -73,7 +75,8 @@ view Card(river: River, on.open) {
     <Thumbnail valley={@valley}/>
     <strong>{river.name}</strong>
     <span class="standing">{standing(@valley)}</span>
-    if game.progress.was_finished(river.id) { <span class="stamp">"Surveyed"</span> }
+    if @tally.count() is some(count) { <span class="count">{count}</span> }
+    if game.progress.was_finished(river.id) { <Stamps tally={@tally}/> }
   </a>
 }
 

@@ -19,6 +19,7 @@ h1 {
 }
 h1 span { font-weight: 400 }
 
+.title { display: flex; flex: 1; align-items: center; gap: 0 0.5rem }
 .river { display: grid; flex: 1; margin: 0; line-height: 1.25 }
 .river strong { font: 700 1rem var(--font-heading) }
 .river span { color: var(--faded-ink); font-size: 0.875rem }
@@ -31,4 +32,11 @@ h1 span { font-weight: 400 }
   .river strong { font-size: 0.8rem }
   .river span { display: none }
   .tools { gap: 0.25rem }
+}
+
+/* A phone has no room for the count beside the tools, so it goes below with the river's name. */
+@media (max-width: 560px) {
+  header:has(.count) { flex-wrap: wrap; justify-content: space-between; row-gap: 0.3rem }
+  .title:has(.count) { order: 1; flex-basis: 100% }
+  .count { min-height: 2rem; padding-block: 0; font-size: 0.8rem }
 }

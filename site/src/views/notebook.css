@@ -17,6 +17,11 @@ footer {
 
 .actions { display: flex; gap: 0.5rem }
 
+@media (max-width: 1080px) {
+  .heading { font-size: 1rem }
+  .detail { font-size: 0.875rem }
+}
+
 @media (max-width: 760px) {
   footer {
     display: grid;

@@ -6,7 +6,9 @@ import ../state/motion
 import ../surveyor/notes { lake_name }
 import ../surveyor/remarks { remark_on }
 import ../surveyor/report
+import ./endings { Endings }
 import ./panel { Panel }
+import ./stamps { Stamps }
 import ./thumbnail { Thumbnail }
 
 pub view ReportDialog(on.close) {
@@ -14,7 +16,7 @@ pub view ReportDialog(on.close) {
 
   fn copy_report() {
     link = "{window.location.origin}{window.location.pathname}?river={game.river.id}"
-    text = "{report.as_text(game.river.name, game.valley)}\n{link}"
+    text = "{report.as_text(game.river.name, game.valley, game.tally)}\n{link}"
     @notice = if await Clipboard.write(text) {
       "Copied, with a link to this river."
     } else {
@@ -24,7 +26,7 @@ pub view ReportDialog(on.close) {
 
   <Panel title={game.river.name} on.close={on.close()}>
     <div class="picture">
-      <Thumbnail valley={game.valley}/><span class="stamp">"Surveyed"</span>
+      <Thumbnail valley={game.valley}/><Stamps tally={game.tally}/>
     </div>
     <p>{report.findings(game.valley)}</p>
     <ol>
@@ -35,6 +37,8 @@ pub view ReportDialog(on.close) {
       }
     </ol>
     <p><strong>{report.verdict(game.valley)}</strong></p>
+    <h3>{endings.title}</h3>
+    <Endings/>
     <div class="row">
       <button class="primary" on.click={await copy_report()}>
         <Icon name={icons.clipboard}/>"Copy the report"
