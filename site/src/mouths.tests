@@ -1,5 +1,5 @@
 import test_tabs { BrowserTab, css, open_blank_tab, open_tab }
-import ./playing { pinch_all, river }
+import ./playing { lakes, note, pinch_all, river }
 
 with test_tabs
 
@@ -45,11 +45,39 @@ test "a river with several mouths counts them from the start, and lists the miss
   tab = open_tab("/?river=brook-0")
   expect count(tab) == "0 of 3 mouths" and listed(tab) == ["---", "---", "---"]
   pinch_all(tab, to_cow)
+  expect note(tab)[1] == "A new mouth. 20 letters drained to 3, leaving 4 lakes and no facilities."
   expect count(tab) == "1 of 3 mouths" and listed(tab) == ["COW", "---", "---"]
   expect card(tab, "brook-0") == ["1 of 3 mouths", "Surveyed"]
   tab.press("ctrl+z")
   tab.reload()
   expect river(tab) == "COWNUT" and listed(tab) == ["COW", "---", "---"]
+}
+
+test "Find another lets every lake in at once, and the same ending isn't new a second time" {
+  set_time_limit(120s)
+  tab = open_tab("/?river=brook-0")
+  pinch_all(tab, to_cow)
+  expect not tab.is_visible("Start over")
+  tab.press_in("Find another", "enter")
+  expect river(tab) == "CCOACANOECHOWNUSTART" and lakes(tab).is_empty()
+  expect tab.is_focused(css(".river-tiles [tabindex='0']")) and tab.is_visible("Start over")
+  pinch_all(tab, ["STAR", "CANOE", "COACH", "NUT"])
+  for _ in 0..2 {
+    expect note(tab)[1].starts_with("I have that one already. 20 letters")
+    expect count(tab) == "1 of 3 mouths" and listed(tab) == ["COW", "---", "---"]
+    tab.reload()
+  }
+}
+
+test "a backwater is announced and marked, and adds nothing to the count" {
+  set_time_limit(120s)
+  tab = open_tab("/?river=brook-18")
+  pinch_all(tab, ["WOLF", "WAIT", "RIVER", "LUG"])
+  expect note(tab)[1].starts_with("A new backwater. 20 letters")
+  expect count(tab) == "0 of 3 mouths" and listed(tab) == ["PITS backwater", "---", "----", "----"]
+  tab.press("ctrl+z")
+  pinch_all(tab, ["LUG"])
+  expect note(tab)[1].starts_with("I have that one already.")
 }
 
 test "the list opens by keyboard, even with a lake chosen, and gives a missing mouth's length alone" {
@@ -73,6 +101,10 @@ test "a finish counts however it came about, and finding every mouth earns a sec
   expect river(tab) == "" and listed(tab) == ["COW", "---", "---"]
   let_in(tab, "Lake Nut")
   expect river(tab) == "NUT" and count(tab) == "2 of 3 mouths"
+  expect note(tab) == [
+    "Lake Nut let back in. I will keep the paperwork.",
+    "A new mouth. 20 letters drained to 3, leaving 4 lakes and no facilities.",
+  ]
   expect card(tab, "brook-0") == ["2 of 3 mouths", "Surveyed"]
   let_in(tab, "Lake Cow")
   pinch_all(tab, ["OWN"])
@@ -95,8 +127,9 @@ test "a river with one mouth has no count, but its report lists its endings" {
   pinch_all(tab, ["MUD", "REED", "SHALL", "OWL"])
   expect count(tab) == "" and card(tab, "shallow") == ["Surveyed"]
   expect list_behind(tab, "Report") == ["CAM backwater", "----"]
-  for _ in 0..2 { tab.press("ctrl+z") }
-  pinch_all(tab, ["ALL", "SHOW"])
+  expect note(tab)[1] == "18 letters drained to 3, leaving 4 lakes and no facilities."
+  tab.click("Find another")
+  pinch_all(tab, ["MUD", "REED", "ALL", "SHOW"])
   expect card(tab, "shallow") == ["Surveyed"]
   tab.click("Report")
   expect shown_list(tab) == ["CAM backwater", "CALM"] and tab.texts(css(".stamp")) == ["Surveyed"]
@@ -122,7 +155,7 @@ test "a game that the earlier version saved as finished has that ending, and a s
   expect card(tab, "brook-0") == ["1 of 3 mouths", "Surveyed"]
   expect card(tab, "brook-33") == ["0 of 3 mouths", "Surveyed"]
   tab.visit("/?river=brook-0")
-  tab.press("ctrl+z")
+  tab.click("Find another")
   tab.reload()
   expect listed(tab) == ["COW", "---", "---"]
 }
@@ -131,8 +164,8 @@ test "two tabs keep each other's endings" {
   set_time_limit(120s)
   (first, second) = (open_tab("/?river=brook-0"), open_tab("/?river=brook-0"))
   pinch_all(first, to_cow)
-  second.press("ctrl+z")
-  pinch_all(second, ["COW"])
+  second.click("Find another")
+  pinch_all(second, ["CANOE", "COACH", "STAR", "COW"])
   for tab in [first, second] { expect listed(tab) == ["COW", "NUT", "---"] }
 }
 
@@ -143,6 +176,7 @@ test "a tab that hasn't yet heard of another's finish doesn't save over it" {
   tab.store(:local, "lake-all-progress", earlier_save, is_heard: false)
   pinch_all(tab, ["OWN"])
   expect river(tab) == "CUT" and listed(tab) == ["COW", "CUT", "---"]
+  expect note(tab)[1].starts_with("A new mouth.")
 }
 
 test "endings last for the visit when nothing can be saved" {

@@ -38,10 +38,10 @@ pub live is_word_held = @held_letters is some(letters) and words.is_word(letters
 pub live chosen_lake = if @held is none { @news.lake() } else { none }
 pub live lakes_to_go = @chosen_lake.map(lake => @valley.returning_with(lake.first())) else []
 
-live is_learning = @news is :nothing | :pinched(_) and not @progress.was_finished(@river.id)
+live is_learning = @news is :nothing | :pinched(_, _) and not @progress.was_finished(@river.id)
 
 pub live note =
-  (if @is_learning { lesson(@valley) } else { none }) else note_on_news(@news, @valley)
+  (if @is_learning { lesson(@valley) } else { none }) else note_on_news(@news, @valley, @tally)
 
 task follow_address {
   restart on @addressed
@@ -63,12 +63,15 @@ fn catch_up() {
   @board = Board(restored)
 }
 
-fn save() {
+// Returns whether the river stands finished as a word that's new to it.
+fn save() -> ignorable Bool {
   (id, played) = (@river.id, @valley)
-  _ = @saved.change(it => it.record(id, played))
+  is_new_ending = @saved.change(it => it.record(id, played))
 
-  // Saving may bring word of another tab's move, and put that on the board. But this one came later.
+  // Saving may bring word of another tab's move, and put that on the board. But this one came
+  // later.
   catch_up()
+  is_new_ending
 }
 
 // While tiles are held the note is about those, and would hide the news.
@@ -96,8 +99,7 @@ pub fn let_go() {
 fn pinch(span: Span) {
   letters = text_of(@valley.river[span.from..span.to])
   if @board.pinch(span) {
-    announce(:pinched(letters))
-    save()
+    announce(:pinched(letters, save()))
     sound.plop()
     if @valley.is_finished() { sound.fanfare() }
   } else {
@@ -114,9 +116,9 @@ pub fn ask_for_hint() {
 pub fn visit(lake: Lake) { announce(:visited(lake)) }
 
 pub fn let_in(lake: Lake) {
-  announce(:let_in(@valley.returning_with(lake.first())))
+  returning = @valley.returning_with(lake.first())
   @board.let_in(lake.first())
-  save()
+  announce(:let_in(returning, save()))
   sound.gurgle()
 }
 

@@ -1,6 +1,7 @@
 // What the surveyor has to say at the foot of the page.
 import ../rules/advice { words_showing }
 import ../rules/chart { Span }
+import ../rules/tally { Tally }
 import ../rules/valley { Lake, Valley, spell, text_of }
 import ../words/words
 import ./hints { Hint }
@@ -13,10 +14,10 @@ pub data Note { heading: Text, detail: Text, flags: List<Int> = [] }
 // The last thing that happened.
 pub type News =
   | nothing
-  | pinched(word: Text)
+  | pinched(word: Text, is_new_ending: Bool)
   | refused(Span)
   | visited(Lake)
-  | let_in(List<Lake>)
+  | let_in(lakes: List<Lake>, is_new_ending: Bool)
   | hinted(Hint)
   | unreadable_save
 
@@ -33,16 +34,16 @@ pub fn as_name(word: Str) -> Text { "{word[..1].upper_ascii()}{word[1..]}" }
 pub fn lake_name(word: Str) -> Text { "Lake {as_name(word)}" }
 pub fn sign_text(word: Str) -> Text { "{lake_name(word)}. {remark_on(word)}" }
 
-pub fn note_on_news(news: News, valley: Valley) -> Note {
+pub fn note_on_news(news: News, valley: Valley, tally: Tally) -> Note {
   match news {
-    :nothing | :pinched(_) if valley.is_finished() => Note {
+    :nothing | :pinched(_, _) if valley.is_finished() => Note {
       heading: report.verdict(valley),
-      detail: outlook(valley),
+      detail: on_finish(news, valley, tally),
     }
     :visited(lake) => Note { heading: sign_text(lake.word()), detail: way_back(lake, valley) }
-    :let_in(lakes) => Note {
+    :let_in(lakes, _) => Note {
       heading: "{names_of(lakes)} let back in. I will keep the paperwork.",
-      detail: outlook(valley),
+      detail: if valley.is_finished() { on_finish(news, valley, tally) } else { outlook(valley) },
     }
     :hinted(hint) => hint.note(valley)
     :unreadable_save => Note {
@@ -50,7 +51,7 @@ pub fn note_on_news(news: News, valley: Valley) -> Note {
       detail: "Every river starts afresh. These things happen.",
     }
     :nothing => Note { heading: "Drain the river down to one short word.", detail: outlook(valley) }
-    :pinched(word) => Note { heading: sign_text(word), detail: outlook(valley) }
+    :pinched(word, _) => Note { heading: sign_text(word), detail: outlook(valley) }
     :refused(span) => {
       letters = text_of(valley.river[span.from..span.to])
       Note { heading: "{quoted(letters)} is not a lake.", detail: objection(letters) }
@@ -109,11 +110,23 @@ fn objection(letters: Str) -> Text {
   }
 }
 
+fn on_finish(news: News, valley: Valley, tally: Tally) -> Text {
+  if not tally.is_counted() { return report.findings(valley) }
+
+  remark = if news is not (:pinched(_, true) | :let_in(_, true)) {
+    "I have that one already."
+  } else if tally.is_backwater(text_of(valley.river)) {
+    "A new backwater."
+  } else {
+    "A new mouth."
+  }
+
+  "{remark} {report.findings(valley)}"
+}
+
 fn outlook(valley: Valley) -> Text {
   left = valley.river.size.with_noun("letter", "letters")
-  if valley.is_finished() {
-    report.findings(valley)
-  } else if valley.lakes.is_empty() {
+  if valley.lakes.is_empty() {
     "Drag from a word's first letter to its last, or tap each end."
   } else if valley.river.is_empty() {
     "There is now no river. Please let a lake back in."

@@ -61,7 +61,20 @@ view Actions() {
 view FinishedActions() {
   var shows_report = false
 
-  <button on.click={await ask_to_start_over()}><Icon name={icons.rotate_ccw}/>"Start over"</button>
+  if game.tally.missing().is_empty() {
+    <button on.click={await ask_to_start_over()}>
+      <Icon name={icons.rotate_ccw}/>"Start over"
+    </button>
+  } else {
+    <button
+      on.click={
+        game.start_over()
+        focus_river()
+      }
+    >
+      <Icon name={icons.rotate_ccw}/>"Find another"
+    </button>
+  }
   <button on.click={@shows_report = true}><Icon name={icons.clipboard_list}/>"Report"</button>
   <button class="primary" on.click={game.move_on()}>
     "Next river"<Icon name={icons.arrow_right}/>
