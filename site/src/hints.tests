@@ -1,5 +1,5 @@
 import test_tabs { BrowserTab, css, open_tab }
-import ./playing { lakes, note, pinch, river, tile }
+import ./playing { lakes, note, pinch, pinch_all, river, tile }
 
 with test_tabs
 
@@ -61,4 +61,60 @@ test "a player who does only what the hints say finishes a daily river that they
   }
 
   expect tab.is_visible("Report")
+}
+
+fn hint(tab: BrowserTab) -> Text {
+  tab.click("Hint")
+  note(tab)[0]
+}
+
+test "once a river has an ending, hints aim only at its missing mouths" {
+  set_time_limit(120s)
+  tab = open_tab("/?river=brook-33")
+  pinch_all(tab, ["ROB", "HORSE"])
+  expect hint(tab) == "It can be finished from here."
+  pinch_all(tab, ["KEEN", "LOAD"])
+  expect river(tab) == "LOW"
+  expect tab.texts(css(".actions button")) == ["Hint", "Find another", "Report", "Next river"]
+  expect hint(tab) == "Nothing new lies this way. I would let in Lake Load."
+  tab.click("Let it back in")
+  expect hint(tab) == "There is another mouth this way." and flagged(tab).size == 1
+  tab.click("Hint")
+  word = ["LOW", "OWL"].first_where(one => note(tab)[1] == "The word is {one}. I assumed you knew.")
+  pinch_all(tab, [word else panic("the hint names another word")])
+  expect river(tab) == "LOAD" and tab.is_visible("2 of 3 mouths")
+
+  tab.click("Find another")
+  pinch_all(tab, ["ROB", "HORSE"])
+  expect hint(tab) == "Nothing new lies this way. I would let in Lake Rob."
+  tab.click("Let it back in")
+  pinch_all(tab, ["BOWL"])
+  expect hint(tab) == "There is another mouth this way, but it needs a rarer word."
+  pinch_all(tab, ["OAK", "ROE"])
+  expect river(tab) == "LEND" and tab.is_visible("3 of 3 mouths")
+  expect note(tab)[1].starts_with("A new mouth.") and not tab.is_visible("Hint")
+
+  tab.press("ctrl+z")
+  expect hint(tab) == "It can be finished, but now needs a rarer word."
+}
+
+test "after a backwater, hints aim at a river's only mouth" {
+  set_time_limit(120s)
+  tab = open_tab("/")
+  pinch_all(tab, ["MUD", "REED", "SHALL", "OWL"])
+
+  // No one lake's return is enough, so he starts with the newest.
+  for lake in ["Owl", "Shall"] {
+    expect hint(tab) == "Nothing new lies this way. I would let in Lake {lake}."
+    tab.click("Let it back in")
+  }
+
+  expect hint(tab) == "There is another mouth this way."
+}
+
+test "a hint is withdrawn if another tab has found an ending, though the river is as it was" {
+  tab = open_tab("/?river=brook-0")
+  expect hint(tab) == "It can be finished from here."
+  tab.store(:local, "lake-all-progress", `{"surveys": {"brook-0": {"endings": ["cow"]}}}`)
+  expect flagged(tab).is_empty() and hint(tab) == "There is another mouth this way."
 }

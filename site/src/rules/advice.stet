@@ -1,28 +1,32 @@
 // What the surveyor would do next.
 import ../words/words
 import ./chart { Span }
-import ./solver { next_pinch }
+import ./solver { Aim, next_pinch }
 import ./valley { Lake, Valley, spell }
 
 // After a `rare_pinch`, the river can still be finished, but not with everyday words alone.
 pub type Advice = pinch(Span) | rare_pinch(Span) | let_in(Lake)
 
-// It's none for a river that's finished.
-pub fn advise(valley: Valley) -> Advice? {
-  if valley.is_finished() { return none }
+// It's none for a river that's finished as a word that the aim allows.
+pub fn advise(valley: Valley, aim: Aim = :any_word) -> Advice? {
+  if has_arrived(valley, aim) { return none }
 
   letters = spell(valley.river)
-  if next_pinch(letters, words.everyday) is some(span) { return :pinch(span) }
-  if next_pinch(letters, words.vocabulary) is some(span) { return :rare_pinch(span) }
+  if next_pinch(letters, words.everyday, aim) is some(span) { return :pinch(span) }
+  if next_pinch(letters, words.vocabulary, aim) is some(span) { return :rare_pinch(span) }
 
   // If no one lake is to blame, going back a lake at a time reaches a river that can be finished.
-  culprit = copy valley.lakes.last_where(lake => is_to_blame(valley, lake))
+  culprit = copy valley.lakes.last_where(lake => is_to_blame(valley, lake, aim))
   :let_in(try (culprit else valley.lakes.last()))
 }
 
-fn is_to_blame(valley: Valley, lake: Lake) -> Bool {
+fn has_arrived(valley: Valley, aim: Aim) -> Bool {
+  valley.is_finished() and aim.allows(spell(valley.river))
+}
+
+fn is_to_blame(valley: Valley, lake: Lake, aim: Aim) -> Bool {
   mended = valley.after_letting_in(lake.first())
-  mended.is_finished() or next_pinch(spell(mended.river), words.everyday) is not none
+  has_arrived(mended, aim) or next_pinch(spell(mended.river), words.everyday, aim) is not none
 }
 
 // Every stretch of the river that could be pinched off now.

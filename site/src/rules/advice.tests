@@ -1,5 +1,6 @@
 import random
 import ../rivers/atlas
+import ./progress { Progress }
 import ./wandering { generated_river, wander }
 
 expect words_showing("xshowz") == [Span { from: 1, to: 5 }, Span { from: 2, to: 5 }]
@@ -36,14 +37,14 @@ test "after any pinches, following the advice finishes the river" (choices: [u8;
 
 // Once the surveyor has said that a river can be finished, no lake has to go back. And once it can
 // be finished with everyday words, it never comes to need a rarer one.
-fn expect_advice_to_finish(take valley: Valley) {
-  while advise(valley) is some(:let_in(lake)) {
+fn expect_advice_to_finish(edit valley: Valley, aim: Aim) {
+  while advise(valley, aim) is some(:let_in(lake)) {
     expect valley.lakes.has(lake)
     valley.let_in(lake.first())
   }
 
-  while advise(valley) is some(:rare_pinch(span)) { expect valley.pinch(span.from, span.to) }
-  while advise(valley) is some(:pinch(span)) { expect valley.pinch(span.from, span.to) }
+  while advise(valley, aim) is some(:rare_pinch(span)) { expect valley.pinch(span.from, span.to) }
+  while advise(valley, aim) is some(:pinch(span)) { expect valley.pinch(span.from, span.to) }
   expect valley.is_finished()
 }
 
@@ -53,6 +54,29 @@ test "following the advice finishes any river, from wherever careless play leads
   for river in [atlas.rivers[rng.below(atlas.rivers.size)], generated_river(edit rng)] {
     var valley = Valley(river.chart.letters)
     for _ in 0..rng.below(16) { wander(edit valley, edit rng) }
-    expect_advice_to_finish(valley)
+    expect_advice_to_finish(edit valley, :any_word)
+  }
+}
+
+test "once there's an ending, following the advice finds a missing mouth, until none is" (
+  seed: u32,
+) {
+  set_time_limit(120s)
+  var rng = random.new(seed), progress = Progress {}
+  river = generated_river(edit rng)
+  var valley = Valley(river.chart.letters)
+  expect_advice_to_finish(edit valley, river.tally(progress).aim())
+  progress.record(river.id, valley)
+
+  loop {
+    for _ in 0..rng.below(8) {
+      wander(edit valley, edit rng)
+      progress.record(river.id, valley)
+    }
+
+    before = river.tally(progress)
+    if before.missing().is_empty() { break }
+    expect_advice_to_finish(edit valley, before.aim())
+    expect progress.record(river.id, valley) and river.tally(progress).found() == before.found() + 1
   }
 }

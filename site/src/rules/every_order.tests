@@ -2,11 +2,12 @@
 // This model shares neither the solver's search nor its way of looking up a word.
 import random
 import time
-import ../rivers/atlas
+import ../rivers/atlas { River }
 import ../words/words
 import ./advice { advise }
 import ./chart { Span }
-import ./valley { Valley, spell }
+import ./solver { Aim }
+import ./valley { Valley, spell, text_of }
 import ./wandering { generated_river, wander }
 
 // `verdicts` remembers which rivers can be finished, since many orders lead to the same one.
@@ -107,21 +108,28 @@ fn Judge.has_seen_each_outlook(self, times: Int) -> Bool {
   Outlook.all.all(outlook => @seen.count(other => other == outlook) >= times)
 }
 
-test "the advice is true of every river that the first nine named ones can be pinched into" {
-  set_time_limit(120s)
-  var judge = Judge(), visited = Set<List<u8>>()
-  var waiting = atlas.rivers[..9].map(river => Valley(river.chart.letters))
+// A game for each string of letters that these rivers can be pinched into.
+fn Judge.every_position(self, rivers: [River]) -> List<Valley> {
+  var found = List<Valley>(), visited = Set<List<u8>>()
+  var waiting = rivers.map(river => Valley(river.chart.letters))
   while waiting.pop() is some(valley) {
     if visited.has(spell(valley.river)) { continue }
     visited.add(spell(valley.river))
-    judge.expect_true_advice(valley)
-    for span in judge.vocabulary.pinches(spell(valley.river)) {
+    found.push(valley)
+    for span in @vocabulary.pinches(spell(valley.river)) {
       var next = copy valley
       expect next.pinch(span.from, span.to)
       waiting.push(next)
     }
   }
 
+  found
+}
+
+test "the advice is true of every river that the first nine named ones can be pinched into" {
+  set_time_limit(120s)
+  var judge = Judge()
+  for valley in judge.every_position(atlas.rivers[..9]) { judge.expect_true_advice(valley) }
   expect judge.has_seen_each_outlook(10)
 }
 
@@ -133,6 +141,58 @@ test "the advice stays true in careless play, on every named river and on genera
     for _ in 0..20 {
       judge.expect_true_advice(valley)
       wander(edit valley, edit rng)
+    }
+  }
+
+  expect judge.has_seen_each_outlook(10)
+}
+
+// The same again for hints that aim at the `missing` mouths.
+fn Model.reaches(self, letters: [u8], missing: [Text]) -> Bool {
+  @finishes(letters).any(word => missing.has(word))
+}
+
+fn Model.leads_to(self, letters: [u8], span: Span, missing: [Text]) -> Bool {
+  @known.has(letters[span.from..span.to])
+    and @reaches(letters[..span.from] + letters[span.to..], missing)
+}
+
+fn Judge.expect_true_hunting(edit self, valley: Valley, missing: [Text]) {
+  letters = spell(valley.river)
+  match advise(valley, Aim.one_of(missing)) {
+    none => {
+      @seen.push(:finished)
+      expect missing.has(text_of(valley.river))
+    }
+    some(:pinch(span)) => {
+      @seen.push(:everyday)
+      expect @everyday.leads_to(letters, span, missing)
+    }
+    some(:rare_pinch(span)) => {
+      @seen.push(:rare)
+      expect not @everyday.reaches(letters, missing)
+      expect @vocabulary.leads_to(letters, span, missing)
+    }
+    some(:let_in(lake)) => {
+      @seen.push(:ruined)
+      expect not @vocabulary.reaches(letters, missing)
+      cures = valley.lakes.filter(
+        other => @everyday.reaches(spell(valley.after_letting_in(other.first()).river), missing)
+      )
+      expect lake == if cures.is_empty() { valley.lakes.last() } else { cures.last() }
+    }
+  }
+}
+
+test "advice toward any missing mouths is true of every river that three brooks can become" {
+  set_time_limit(120s)
+  var judge = Judge()
+  for brook in [0, 18, 33].map(serial => atlas.uncharted(:brook, serial)) {
+    for valley in judge.every_position([brook]) {
+      for mouth in brook.mouths {
+        judge.expect_true_hunting(valley, [mouth])
+        judge.expect_true_hunting(valley, brook.mouths.filter(other => other != mouth))
+      }
     }
   }
 

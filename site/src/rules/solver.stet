@@ -18,11 +18,19 @@ type Search {
   short_words: List<Word> = [],
 }
 
+// The words that would do as a finish.
+pub type Aim = any_word | one_of(List<Text>)
+
+pub fn Aim.allows(self, letters: [u8]) -> Bool {
+  :one_of(wanted) = self else return true
+  wanted.any(word => word.bytes == letters)
+}
+
 // The first pinch of a way to finish that uses only `word_list`, which has to be sorted. It's none
 // if there's no way that takes at least one pinch.
-pub fn next_pinch(letters: [u8], word_list: [Text]) -> Span? {
+pub fn next_pinch(letters: [u8], word_list: [Text], aim: Aim = :any_word) -> Span? {
   search = Search(letters, word_list)
-  finish = try search.short_words.first_where(word => search.can_finish_as(word))
+  finish = try search.short_words.first_where(word => search.can_finish_as(word) and aim.allows(search.spell(word)))
   search.first_pinch(0, finish[0])
     else search.first_pinch_inside(finish)
     else search.first_pinch(end_of(finish), letters.size)

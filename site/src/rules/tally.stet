@@ -1,4 +1,5 @@
 // How a player's endings on one river compare with its mouths.
+import ./solver { Aim }
 
 pub data Tally { mouths: List<Text>, endings: List<Text> }
 
@@ -26,6 +27,20 @@ pub fn Tally.is_exhausted(self) -> Bool {
   claim result == (@mouths.size > 1 and every mouth in @mouths { @endings.has(mouth) })
 
   @is_counted() and @found() == @mouths.size
+}
+
+// What hints should lead to.
+pub fn Tally.aim(self) -> Aim {
+  spec is_one_missing = any mouth in @mouths { not @endings.has(mouth) }
+  claim (result is :one_of(_)) == (@endings.size > 0 and is_one_missing)
+  claim if result is :one_of(wanted) {
+    every word: Text {
+      wanted.has(word) == (@mouths.has(word) and not @endings.has(word))
+    }
+  }
+
+  missing = @missing()
+  if @endings.is_empty() or missing.is_empty() { :any_word } else { :one_of(missing) }
 }
 
 // Such as "1 of 3 mouths".

@@ -13,3 +13,8 @@ test "a river with one mouth has no count, and is never exhausted" {
   tally = Tally { mouths: ["calm"], endings: ["calm"] }
   expect tally.count() is none and not tally.is_exhausted()
 }
+
+expect Tally { mouths, endings: [] }.aim() == Aim.any_word
+expect Tally { mouths, endings: mouths }.aim() == Aim.any_word
+expect Tally { mouths, endings: ["lee", "load"] }.aim() == Aim.one_of(["low", "lend"])
+expect Tally { mouths: ["calm"], endings: ["cam"] }.aim() == Aim.one_of(["calm"])

@@ -28,6 +28,10 @@ pub var news: News = if @saved.is_unreadable { :unreadable_save } else { :nothin
 tested claim spell(@valley.tiles) == @river.chart.letters
 tested claim if @news.lake() is some(lake) { @valley.lakes.has(lake) }
 tested claim every flag in @note.flags { 0 <= flag < @valley.river.size }
+tested claim if @news is :hinted(hint) { hint.aim == @tally.aim() }
+
+// A river that stands finished has that ending on record.
+tested claim if @valley.is_finished() { @tally.endings.has(text_of(@valley.river)) }
 
 pub live valley = @board.valley
 pub live tally = @river.tally(@progress)
@@ -58,7 +62,8 @@ task follow_address {
 // Picks up the river as it was last saved, which may have been by another tab.
 fn catch_up() {
   restored = @saved.value.restore(@river.id, @river.chart.letters)
-  if restored == @valley { return }
+  is_hint_stale = @news is :hinted(hint) and hint.aim != @tally.aim()
+  if restored == @valley and not is_hint_stale { return }
   announce(:nothing)
   @board = Board(restored)
 }
@@ -109,8 +114,9 @@ fn pinch(span: Span) {
 }
 
 pub fn ask_for_hint() {
-  advice = advise(@valley) else return
-  announce(:hinted(Hint { advice, names_word: @news is :hinted(_) }))
+  aim = @tally.aim()
+  advice = advise(@valley, aim) else return
+  announce(:hinted(Hint { advice, aim, names_word: @news is :hinted(_) }))
 }
 
 pub fn visit(lake: Lake) { announce(:visited(lake)) }

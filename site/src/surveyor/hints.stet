@@ -1,18 +1,27 @@
 // The surveyor's help, which is given in two reluctant parts, and the lesson on the first river.
 import ../rules/advice { Advice }
 import ../rules/chart { Span }
+import ../rules/solver { Aim }
 import ../rules/valley { Valley, text_of }
 import ./notes { Note, capitals, lake_name, way_back }
 
-pub data Hint { advice: Advice, names_word: Bool }
+pub data Hint { advice: Advice, aim: Aim, names_word: Bool }
+
+table prospect(aim: Aim, advice: Advice) -> Str {
+  :any_word  | :pinch(_)      => "It can be finished from here."
+  :any_word  | :rare_pinch(_) => "It can be finished, but now needs a rarer word."
+  :any_word  | :let_in(_)     => "It can't be finished from here."
+  :one_of(_) | :pinch(_)      => "There is another mouth this way."
+  :one_of(_) | :rare_pinch(_) => "There is another mouth this way, but it needs a rarer word."
+  :one_of(_) | :let_in(_)     => "Nothing new lies this way."
+}
 
 pub fn Hint.note(self, valley: Valley) -> Note {
+  heading = prospect(@aim, @advice)
   match @advice {
-    :pinch(span) => @pointing_to(span, valley, "It can be finished from here.")
-    :rare_pinch(span) =>
-      @pointing_to(span, valley, "It can be finished, but now needs a rarer word.")
+    :pinch(span) | :rare_pinch(span) => @pointing_to(span, valley, heading)
     :let_in(lake) => Note {
-      heading: "It can't be finished from here. I would let in {lake_name(lake.word())}.",
+      heading: "{heading} I would let in {lake_name(lake.word())}.",
       detail: way_back(lake, valley),
     }
   }

@@ -46,9 +46,7 @@ view Actions() {
   } else if game.valley.is_finished() {
     <FinishedActions/>
   } else {
-    <button on.click={game.ask_for_hint()}>
-      <Icon name={icons.flag_triangle_right}/>"Hint"
-    </button>
+    <HintButton/>
     <button disabled={game.valley.lakes.is_empty()} on.click={game.undo()}>
       <Icon name={icons.undo_2}/>"Undo"
     </button>
@@ -56,6 +54,10 @@ view Actions() {
       <Icon name={icons.rotate_ccw}/>"Start over"
     </button>
   }
+}
+
+view HintButton() {
+  <button on.click={game.ask_for_hint()}><Icon name={icons.flag_triangle_right}/>"Hint"</button>
 }
 
 view FinishedActions() {
@@ -66,6 +68,7 @@ view FinishedActions() {
       <Icon name={icons.rotate_ccw}/>"Start over"
     </button>
   } else {
+    <HintButton/>
     <button
       on.click={
         game.start_over()
