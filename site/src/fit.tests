@@ -1,5 +1,5 @@
-import test_tabs { BoundingBox, BrowserTab, css, open_tab }
-import ./playing { pinch }
+import test_tabs { BoundingBox, BrowserTab, css, open_tab, wait }
+import ./playing { pinch, pinch_all }
 
 with test_tabs
 
@@ -84,4 +84,40 @@ test "the count fits in a window of any width" {
     tab.resize(width, 568)
     expect_to_fit(tab)
   }
+}
+
+fn expect_to_fit_any_window(tab: BrowserTab) {
+  for (width, height) in [
+    (320, 568), (360, 640), (390, 800), (559, 450), (568, 320), (667, 375),
+    (740, 360), (761, 1024), (844, 390), (1201, 450), (1201, 800),
+  ] {
+    tab.resize(width, height)
+    expect_to_fit(tab)
+    footer = tab.bounding_box(css("footer"))
+    expect tab.bounding_boxes(css(".actions button")).all(button => is_inside(button, footer))
+  }
+}
+
+test "the four buttons of a finished river fit with its note, on a phone either way up" {
+  set_time_limit(120s)
+  tab = open_tab("/?river=brook-0")
+  pinch_all(tab, ["CANOE", "COACH", "STAR", "NUT", "COW"])
+  tab.press("ctrl+z")
+  tab.set_frame_rate(5)
+  wait(3s)
+  expect tab.count(css(".actions button")) == 4
+  expect_to_fit_any_window(tab)
+}
+
+test "the longest hint toward a mouth fits" {
+  set_time_limit(120s)
+  tab = open_tab("/?river=brook-33")
+  pinch_all(tab, ["ROB", "HORSE", "KEEN", "LOAD"])
+  tab.click("Find another")
+  pinch_all(tab, ["HORSE", "BOWL", "OAK"])
+  tab.click("Hint")
+  tab.set_frame_rate(5)
+  wait(3s)
+  expect tab.is_visible("There is another mouth this way, but it needs a rarer word.")
+  expect_to_fit_any_window(tab)
 }

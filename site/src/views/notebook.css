@@ -17,7 +17,7 @@ footer {
 
 .actions { display: flex; gap: 0.5rem }
 
-@media (max-width: 1080px) {
+@media (max-width: 1200px) {
   .heading { font-size: 1rem }
   .detail { font-size: 0.875rem }
 }
@@ -37,9 +37,22 @@ footer {
   .actions button { flex: auto }
 }
 
+@media (max-width: 359px) {
+  footer { grid-template-columns: minmax(0, 1fr) }
+  .portrait { display: none }
+}
+
 @media (max-height: 480px) and (min-width: 560px) {
   footer { display: flex; height: 4rem; padding: 0 0.75rem }
   .portrait { display: none }
+  .note p { line-height: 1.12 }
   .heading { font-size: 0.9rem }
   .detail { font-size: 0.8rem }
+}
+
+/* While a mouth is missing, a finished river has four buttons. They do without their icons. */
+@media (max-width: 1200px) {
+  .actions:has(> :nth-child(4)) { gap: 0.25rem }
+  .actions:has(> :nth-child(4)) button { padding-inline: 0.45rem; font-size: 0.8rem }
+  .actions:has(> :nth-child(4)) :global(svg) { display: none }
 }
