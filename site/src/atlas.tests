@@ -37,6 +37,16 @@ test "Back returns to the last river, even in the middle of a pinch" {
   expect river(tab) == "CREMUDEDASHOWLM" and held(tab) == ""
 }
 
+test "a new delta is numbered and linked like any other uncharted river" {
+  tab = open_tab("/")
+  tab.click("Atlas")
+  tab.click("New delta")
+  serial = tab.address().cut_text("?river=delta-").1 else panic("the address names no delta")
+  expect tab.texts(css("header strong")) == ["Delta No. {serial}"] and 20 <= river(tab).size <= 28
+  expect river(open_tab(tab.address(), browser: "friend")) == river(tab)
+  expect river(open_tab("/?river=delta-100000", browser: "stranger")) == "CREMUDEDASHALLOWLM"
+}
+
 test "the day's river goes by the player's own date" {
   (time_zone, date) = each(("UTC", "1 Mar"), ("Pacific/Honolulu", "28 Feb"))
   tab = open_blank_tab()

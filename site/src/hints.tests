@@ -1,4 +1,5 @@
 import test_tabs { BrowserTab, css, open_tab }
+import ./rivers/atlas
 import ./playing { lakes, note, pinch, pinch_all, river, tile }
 
 with test_tabs
@@ -42,6 +43,13 @@ test "a hint warns when only rarer words can finish the river" {
   expect note(tab)[0] == "It can be finished, but now needs a rarer word."
 }
 
+fn pinch_named_word(tab: BrowserTab) {
+  first = river(tab).size - 1 - tab.count(css(".flagged ~ g"))
+  last = river(tab).size - 1 - tab.count(css(".flagged ~ .flagged ~ g"))
+  expect note(tab)[1] == "The word is {river(tab)[first..last + 1]}. I assumed you knew."
+  for end in [first, last] { tab.press_in(tile(end), "enter") }
+}
+
 test "a player who does only what the hints say finishes a daily river that they had ruined" {
   set_time_limit(120s)
   tab = open_tab("/?river=2027-03-01")
@@ -54,10 +62,7 @@ test "a player who does only what the hints say finishes a daily river that they
     if tab.is_visible("Report") { break }
     for _ in 0..2 { tab.click("Hint") }
     expect note(tab)[0] == "It can be finished from here."
-    first = river(tab).size - 1 - tab.count(css(".flagged ~ g"))
-    last = river(tab).size - 1 - tab.count(css(".flagged ~ .flagged ~ g"))
-    expect note(tab)[1] == "The word is {river(tab)[first..last + 1]}. I assumed you knew."
-    for end in [first, last] { tab.press_in(tile(end), "enter") }
+    pinch_named_word(tab)
   }
 
   expect tab.is_visible("Report")
@@ -117,4 +122,28 @@ test "a hint is withdrawn if another tab has found an ending, though the river i
   expect hint(tab) == "It can be finished from here."
   tab.store(:local, "lake-all-progress", `{"surveys": {"brook-0": {"endings": ["cow"]}}}`)
   expect flagged(tab).is_empty() and hint(tab) == "There is another mouth this way."
+}
+
+// The page makes the delta as JavaScript, and the test makes it again as native code.
+test "a player who does only what the hints say exhausts a delta" {
+  set_time_limit(240s)
+  delta = atlas.uncharted(:delta, each(0, 7, 99_999))
+  tab = open_tab("/?river={delta.id}")
+  expect river(tab) == delta.chart.letters.upper_ascii().utf8_lossy()
+  expect tab.is_visible("0 of {delta.mouths.size} mouths")
+
+  for _ in 0..100 {
+    if not tab.is_visible("Hint") { break }
+    tab.click("Hint")
+    if tab.is_visible("Let it back in") {
+      tab.click("Let it back in")
+    } else {
+      tab.click("Hint")
+      pinch_named_word(tab)
+    }
+  }
+
+  tab.click("Report")
+  expect tab.texts(css(".stamp")) == ["Surveyed", "Exhausted"]
+  expect tab.texts(css("dialog h3")) == ["{delta.mouths.size} of {delta.mouths.size} mouths"]
 }

@@ -1,4 +1,4 @@
-import ../rivers/atlas { Length }
+import ../rivers/atlas { Kind }
 import ../words/words { most_letters }
 
 const fewest_tiles = 12
@@ -7,7 +7,7 @@ const most_tiles = 44
 // `generate` is proved to overshoot the length that's asked for by less than one word.
 test "every river's length is among those that are tried below" {
   expect atlas.rivers.all(river => fewest_tiles <= river.chart.letters.size <= most_tiles)
-  expect Length.all.all(length => fewest_tiles <= length.least_letters <= most_tiles - most_letters)
+  expect Kind.all.all(kind => fewest_tiles <= kind.least_letters <= most_tiles - most_letters)
 }
 
 test "at every length, the tiles are on the plain and the bends don't touch" {

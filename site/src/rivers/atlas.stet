@@ -5,7 +5,7 @@ import ../rules/chart { Chart }
 import ../rules/progress { Progress }
 import ../rules/solver { mouths_of }
 import ../rules/tally { Tally }
-import ./spring { generate }
+import ./spring { generate, generate_delta }
 
 pub data River { key id: Text, name: Text, note: Text, chart: Chart, mouths: List<Text> }
 
@@ -53,27 +53,28 @@ table bends_of(river: Charted) -> Str {
   :estuary   => "s(n(s(pier)and)e(o(sal(b(g(crab)ull)o(tide)a(wave)t)t)ar)t)ea"
 }
 
-pub table Length | title: Str | least_letters: Int {
-  brook          | "Brook"    | 17
-  river          | "River"    | 26
-  meander        | "Meander"  | 36
+pub table Kind | title: Str | least_letters: Int {
+  brook        | "Brook"    | 17
+  river        | "River"    | 26
+  meander      | "Meander"  | 36
+  delta        | "Delta"    | 20
 }
 
 pub const serial_count = 100_000
 
-pub fn uncharted(length: Length, serial: Int) -> River {
-  chart = generate((Int(length) + 1) * serial_count + serial, length.least_letters)
-  River(
-    "{length.name}-{serial}",
-    "{length.title} No. {serial}",
-    "Not previously of interest.",
-    chart,
-  )
+pub fn uncharted(kind: Kind, serial: Int) -> River {
+  seed = (Int(kind) + 1) * serial_count + serial
+  chart = match kind {
+    :delta => generate_delta(seed, kind.least_letters)
+    else => generate(seed, kind.least_letters)
+  }
+
+  River("{kind.name}-{serial}", "{kind.title} No. {serial}", "Not previously of interest.", chart)
 }
 
 pub fn of_the_day(day: time.Date) -> River {
   name = "River of {zone.format("%-d %b %Y", day.start_of_day())}"
-  chart = generate(day.day_number(), Length.river.least_letters)
+  chart = generate(day.day_number(), Kind.river.least_letters)
   River("{day}", name, "Everyone gets the same one.", chart)
 }
 
@@ -82,7 +83,7 @@ pub fn find(id: Str) -> River? {
   if rivers.first_where(river => river.id == id) is some(river) { return river }
   if time.Date.parse(id) is some(day) { return of_the_day(day) }
 
-  (length, digits) = id.cut('-')
+  (kind, digits) = id.cut('-')
   serial = try (try digits).parse_digits(10)
-  if serial < serial_count { uncharted(try Length.from_name(length), serial) } else { none }
+  if serial < serial_count { uncharted(try Kind.from_name(kind), serial) } else { none }
 }

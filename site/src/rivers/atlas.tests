@@ -1,6 +1,7 @@
 expect rivers[0].chart.letters == "cremudedashallowlm".bytes
 expect find("muck")?.name == "The Muck"
 expect find("brook-7") == uncharted(:brook, 7) and uncharted(:brook, 7).name == "Brook No. 7"
+expect find("delta-7")?.name == "Delta No. 7" and find("delta-100000") is none
 expect find("2027-03-01")?.name == "River of 1 Mar 2027"
 expect find("2027-03-01")?.chart != find("2027-03-02")?.chart
 expect find("0001-01-01") is not none and find("9999-12-31") is not none

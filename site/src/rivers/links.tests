@@ -5,7 +5,7 @@ import codec
 import sha256 { sha256 }
 import time
 import ../words/words
-import ./atlas { Length }
+import ./atlas
 
 fn letters_of(id: Str) -> Text {
   (atlas.find(id) else panic("that id names no river")).chart.letters.utf8_lossy()
@@ -38,6 +38,9 @@ test letters_of {
   "river-99999"   => "lectrathumbhidmothearealrek"
   "meander-0"     => "cbolhopetthechoathinirontiletonesttworn"
   "meander-99999" => "sevnodmashotheytendreppostentraporkw"
+  "delta-0"       => "sitsaltslapegloveachesure"
+  "delta-7"       => "attartoureachasharmid"
+  "delta-99999"   => "hidripeafrawinaleafernrt"
 }
 
 test "every daily river of 2027 keeps its letters" {
@@ -49,8 +52,15 @@ test "every daily river of 2027 keeps its letters" {
 
 test "a hundred uncharted rivers of each length keep their letters" {
   set_time_limit(120s)
-  ids = Length.all.flat_map(length => List.filled_by(100, i => "{length.name}-{i * 1009}"))
+  ids = ["brook", "river", "meander"].flat_map(
+    kind => List.filled_by(100, i => "{kind}-{i * 1009}")
+  )
   expect fingerprint(ids.map(id => letters_of(id))) == "f62e95ceeabfe5d7"
+}
+
+test "a hundred deltas keep their letters" {
+  set_time_limit(120s)
+  expect fingerprint(List.filled_by(100, i => letters_of("delta-{i * 1009}"))) == "645af1468fe28e2e"
 }
 
 // One changed word alters only a few rivers, which the samples above could miss.

@@ -28,6 +28,13 @@ test "new rivers are the length asked for, all differ, and nearly all have a tra
   expect charts.count(has_trap) >= 95
 }
 
+test "deltas all differ, and spell nothing rude" {
+  set_time_limit(120s)
+  charts = List.filled_by(100, seed => generate_delta(seed, 20))
+  expect Set.of(charts.map(chart => chart.letters)).size == 100
+  expect not charts.any(chart => is_rude(chart.letters))
+}
+
 // An edit here would change just a few rivers, which the samples in links.tests could miss.
 test "the words that the generator avoids stay as they are" {
   expect fingerprint(rude_backward) == "ea8846aede34cbe9"

@@ -43,14 +43,16 @@ fn Model.is_winning(edit self, letters: [u8], span: Span) -> Bool {
   @known.has(letters[span.from..span.to]) and @can_finish(letters[..span.from] + letters[span.to..])
 }
 
-// Every word that the river can be finished as, in order.
-fn Model.finishes(self, letters: [u8]) -> List<Text> {
+// Every word that the river can be finished as, in order, leaving its first `kept` tiles alone.
+fn Model.finishes(self, letters: [u8], kept: Int = 0) -> List<Text> {
   var visited = Set<List<u8>>(), waiting: List<List<u8>> = [letters], found = List<Text>()
   while waiting.pop() is some(river) {
     if visited.has(river) { continue }
     visited.add(river)
     if @is_short_word(river) { found.push(river.utf8_lossy()) }
-    for span in @pinches(river) { waiting.push(river[..span.from] + river[span.to..]) }
+    for span in @pinches(river) {
+      if span.from >= kept { waiting.push(river[..span.from] + river[span.to..]) }
+    }
   }
 
   found.sorted()
@@ -70,6 +72,17 @@ test "the mouths are those of trying every order, on named, daily and uncharted 
   }
 
   expect rivers.count(river => river.mouths.size > 1) >= 100
+}
+
+test "a delta has three to six mouths, and at least three that keep its first tile" {
+  set_time_limit(120s)
+  model = Model(words.everyday)
+  for serial in [7, 99_999] + List.filled_by(200, i => i * 499) {
+    delta = atlas.uncharted(:delta, serial)
+    letters = delta.chart.letters
+    expect 20 <= letters.size <= 28 and delta.mouths.sorted() == model.finishes(letters)
+    expect 3 <= delta.mouths.size <= 6 and model.finishes(letters, kept: 1).size >= 3
+  }
 }
 
 type Outlook = finished | everyday | rare | ruined
@@ -136,7 +149,7 @@ test "the advice is true of every river that the first nine named ones can be pi
 test "the advice stays true in careless play, on every named river and on generated ones" {
   set_time_limit(120s)
   var judge = Judge(), rng = random.new(1)
-  for river in atlas.rivers + List.filled_by(100, _ => generated_river(edit rng)) {
+  for river in atlas.rivers + List.filled_by(200, _ => generated_river(edit rng)) {
     var valley = Valley(river.chart.letters)
     for _ in 0..20 {
       judge.expect_true_advice(valley)

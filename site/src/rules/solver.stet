@@ -30,20 +30,23 @@ pub fn Aim.allows(self, letters: [u8]) -> Bool {
 // if there's no way that takes at least one pinch.
 pub fn next_pinch(letters: [u8], word_list: [Text], aim: Aim = :any_word) -> Span? {
   search = Search(letters, word_list)
-  finish = try search.short_words.first_where(word => search.can_finish_as(word) and aim.allows(search.spell(word)))
+  finish = try search.short_words.first_where(
+    word => search.can_finish_as(word) and aim.allows(search.spell(word))
+  )
   search.first_pinch(0, finish[0])
     else search.first_pinch_inside(finish)
     else search.first_pinch(end_of(finish), letters.size)
 }
 
 // The different words of `word_list` that the river can be finished as, using only that list.
-pub fn finishes(letters: [u8], word_list: [Text]) -> List<Text> {
+// With `keeps_first`, the river's first tile is never pinched.
+pub fn finishes(letters: [u8], word_list: [Text], keeps_first: Bool = false) -> List<Text> {
   claim every word in result { result.count_of(word) == 1 }
 
   search = Search(letters, word_list)
   var found = List<Text>()
   for word in search.short_words {
-    if not search.can_finish_as(word) { continue }
+    if not search.can_finish_as(word) or (keeps_first and word[0] != 0) { continue }
     text = search.spell(word).utf8_lossy()
     if not found.has(text) { found.push(text) }
   }

@@ -7,6 +7,9 @@ expect mouths_of("cownut").sorted() == ["cow", "cut", "nut"]
 expect mouths_of("calm") == ["calm"] and mouths_of("catcat") == ["cat"]
 expect mouths_of("").is_empty() and mouths_of("catarnlm").is_empty()
 
+// CAT begins with the same letter as the river, but not with the same tile.
+expect finishes("cowcat", words.everyday, keeps_first: true) == ["cow"]
+
 test "a word of any length is found, when only pinching that would finish the river" {
   word = each("jug", "jazz", "fjord", "rhythm", "jukebox", "squeezed")
   expect next_pinch("qu{word}iz", words.vocabulary) == Span { from: 2, to: 2 + word.size }

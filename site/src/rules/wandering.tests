@@ -1,17 +1,17 @@
 // Random rivers and random play, which several tests share.
 import random { Rng }
 import time
-import ../rivers/atlas { Length, River }
+import ../rivers/atlas { Kind, River }
 import ./advice { words_showing }
 import ./valley { Valley, spell }
 
-// A daily river or an uncharted one, of any length.
+// A daily river or an uncharted one, of any kind.
 pub fn generated_river(edit rng: Rng) -> River {
   if rng.chance(0.25) {
     launch = time.Date.parse("2027-01-01") else panic("it's a date")
     atlas.of_the_day(launch.plus_days(rng.below(36_500)) else panic("it's within a century"))
   } else {
-    atlas.uncharted(Length.all[rng.below(Length.all.size)], rng.below(atlas.serial_count))
+    atlas.uncharted(Kind.all[rng.below(Kind.all.size)], rng.below(atlas.serial_count))
   }
 }
 

@@ -1,7 +1,7 @@
 // The game that's being played, and what the player has hold of.
 import router
 import storage
-import ../rivers/atlas { Length, River }
+import ../rivers/atlas { Kind, River }
 import ../rules/advice { advise }
 import ../rules/board { Board }
 import ../rules/chart { Span }
@@ -138,8 +138,8 @@ pub fn start_over() {
   save()
 }
 
-pub fn open_uncharted(length: Length) {
-  router.push("?river={atlas.uncharted(length, Random.below(atlas.serial_count)).id}")
+pub fn open_uncharted(kind: Kind) {
+  router.push("?river={atlas.uncharted(kind, Random.below(atlas.serial_count)).id}")
 }
 
 // Opens the next named river that has yet to be finished, or else an uncharted one.

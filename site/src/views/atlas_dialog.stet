@@ -1,6 +1,6 @@
 // The dialog for choosing a river.
 import time
-import ../rivers/atlas { Length, River }
+import ../rivers/atlas { Kind, River }
 import ../rules/valley { Valley, text_of }
 import ../state/game
 import ../surveyor/notes { capitals }
@@ -19,16 +19,19 @@ pub view AtlasDialog(on.close) {
       <Card river={@daily} on.open={on.close()}/>
       <div class="uncharted">
         <h3>"Uncharted waters"</h3>
-        <p>"A new one each time: short, middling or long. Its address will take a friend there."</p>
+        <p>
+          "A new one each time: short, middling, long, or a delta with several mouths. "
+          "Its address will take a friend there."
+        </p>
         <div class="row">
-          for length in Length.all {
+          for kind in Kind.all {
             <button
               on.click={
-                game.open_uncharted(length)
+                game.open_uncharted(kind)
                 on.close()
               }
             >
-              "New {length.name}"
+              "New {kind.name}"
             </button>
           }
         </div>
