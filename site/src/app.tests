@@ -1,5 +1,5 @@
-import test_tabs { open_tab }
-import ./playing { lakes, note, pinch }
+import test_tabs { css, open_tab }
+import ./playing { lakes, note, pinch, pinch_all }
 
 with test_tabs
 
@@ -16,9 +16,24 @@ test "the shortcuts do what the help says, but not from behind it" {
   expect lakes(tab).is_empty() and note(tab)[0] == "It can be finished from here."
 }
 
+test "the help explains mouths, backwaters and deltas" {
+  tab = open_tab("/")
+  tab.click("How to play")
+  for phrase in ["A mouth is an everyday word", "Any other ending is a backwater", "A delta has"] {
+    expect tab.has_text(css("dialog"), phrase)
+  }
+}
+
 test "the page survives a visitor who presses things at random" {
   set_time_limit(240s)
   tab = open_tab("/")
   for word in ["ALL", "SHOW", "MUD"] { pinch(tab, word) }
+  tab.run_random_steps(60)
+}
+
+test "the page survives random presses while mouths are being hunted" {
+  set_time_limit(240s)
+  tab = open_tab("/?river=brook-0")
+  pinch_all(tab, ["CANOE", "COACH", "STAR", "NUT"])
   tab.run_random_steps(60)
 }

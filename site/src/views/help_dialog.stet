@@ -27,6 +27,16 @@ pub view HelpDialog(on.close) {
       "Choose any lake to let it back in. A lake that was pinched around it later goes back too."
     </p>
     <p>
+      <strong>"There may be several mouths. "</strong>
+      "A mouth is an everyday word that the river can be finished as, using only everyday words. "
+      "Any other ending is a backwater. If there are several mouths, choose the count at the top "
+      "to see what you have. Once you have an ending, hints lead to the mouths that are missing."
+    </p>
+    <p>
+      <strong>"A delta has three to six. "</strong>
+      "The Atlas has a new one whenever you like. Find every mouth, and it's stamped Exhausted."
+    </p>
+    <p>
       <strong>"By keyboard, "</strong>
       "Tab to the river, follow it with the arrows, and press Enter on each end. Escape lets go."
     </p>
