@@ -130,7 +130,7 @@ test "a player who does only what the hints say exhausts a delta" {
   delta = atlas.uncharted(:delta, each(0, 7, 99_999))
   tab = open_tab("/?river={delta.id}")
   expect river(tab) == delta.chart.letters.upper_ascii().utf8_lossy()
-  expect tab.is_visible("0 of {delta.mouths.size} mouths")
+  expect tab.is_visible("0 of {delta.mouths().size} mouths")
 
   for _ in 0..100 {
     if not tab.is_visible("Hint") { break }
@@ -145,5 +145,5 @@ test "a player who does only what the hints say exhausts a delta" {
 
   tab.click("Report")
   expect tab.texts(css(".stamp")) == ["Surveyed", "Exhausted"]
-  expect tab.texts(css("dialog h3")) == ["{delta.mouths.size} of {delta.mouths.size} mouths"]
+  expect tab.texts(css("dialog h3")) == ["{delta.mouths().size} of {delta.mouths().size} mouths"]
 }

@@ -7,20 +7,20 @@ import ../rules/solver { mouths_of }
 import ../rules/tally { Tally }
 import ./spring { generate, generate_delta }
 
-pub data River { key id: Text, name: Text, note: Text, chart: Chart, mouths: List<Text> }
+pub data River { key id: Text, name: Text, note: Text, chart: Chart }
 
-fn River.new(id: Str, name: Str, note: Str, take chart: Chart) -> River {
-  River { id, name, note, mouths: mouths_of(chart.letters), chart }
-}
+pub fn River.mouths(self) -> List<Text> { mouths_of(@chart.letters) }
 
 pub fn River.tally(self, progress: Progress) -> Tally {
-  Tally { mouths: @mouths, endings: progress.endings(@id, @chart.letters) }
+  Tally { mouths: @mouths(), endings: progress.endings(@id, @chart.letters) }
 }
 
 // A river that couldn't be finished would stop the build here.
-pub const rivers: List<River> = Charted.all.map(entry => {
-  chart = Chart.parse(bends_of(entry)) else panic("a river in the atlas has a rare word")
-  River(entry.name, entry.title, entry.note, chart)
+pub const rivers: List<River> = Charted.all.map(entry => River {
+  id: entry.name,
+  name: entry.title,
+  note: entry.note,
+  chart: Chart.parse(bends_of(entry)) else panic("a river in the atlas has a rare word"),
 })
 
 table Charted | title: Str             | note: Str {
@@ -64,18 +64,24 @@ pub const serial_count = 100_000
 
 pub fn uncharted(kind: Kind, serial: Int) -> River {
   seed = (Int(kind) + 1) * serial_count + serial
-  chart = match kind {
-    :delta => generate_delta(seed, kind.least_letters)
-    else => generate(seed, kind.least_letters)
+  River {
+    id: "{kind.name}-{serial}",
+    name: "{kind.title} No. {serial}",
+    note: "Not previously of interest.",
+    chart: match kind {
+      :delta => generate_delta(seed, kind.least_letters)
+      else => generate(seed, kind.least_letters)
+    },
   }
-
-  River("{kind.name}-{serial}", "{kind.title} No. {serial}", "Not previously of interest.", chart)
 }
 
 pub fn of_the_day(day: time.Date) -> River {
-  name = "River of {zone.format("%-d %b %Y", day.start_of_day())}"
-  chart = generate(day.day_number(), Kind.river.least_letters)
-  River("{day}", name, "Everyone gets the same one.", chart)
+  River {
+    id: "{day}",
+    name: "River of {zone.format("%-d %b %Y", day.start_of_day())}",
+    note: "Everyone gets the same one.",
+    chart: generate(day.day_number(), Kind.river.least_letters),
+  }
 }
 
 // An id is all that's needed to make a river again, so a link or a saved game holds just that.

@@ -68,10 +68,10 @@ test "the mouths are those of trying every order, on named, daily and uncharted 
     + days.map(day => atlas.of_the_day(day))
     + List.filled_by(200, _ => generated_river(edit rng))
   for river in rivers {
-    expect river.mouths.sorted() == model.finishes(river.chart.letters)
+    expect river.mouths().sorted() == model.finishes(river.chart.letters)
   }
 
-  expect rivers.count(river => river.mouths.size > 1) >= 100
+  expect rivers.count(river => river.mouths().size > 1) >= 100
 }
 
 test "a delta has three to six mouths, and at least three that keep its first tile" {
@@ -80,8 +80,8 @@ test "a delta has three to six mouths, and at least three that keep its first ti
   for serial in [7, 99_999] + List.filled_by(200, i => i * 499) {
     delta = atlas.uncharted(:delta, serial)
     letters = delta.chart.letters
-    expect 20 <= letters.size <= 28 and delta.mouths.sorted() == model.finishes(letters)
-    expect 3 <= delta.mouths.size <= 6 and model.finishes(letters, kept: 1).size >= 3
+    expect 20 <= letters.size <= 28 and delta.mouths().sorted() == model.finishes(letters)
+    expect 3 <= delta.mouths().size <= 6 and model.finishes(letters, kept: 1).size >= 3
   }
 }
 
@@ -202,9 +202,9 @@ test "advice toward any missing mouths is true of every river that three brooks 
   var judge = Judge()
   for brook in [0, 18, 33].map(serial => atlas.uncharted(:brook, serial)) {
     for valley in judge.every_position([brook]) {
-      for mouth in brook.mouths {
+      for mouth in brook.mouths() {
         judge.expect_true_hunting(valley, [mouth])
-        judge.expect_true_hunting(valley, brook.mouths.filter(other => other != mouth))
+        judge.expect_true_hunting(valley, brook.mouths().filter(other => other != mouth))
       }
     }
   }
