@@ -135,6 +135,17 @@ pub fn game_comes_back(progress: Progress, id: Str, played: Valley) -> Bool {
   saved.restore(id, spell(played.tiles)) == played
 }
 
+// Whatever game is saved over a river's record, the player still has each ending that they had.
+pub fn keeps_ending(progress: Progress, id: Str, played: Valley, word: Str) -> Bool {
+  claim result
+
+  letters = spell(played.tiles)
+  if not progress.endings(id, letters).has(word) { return true }
+  var saved = copy progress
+  saved.record(id, played)
+  saved.endings(id, letters).has(word)
+}
+
 // The browser keeps the progress as JSON.
 pub proof fn text_reads_back(progress: Progress) {
   claim json.try_decode<Progress>(json.encode(progress)) == progress
