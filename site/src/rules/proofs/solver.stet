@@ -7,11 +7,6 @@ spec fn sets_out(letters: [u8], from: Int, to: Int, left: [u8], word_list: [Text
     and reaches(letters[..from] + letters[to..], left, word_list)
 }
 
-proof fn first_step(letters: [u8], from: Int, to: Int, left: [u8], word_list: [Text]) {
-  require sets_out(letters, from, to, left, word_list)
-  claim reaches(letters, left, word_list)
-}
-
 proof fn one_way_then_another(a: [u8], b: [u8], c: [u8], word_list: [Text]) {
   require reaches(a, b, word_list), reaches(b, c, word_list)
   claim reaches(a, c, word_list)
@@ -21,7 +16,6 @@ proof fn one_way_then_another(a: [u8], b: [u8], c: [u8], word_list: [Text]) {
     if sets_out(a, from, to, b, word_list) { reaches(a, c, word_list) }
   } by {
     one_way_then_another(a[..from] + a[to..], b, c, word_list)
-    first_step(a, from, to, c, word_list)
   }
 }
 
@@ -39,7 +33,6 @@ proof fn between_banks(before: [u8], a: [u8], b: [u8], after: [u8], word_list: [
     between_banks(before, rest, b, after, word_list)
     prove whole[before.size + from..before.size + to] == a[from..to]
     prove whole[..before.size + from] + whole[before.size + to..] == before + rest + after
-    first_step(whole, before.size + from, before.size + to, before + b + after, word_list)
   }
 }
 
@@ -59,15 +52,12 @@ proof fn side_by_side(
 
   between_banks([], letters[from..at], a, letters[at..to], word_list)
   between_banks(a, letters[at..to], b, [], word_list)
-  prove letters[from..to] == letters[from..at] + letters[at..to]
   one_way_then_another(letters[from..to], a + letters[at..to], a + b, word_list)
 }
 
 proof fn last_word_goes(letters: [u8], word: [u8], word_list: [Text]) {
   require reaches(letters, word, word_list), is_listed(word, word_list)
   claim reaches(letters, [], word_list)
-
-  if word.size > 0 { first_step(word, 0, word.size, [], word_list) }
 
   one_way_then_another(letters, word, [], word_list)
 }
