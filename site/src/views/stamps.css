@@ -1,4 +1,4 @@
-.stamps { position: absolute; top: 0.65em; right: 0.6em; display: grid; gap: 0.3em; justify-items: end; font-size: var(--stamp-size, 0.7rem) }
+.stamps { position: absolute; top: 0.65em; right: 0.6em; display: grid; gap: 0.6em; justify-items: end; font-size: var(--stamp-size, 0.7rem) }
 
 .stamp {
   padding: 0.05rem 0.4rem;
