@@ -55,7 +55,7 @@ The brief left these open, and they were settled as follows.
 - The surveyor calls an ending new only at the move that found it. After a reload, or in another tab, he has it already.
 - An address that names no river opens the one from the last visit.
 - If the saved text can't be read when the page opens, every river starts afresh, and the text is kept under the key `lake-all-progress.unread`. The surveyor says so on that visit, ahead of the first lesson. It isn't said again, unless the browser couldn't save over that text.
-- A browser that's killed may lose its last minute of saves.
+- A browser that's killed may lose its last minute of saves. A tab that's still running the earlier version drops the recorded endings when it saves.
 
 ## What's proved
 
@@ -67,27 +67,35 @@ The brief left these open, and they were settled as follows.
 - **Rule 6** ([notes.stet](site/src/surveyor/notes.stet)). The warning is made from exactly the other lakes that are missing once the chosen one is let in, and is left out only if there are none. Writing out their names, and marking them on the map, are only tested.
 - **Rule 7** ([progress.stet](site/src/rules/progress.stet)). Any game that today's vocabulary allows, on any letters, is restored exactly from its record, and the records read back the same from JSON. Recording one river leaves the others alone, and a stamp is earned only by finishing and is kept. A record with damaged pinches still gives a lawful game on the right letters. When the page saves and loads, and the browser's storage, are only tested.
 - **Rule 8** ([board.stet](site/src/rules/board.stet), [grip.stet](site/src/rules/grip.stet)). It holds after any presses, moves and keys, in any order. If lifting a pointer makes a pinch, that's of just what was held, and a pinch or a lake let in opens the grip. With nothing held, each of the four gestures takes just the tiles between its ends. A drag, by any route, and two fingers do so even after an end has been chosen, while a press that stays on its tile takes the tiles from that end. Passing the browser's events on, which tile is under the pointer, and telling a tremble from a move are only tested.
+- **Half of rule 12** ([solver.stet](site/src/rules/solver.stet), [tally.stet](site/src/rules/tally.stet)). Each mouth that's found is a short everyday word, is listed once, and is left by some order of pinches that take only everyday words. A mouth is counted exactly when it's an ending, so a backwater adds nothing, and the missing ones are all the rest, shortest first. "Exhausted" is earned exactly when there are several and none is missing. That no mouth is left out is only tested.
+- **Rule 13** ([progress.stet](site/src/rules/progress.stet)). Saving a game keeps the river's earlier endings in order, including that of a game which the earlier version saved as finished. It adds the river's word exactly when the river is finished and the word isn't there yet, and adds nothing else. That the page saves after every move is only tested.
+- **When hints aim at mouths** ([tally.stet](site/src/rules/tally.stet)). The aim is just the missing mouths, exactly when there's an ending and one is missing. Where the hints then lead is only tested.
+
+Rule 15 is checked on every call ([spring.stet](site/src/rivers/spring.stet)): the generator tests each delta with the solver, and makes another if it fails.
 
 In those claims, a word is whatever the lookup finds. It's proved to find only words in the list that it's given, and a test tries every word in both lists. Which words count as everyday is a matter of taste. No claim says that the page can't panic or hang, or what it draws.
 
 ## What's only tested
 
-- **Rule 9** ([links.tests](site/src/rivers/links.tests)). The letters of the named rivers and 11 generated ones are written out. Fingerprints pin every day of 2027, 300 uncharted rivers and the word lists. The page itself opens a save that's written out in a test, and its address is tried in another browser.
-- **Rule 10** ([every_order.tests](site/src/rules/every_order.tests)). With the real lists, the advice is compared with trying every order, on all 14,000 or so rivers that the first nine named ones can be pinched into, and in random play on all twelve and 100 generated ones. It's also followed to a finish from random positions. The solver alone is compared on all short rivers of a two-letter alphabet.
+- **Rule 9** ([links.tests](site/src/rivers/links.tests)). The letters of the named rivers and 14 generated ones are written out. Fingerprints pin every day of 2027, 300 uncharted rivers, 100 deltas and the word lists. The page itself opens a save that's written out in a test, and its address is tried in another browser.
+- **Rule 10** ([every_order.tests](site/src/rules/every_order.tests)). With the real lists, the advice is compared with trying every order, on all 14,000 or so rivers that the first nine named ones can be pinched into, and in random play on all twelve and 200 generated ones. It's also followed to a finish from random positions. The solver alone is compared on all short rivers of a two-letter alphabet.
 - **Rule 11** ([sites.tests](site/src/land/sites.tests)). The river fits the plain in every shape that it can have. Once they've settled, lakes and signs keep clear of it and of each other on samples of named and generated rivers, after pinches and after lakes are let in, and with as many as 14 lakes. A lake that found no room would overlap something.
-- That each named river has a tempting word that ruins it, as do at least 95 of 100 generated ones.
+- **The rest of rule 12, and rule 15** ([every_order.tests](site/src/rules/every_order.tests)). The mouths are compared with trying every order, on the named rivers, every day of 2027, 200 generated rivers and 202 deltas, and on all short rivers of a two-letter alphabet. All 100,000 deltas passed the same comparison once, by hand. In Chromium on a desktop, the slowest of them opened in under 0.6 seconds, and the Atlas opened as fast with played deltas as with meanders.
+- **Rule 14** (the same file, and [advice.tests](site/src/rules/advice.tests)). Advice toward missing mouths is compared with trying every order, on every river that three brooks can be pinched into. It's followed from random positions until no mouth is missing, and on the page for three deltas.
+- The count, the list of endings, the stamps and "Find another" as the page shows them, and that two tabs keep each other's endings ([mouths.tests](site/src/mouths.tests)).
+- That each named river has a tempting word that ruins it, as do at least 95 of 100 generated ones. That isn't asked of deltas.
 - That none of a list of slurs is a word, and nor are their plurals ([words.tests](site/src/words/words.tests)). That a saved game stops just before such a lake.
 - That the surveyor says when a save couldn't be read, and not on a first visit or when a record is only cut short ([saving.tests](site/src/saving.tests)).
 - That two tabs agree, and that the Atlas leads to every saved game.
-- That the game is on the river that's named, and that no note offers a lake or flags a tile that isn't there. These are checked after every event of every page test ([game.stet](site/src/state/game.stet)).
+- That the game is on the river that's named, and that no note offers a lake or flags a tile that isn't there. That a finished river has its ending on record, and that a hint's aim is up to date. These are checked after every event of every page test ([game.stet](site/src/state/game.stet)).
 - The pointer and the keyboard, the surveyor's other notes, the report, and what the page draws. No test listens to the sounds or sees the colors.
 
 ## The code
 
 | In site/src | |
 |-|-|
-| rules/ | Pinching, charts, the solver, gestures and saved games |
-| rules/proofs/ | Lemmas for the claims about lakes and saved games |
+| rules/ | Pinching, charts, the solver, gestures, saved games and the count of mouths |
+| rules/proofs/ | Lemmas for the claims about lakes, saved games and mouths |
 | words/ | The word lists |
 | rivers/ | The named rivers, and the generator |
 | surveyor/ | Signs, notes, hints and reports |
