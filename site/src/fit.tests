@@ -1,14 +1,8 @@
-import test_tabs { BoundingBox, BrowserTab, css, open_tab, wait }
+import test_tabs { BrowserTab, css, open_tab, wait }
+import ./layout { is_inside }
 import ./playing { pinch, pinch_all }
 
 with test_tabs
-
-fn is_inside(inner: BoundingBox, outer: BoundingBox) -> Bool {
-  outer.x <= inner.x
-    and inner.x + inner.width <= outer.x + outer.width
-    and outer.y <= inner.y
-    and inner.y + inner.height <= outer.y + outer.height
-}
 
 fn expect_to_fit(tab: BrowserTab) {
   expect not tab.overflows_horizontally(css("html"))

@@ -1,20 +1,11 @@
 import test_tabs { BrowserTab, css, open_blank_tab, open_tab }
-import ./playing { lakes, note, pinch_all, river }
+import ./playing { lakes, note, pinch_all, river, shown_list }
 
 with test_tabs
 
 const to_cow: [Str] = ["CANOE", "COACH", "STAR", "NUT"]
 
 fn count(tab: BrowserTab) -> Text { tab.texts(css("header .count")).join("") }
-
-// The list in the open dialog, as it's drawn, with a dash for each blank tile.
-fn shown_list(tab: BrowserTab) -> List<Text> {
-  List.filled_by(tab.count(css(".endings li")), i => {
-    row = ".endings li:nth-child({i + 1})"
-    word = tab.texts(css("{row} .word span")).map(tile => if tile == "" { "-" } else { tile })
-    ([word.join("")] + tab.texts(css("{row} small"))).join(" ")
-  })
-}
 
 // The list in the dialog that this button opens.
 fn list_behind(tab: BrowserTab, button: Str) -> List<Text> {

@@ -43,3 +43,12 @@ pub fn lakes(tab: BrowserTab) -> List<Text> {
     i => tab.texts(css(".lake:nth-child({i + 1}) .tile")).join(""),
   )
 }
+
+// The list of endings in the open dialog, as it's drawn, with a dash for each blank tile.
+pub fn shown_list(tab: BrowserTab) -> List<Text> {
+  List.filled_by(tab.count(css(".endings li")), i => {
+    row = ".endings li:nth-child({i + 1})"
+    word = tab.texts(css("{row} .word span")).map(tile => if tile == "" { "-" } else { tile })
+    ([word.join("")] + tab.texts(css("{row} small"))).join(" ")
+  })
+}

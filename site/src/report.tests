@@ -1,5 +1,6 @@
-import test_tabs { css, open_tab }
-import ./playing { pinch, river }
+import test_tabs { BrowserTab, css, open_tab, wait }
+import ./layout { is_inside }
+import ./playing { pinch, pinch_all, river, shown_list }
 
 with test_tabs
 
@@ -28,4 +29,113 @@ test "Next river passes over those that have been surveyed" {
   for word in ["MUD", "SHALLOW", "REED"] { pinch(tab, word) }
   tab.click("Next river")
   expect tab.texts(css("header strong")) == ["The Drizzle"] and river(tab) == "DACHMISTARAINTOATMP"
+}
+
+// The picture is drawn across the report, twice as wide as it's high, with these stamps on it.
+// The icons of both buttons are drawn too.
+fn expect_whole(tab: BrowserTab, stamps: List<Text>) {
+  expect tab.is_visible(css("dialog .thumbnail"))
+  picture = tab.bounding_box(css("dialog .thumbnail"))
+  expect picture.width >= tab.bounding_box(css("dialog .contents")).width - 4.0
+  expect (picture.width - 2.0 * picture.height).abs() < 1.0
+  expect tab.texts(css("dialog .stamp")) == stamps
+  expect tab.bounding_boxes(css("dialog .stamp")).all(stamp => is_inside(stamp, picture))
+  expect tab.is_visible(css("[aria-label=Close] svg"))
+    and tab.is_visible(css("dialog .primary svg"))
+}
+
+// Finishes the open river with these pinches, and opens its report.
+fn report_after(tab: BrowserTab, pinched: [Str]) {
+  pinch_all(tab, pinched)
+  tab.click("Report")
+  wait(1s)
+}
+
+fn open_in_window(id: Str, width: Int, height: Int) -> BrowserTab {
+  tab = open_tab("/?river={id}")
+  tab.resize(width, height)
+  tab.set_frame_rate(5)
+  tab
+}
+
+fn expect_scrolling_to_reach(tab: BrowserTab, target: Str) {
+  tab.scroll_by(css("dialog"), 0.0, 2000.0)
+  wait(1s)
+  dialog = tab.bounding_box(css("dialog"))
+  expect tab.bounding_boxes(target).all(box => is_inside(box, dialog))
+}
+
+test "the report is whole on a phone while a mouth is missing, and its mark closes it" {
+  set_time_limit(120s)
+  tab = open_in_window("brook-0", 390, 800)
+  report_after(tab, ["CANOE", "COACH", "STAR", "NUT"])
+  expect_whole(tab, ["Surveyed"])
+  expect tab.texts(css("dialog h3")) == ["1 of 3 mouths"]
+    and shown_list(tab) == ["COW", "---", "---"]
+  tab.click(css("[aria-label=Close] svg"))
+  expect tab.count(css("dialog")) == 0
+  expect tab.texts(css(".actions button")) == ["Hint", "Find another", "Report", "Next river"]
+  footer = tab.bounding_box(css("footer"))
+  expect tab.bounding_boxes(css(".actions button")).all(button => is_inside(button, footer))
+}
+
+test "the report stays whole as the window changes" {
+  set_time_limit(120s)
+  sizes = [(320, 568), (768, 1024), (1200, 800), (1201, 800)]
+  first = sizes[each(0..4)]
+  tab = open_in_window("brook-0", first.0, first.1)
+  report_after(tab, ["CANOE", "COACH", "STAR", "NUT"])
+  expect_whole(tab, ["Surveyed"])
+  for (width, height) in sizes {
+    tab.resize(width, height)
+    expect_whole(tab, ["Surveyed"])
+  }
+}
+
+test "the report is whole after a backwater, and after the only mouth" {
+  set_time_limit(120s)
+  tab = open_in_window("shallow", 390, 800)
+  report_after(tab, ["MUD", "REED", "SHALL", "OWL"])
+  expect_whole(tab, ["Surveyed"])
+  expect shown_list(tab) == ["CAM backwater", "----"]
+  tab.click("Close")
+  tab.click("Find another")
+  report_after(tab, ["MUD", "REED", "ALL", "SHOW"])
+  expect_whole(tab, ["Surveyed"])
+  expect shown_list(tab) == ["CAM backwater", "CALM"]
+}
+
+test "a delta's report is whole after a reload, and scrolls on a phone that's on its side" {
+  set_time_limit(120s)
+  tab = open_in_window("delta-7", 844, 390)
+  pinch_all(tab, ["TAR", "TOUR", "ATE", "HAS", "HARM"])
+  tab.reload()
+  tab.click("Report")
+  wait(1s)
+  expect_whole(tab, ["Surveyed"])
+  expect river(tab) == "ACID" and tab.texts(css("dialog h3")) == ["1 of 3 mouths"]
+  expect_scrolling_to_reach(tab, "Copy the report")
+}
+
+test "a report with 18 mouths is whole, and scrolling reaches them all" {
+  set_time_limit(120s)
+  tab = open_in_window("2027-02-01", 390, 800)
+  report_after(tab, ["MOP", "HOPE", "WAS", "NET", "DROP", "ROB", "EAT"])
+  expect_whole(tab, ["Surveyed"])
+  expect tab.texts(css("dialog h3")) == ["1 of 18 mouths"]
+  expect shown_list(tab)[0] == "ACE" and tab.texts(css(".endings .missing")).size == 17
+  expect_scrolling_to_reach(tab, css(".endings li, dialog .primary"))
+}
+
+test "the report has one stamp until the last mouth is found, and then both" {
+  set_time_limit(120s)
+  tab = open_in_window("brook-0", 390, 800)
+  pinch_all(tab, ["CANOE", "COACH", "STAR", "NUT"])
+  tab.click("Find another")
+  report_after(tab, ["CANOE", "COACH", "STAR", "COW"])
+  expect_whole(tab, ["Surveyed"])
+  tab.click("Close")
+  tab.click("Find another")
+  report_after(tab, ["CANOE", "COACH", "STAR", "OWN"])
+  expect_whole(tab, ["Surveyed", "Exhausted"])
 }
