@@ -1,5 +1,6 @@
 // Questions about where things are drawn, which the page tests share.
-import test_tabs { BoundingBox }
+import random { Rng }
+import test_tabs { BoundingBox, BrowserTab }
 
 pub fn is_inside(inner: BoundingBox, outer: BoundingBox) -> Bool {
   outer.x <= inner.x
@@ -7,3 +8,19 @@ pub fn is_inside(inner: BoundingBox, outer: BoundingBox) -> Bool {
     and outer.y <= inner.y
     and inner.y + inner.height <= outer.y + outer.height
 }
+
+// Phones and tablets either way up, and each side of the sizes at which the styles change.
+const usual_windows: [(Int, Int)] = [
+  (320, 256), (320, 568), (359, 640), (360, 640), (390, 800), (559, 450), (560, 480), (561, 481),
+  (568, 320), (760, 1024), (761, 1024), (844, 390), (1200, 800), (1201, 450), (1920, 1080),
+]
+
+// Those, and a few of any shape.
+pub fn windows(edit rng: Rng) -> List<(Int, Int)> {
+  var sizes: List<(Int, Int)> = usual_windows
+  for _ in 0..3 { sizes.push((320 + rng.below(1000), 256 + rng.below(800))) }
+  sizes
+}
+
+// Whether the page draws every match, so that no style has hidden any.
+pub fn draws_all(tab: BrowserTab, target: Str) -> Bool { tab.texts(target).size == tab.count(target) }

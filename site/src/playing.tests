@@ -1,5 +1,7 @@
 // Steps and questions that the page tests share.
-import test_tabs { BrowserTab, css, wait }
+import json
+import test_tabs { BrowserTab, css, open_blank_tab, wait }
+import ./rules/progress { Progress }
 
 pub fn river(tab: BrowserTab) -> Text { tab.texts(css(".river-tiles .tile")).join("") }
 pub fn held(tab: BrowserTab) -> Text { tab.texts(css(".river-tiles [aria-pressed=true]")).join("") }
@@ -51,4 +53,13 @@ pub fn shown_list(tab: BrowserTab) -> List<Text> {
     word = tab.texts(css("{row} .word span")).map(tile => if tile == "" { "-" } else { tile })
     ([word.join("")] + tab.texts(css("{row} small"))).join(" ")
   })
+}
+
+// Opens a river in a browser that has this progress saved.
+pub fn open_saved(progress: Progress, id: Str) -> BrowserTab {
+  tab = open_blank_tab()
+  tab.store(:local, "lake-all-progress", json.encode(progress))
+  tab.visit("/?river={id}")
+  tab.set_frame_rate(5)
+  tab
 }

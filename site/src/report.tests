@@ -1,6 +1,10 @@
+import random
 import test_tabs { BrowserTab, css, open_tab, wait }
-import ./layout { is_inside }
-import ./playing { pinch, pinch_all, river, shown_list }
+import ./layout { draws_all, is_inside, windows }
+import ./playing { open_saved, pinch, pinch_all, river, shown_list }
+import ./rivers/atlas
+import ./rules/progress { Progress }
+import ./rules/wandering { generated_river, wander_to_finish }
 
 with test_tabs
 
@@ -32,7 +36,7 @@ test "Next river passes over those that have been surveyed" {
 }
 
 // The picture is drawn across the report, twice as wide as it's high, with these stamps on it.
-// The icons of both buttons are drawn too.
+// Nothing else in it is hidden either, and both of its buttons have their icons.
 fn expect_whole(tab: BrowserTab, stamps: List<Text>) {
   expect tab.is_visible(css("dialog .thumbnail"))
   picture = tab.bounding_box(css("dialog .thumbnail"))
@@ -40,8 +44,8 @@ fn expect_whole(tab: BrowserTab, stamps: List<Text>) {
   expect (picture.width - 2.0 * picture.height).abs() < 1.0
   expect tab.texts(css("dialog .stamp")) == stamps
   expect tab.bounding_boxes(css("dialog .stamp")).all(stamp => is_inside(stamp, picture))
-  expect tab.is_visible(css("[aria-label=Close] svg"))
-    and tab.is_visible(css("dialog .primary svg"))
+  expect draws_all(tab, css("dialog :is(svg, button, h2, h3, p, li)"))
+  expect tab.count(css("dialog button svg")) == 2
 }
 
 // Finishes the open river with these pinches, and opens its report.
@@ -138,4 +142,31 @@ test "the report has one stamp until the last mouth is found, and then both" {
   tab.click("Find another")
   report_after(tab, ["CANOE", "COACH", "STAR", "OWN"])
   expect_whole(tab, ["Surveyed", "Exhausted"])
+}
+
+test "the report is whole on any river, with one ending or every mouth, in any window" {
+  set_time_limit(240s)
+  seed = each(0..8)
+  var rng = random.new(seed), progress = Progress {}
+  played = match seed % 4 {
+    0 => atlas.rivers[rng.below(atlas.rivers.size)]
+    1 => atlas.uncharted(:delta, rng.below(atlas.serial_count))
+    else => generated_river(edit rng)
+  }
+
+  finds_all = seed >= 4
+  loop {
+    aim = played.tally(progress).aim()
+    progress.record(played.id, wander_to_finish(played.chart.letters, aim, edit rng))
+    if not finds_all or played.tally(progress).missing().is_empty() { break }
+  }
+
+  tab = open_saved(progress, played.id)
+  tab.click("Report")
+  wait(1s)
+  is_exhausted = finds_all and played.mouths().size > 1
+  for (width, height) in windows(edit rng) {
+    tab.resize(width, height)
+    expect_whole(tab, if is_exhausted { ["Surveyed", "Exhausted"] } else { ["Surveyed"] })
+  }
 }

@@ -2,7 +2,8 @@
 import random { Rng }
 import time
 import ../rivers/atlas { Kind, River }
-import ./advice { words_showing }
+import ./advice { advise, words_showing }
+import ./solver { Aim }
 import ./valley { Valley, spell }
 
 // A daily river or an uncharted one, of any kind.
@@ -24,4 +25,18 @@ pub fn wander(edit valley: Valley, edit rng: Rng) {
     lake = rng.choice(valley.lakes) else panic("a whole river always shows a word")
     valley.let_in(lake.first())
   }
+}
+
+// Plays a few moves at random, and then follows the advice to a finish that the aim allows.
+pub fn wander_to_finish(letters: [u8], aim: Aim, edit rng: Rng) -> Valley {
+  var valley = Valley(letters)
+  for _ in 0..rng.below(8) { wander(edit valley, edit rng) }
+  while advise(valley, aim) is some(advice) {
+    match advice {
+      :pinch(span) | :rare_pinch(span) => expect valley.pinch(span.from, span.to)
+      :let_in(lake) => valley.let_in(lake.first())
+    }
+  }
+
+  valley
 }
