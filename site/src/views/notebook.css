@@ -50,9 +50,10 @@ footer {
   .detail { font-size: 0.8rem }
 }
 
-/* While a mouth is missing, a finished river has four buttons. They do without their icons. */
+/* While a mouth is missing, a finished river has four buttons. They do without their icons.
+   The report is drawn in .actions too, so :global must only look inside the buttons. */
 @media (max-width: 1200px) {
   .actions:has(> :nth-child(4)) { gap: 0.25rem }
   .actions:has(> :nth-child(4)) button { padding-inline: 0.45rem; font-size: 0.8rem }
-  .actions:has(> :nth-child(4)) :global(svg) { display: none }
+  .actions:has(> :nth-child(4)) > button :global(svg) { display: none }
 }
