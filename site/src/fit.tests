@@ -115,3 +115,17 @@ test "the longest hint toward a mouth fits" {
   expect tab.is_visible("There is another mouth this way, but it needs a rarer word.")
   expect_to_fit_any_window(tab)
 }
+
+test "Next river fits on the narrowest phones, once no mouth is missing" {
+  set_time_limit(120s)
+  tab = open_tab("/")
+  pinch_all(tab, ["MUD", "REED", "ALL", "SHOW"])
+  tab.resize(each(320, 280), 568)
+  expect is_inside(tab.bounding_box("Next river"), tab.bounding_box(css("footer")))
+}
+
+test "the tools fit on the narrowest phones, beside a long name" {
+  tab = open_tab("/?river=allotment")
+  tab.resize(each(320, 280), 568)
+  expect is_inside(tab.bounding_box("How to play"), tab.bounding_box(css("header")))
+}
