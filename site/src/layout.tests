@@ -11,6 +11,7 @@ pub fn is_inside(inner: BoundingBox, outer: BoundingBox) -> Bool {
 
 // Phones and tablets either way up, and each side of the sizes at which the styles change.
 const usual_windows: [(Int, Int)] = [
+  (200, 400), (240, 320), (280, 653), (319, 568),
   (320, 256), (320, 568), (359, 640), (360, 640), (390, 800), (559, 450), (560, 480), (561, 481),
   (568, 320), (760, 1024), (761, 1024), (844, 390), (1200, 800), (1201, 450), (1920, 1080),
 ]
@@ -18,7 +19,7 @@ const usual_windows: [(Int, Int)] = [
 // Those, and a few of any shape.
 pub fn windows(edit rng: Rng) -> List<(Int, Int)> {
   var sizes: List<(Int, Int)> = usual_windows
-  for _ in 0..3 { sizes.push((320 + rng.below(1000), 256 + rng.below(800))) }
+  for _ in 0..3 { sizes.push((200 + rng.below(1100), 256 + rng.below(800))) }
   sizes
 }
 
