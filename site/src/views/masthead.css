@@ -40,3 +40,13 @@ h1 span { font-weight: 400 }
   .title:has(.count) { order: 1; flex-basis: 100% }
   .count { min-height: 2rem; padding-block: 0; font-size: 0.8rem }
 }
+
+@media (max-width: 359px) {
+  header { column-gap: 0.25rem; padding-inline: 0.5rem }
+}
+
+/* Here there's no room for the name beside the tools, even without a count. */
+@media (max-width: 319px) {
+  header { flex-wrap: wrap; justify-content: space-between }
+  .title { order: 1; flex-basis: 100% }
+}

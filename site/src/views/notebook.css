@@ -33,7 +33,7 @@ footer {
   .portrait { width: 3rem; height: 3rem }
   .heading { font-size: 0.95rem }
   .detail { font-size: 0.85rem }
-  .actions { grid-column: 1 / -1 }
+  .actions { grid-column: 1 / -1; flex-wrap: wrap }
   .actions button { flex: auto }
 }
 
@@ -42,12 +42,24 @@ footer {
   .portrait { display: none }
 }
 
+/* The buttons may take two rows here, and a note that's too long for the rest scrolls. */
+@media (max-width: 319px) {
+  footer { height: 12rem }
+  .note { max-height: 100%; overflow-y: auto }
+}
+
 @media (max-height: 480px) and (min-width: 560px) {
   footer { display: flex; height: 4rem; padding: 0 0.75rem }
   .portrait { display: none }
   .note p { line-height: 1.12 }
   .heading { font-size: 0.9rem }
   .detail { font-size: 0.8rem }
+}
+
+/* A small phone, either way up, has no room for three buttons at their full size. */
+@media (max-width: 359px), (max-height: 480px) and (min-width: 560px) and (max-width: 760px) {
+  .actions { gap: 0.25rem }
+  .actions button { padding-inline: 0.45rem; font-size: 0.8rem }
 }
 
 /* While a mouth is missing, a finished river has four buttons. They do without their icons.
