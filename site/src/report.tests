@@ -170,3 +170,11 @@ test "the report is whole on any river, with one ending or every mouth, in any w
     expect_whole(tab, if is_exhausted { ["Surveyed", "Exhausted"] } else { ["Surveyed"] })
   }
 }
+
+test "the mark that closes the report is still there at its foot" {
+  set_time_limit(120s)
+  tab = open_in_window("shallow", 844, 390)
+  report_after(tab, ["MUD", "REED", "ALL", "SHOW"])
+  expect_scrolling_to_reach(tab, "Copy the report")
+  expect is_inside(tab.bounding_box("Close"), tab.bounding_box(css("dialog")))
+}
