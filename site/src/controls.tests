@@ -1,14 +1,19 @@
-// Every button can be seen, in any window and at any point in a game.
+// Every button can be seen, and every dialog shows a way out, in any window and at any point in a
+// game.
 import random
-import test_tabs { BoundingBox, BrowserTab, becomes_true, css, open_tab }
+import test_tabs { BoundingBox, BrowserTab, becomes_true, css, open_tab, wait }
 import ./layout { draws_all, is_inside, windows }
 import ./playing { open_saved }
-import ./rivers/atlas { Kind }
+import ./rivers/atlas { Kind, River }
 import ./rules/progress { Progress }
 import ./rules/valley { Valley }
 import ./rules/wandering { wander, wander_to_finish }
 
 with test_tabs
+
+fn whole_window(width: Int, height: Int) -> BoundingBox {
+  BoundingBox { x: 0.0, y: 0.0, width: F64(width), height: F64(height) }
+}
 
 // Each button has its words or its icon, lies within its bar, and is clear of all else there.
 fn expect_buttons_to_show(tab: BrowserTab) {
@@ -63,12 +68,17 @@ test "every button can be seen at each stage of a game, in any window" {
   }
 }
 
+// Each named river, a daily one, and each kind of uncharted one with its longest number.
+fn one_of_each_name() -> River {
+  rivers = atlas.rivers
+    + Kind.all.map(kind => atlas.uncharted(kind, atlas.serial_count - 1))
+    + [atlas.find("2027-02-01") else panic("it's a date")]
+  rivers[each(0..rivers.size)]
+}
+
 test "every button can be seen beside any river's name" {
   set_time_limit(240s)
-  ids = atlas.rivers.map(named => named.id)
-    + Kind.all.map(kind => "{kind.name}-{atlas.serial_count - 1}")
-    + ["2027-02-01"]
-  tab = open_tab("/?river={ids[each(0..ids.size)]}")
+  tab = open_tab("/?river={one_of_each_name().id}")
   tab.set_frame_rate(5)
   for width in [200, 280, 319, 320, 360, 561, 761] {
     tab.resize(width, 640)
@@ -82,6 +92,56 @@ test "in a window that's too short for the page, scrolling reaches the buttons a
   tab.set_frame_rate(5)
   tab.resize(width, height)
   tab.scroll_by(css("header"), 0.0, 1000.0)
-  window = BoundingBox { x: 0.0, y: 0.0, width: F64(width), height: F64(height) }
+  window = whole_window(width, height)
   expect becomes_true(2s, () => is_inside(tab.bounding_box(css(".actions")), window))
+}
+
+// The button that opens each dialog, the one that closes it, and a stage that offers it.
+table Dialog | opener: Text         | closer: Str | stage: Stage {
+  report     | "Report"             | "Close"     | :mouth_missing
+  endings    | css("header .count") | "Close"     | :exhausted
+  atlas      | "Atlas"              | "Close"     | :mouth_missing
+  help       | "How to play"        | "Close"     | :lake_chosen
+  question   | "Start over"         | "Cancel"    | :playing
+}
+
+fn expect_way_out(tab: BrowserTab, closer: Str, window: BoundingBox) {
+  dialog = tab.bounding_box(css("dialog"))
+  expect is_inside(dialog, window) and is_inside(tab.bounding_box(closer), dialog)
+}
+
+test "every dialog draws all that it has and shows a way out, in any window, however it's scrolled" {
+  set_time_limit(240s)
+  dialog = Dialog.all[each(0..Dialog.all.size)]
+  var rng = random.new(Int(dialog))
+  tab = open_delta_at(dialog.stage, edit rng)
+  tab.click(dialog.opener)
+  wait(1s)
+  for (width, height) in windows(edit rng) {
+    tab.resize(width, height)
+    expect draws_all(tab, css("dialog :is(svg, button, a)"))
+    expect not tab.overflows_horizontally(css("dialog, dialog button"))
+    for distance in [5000.0, -5000.0] {
+      tab.scroll_by(css("dialog"), 0.0, distance)
+      wait(200ms)
+      expect_way_out(tab, dialog.closer, whole_window(width, height))
+    }
+  }
+
+  tab.click(dialog.closer)
+  expect tab.count(css("dialog")) == 0
+}
+
+test "no river's name crowds the way out of its report" {
+  set_time_limit(240s)
+  river = one_of_each_name()
+  var progress = Progress {}
+  progress.record(river.id, river.chart.played_out())
+  tab = open_saved(progress, river.id)
+  tab.click("Report")
+  for width in [200, 320] {
+    tab.resize(width, 400)
+    expect not tab.overflows_horizontally(css("dialog .title"))
+    expect_way_out(tab, "Close", whole_window(width, 400))
+  }
 }
