@@ -36,6 +36,8 @@ Players also rely on these, which the brief doesn't mention.
 13. Whenever a river stands finished, its word is recorded as an ending, once, in the order found. Play records nothing else, and never loses one.
 14. When hints aim at missing mouths, following them from any position reaches one.
 15. A delta has 20 to 28 letters and three to six mouths. At least three can be reached, with everyday words, without pinching its first tile.
+16. A finished river's report always shows its picture and the stamps that it has earned.
+17. Every dialog shows a way to close it, and every button can be seen, in a window of any size and at any point in a game.
 
 The brief left these open, and they were settled as follows.
 
@@ -53,6 +55,8 @@ The brief left these open, and they were settled as follows.
 - A river with one mouth has no count, no "Exhausted", and no word from the surveyor on whether an ending is new. Its report still lists its endings, and after a backwater it still offers "Find another" and hints toward its mouth.
 - "Find another" is offered only while the river stands finished. At other times the button is "Start over", which asks first.
 - The surveyor calls an ending new only at the move that found it. After a reload, or in another tab, he has it already.
+- A dialog that's taller than the window scrolls, and its title and × stay at the top. A window that's too short for the page scrolls too.
+- Under 320 pixels wide, the buttons at the foot may take two rows, and a note that's too long for the room left scrolls.
 - An address that names no river opens the one from the last visit.
 - If the saved text can't be read when the page opens, every river starts afresh, and the text is kept under the key `lake-all-progress.unread`. The surveyor says so on that visit, ahead of the first lesson. It isn't said again, unless the browser couldn't save over that text.
 - A browser that's killed may lose its last minute of saves. A tab that's still running the earlier version drops the recorded endings when it saves.
@@ -82,13 +86,14 @@ In those claims, a word is whatever the lookup finds. It's proved to find only w
 - **Rule 11** ([sites.tests](site/src/land/sites.tests)). The river fits the plain in every shape that it can have. Once they've settled, lakes and signs keep clear of it and of each other on samples of named and generated rivers, after pinches and after lakes are let in, and with as many as 14 lakes. A lake that found no room would overlap something.
 - **The rest of rule 12, and rule 15** ([every_order.tests](site/src/rules/every_order.tests)). The mouths are compared with trying every order, on the named rivers, every day of 2027, 200 generated rivers and 202 deltas, and on all short rivers of a two-letter alphabet. All 100,000 deltas passed the same comparison once, by hand. In Chromium on a desktop, the slowest of them opened in under 0.6 seconds, and the Atlas opened as fast with played deltas as with meanders.
 - **Rule 14** (the same file, and [advice.tests](site/src/rules/advice.tests)). Advice toward missing mouths is compared with trying every order, on every river that three brooks can be pinched into. It's followed from random positions until no mouth is missing, and on the page for three deltas.
+- **Rules 16 and 17** ([report.tests](site/src/report.tests), [controls.tests](site/src/controls.tests)). Windows from 200 pixels wide and 256 high are tried, on each side of most sizes at which the styles change. In them, the tests measure the reports of eight random rivers, with one ending or every mouth, each set of buttons at the foot of the page, and each dialog, scrolled to either end. Each kind of river's name is tried in the header and the report. Text is measured only in the fonts of the machine that runs the tests.
 - The count, the list of endings, the stamps and "Find another" as the page shows them, and that two tabs keep each other's endings ([mouths.tests](site/src/mouths.tests)).
 - That each named river has a tempting word that ruins it, as do at least 95 of 100 generated ones. That isn't asked of deltas.
 - That none of a list of slurs is a word, and nor are their plurals ([words.tests](site/src/words/words.tests)). That a saved game stops just before such a lake.
 - That the surveyor says when a save couldn't be read, and not on a first visit or when a record is only cut short ([saving.tests](site/src/saving.tests)).
 - That two tabs agree, and that the Atlas leads to every saved game.
 - That the game is on the river that's named, and that no note offers a lake or flags a tile that isn't there. That a finished river has its ending on record, and that a hint's aim is up to date. These are checked after every event of every page test ([game.stet](site/src/state/game.stet)).
-- The pointer and the keyboard, the surveyor's other notes, the report, and what the page draws. No test listens to the sounds or sees the colors.
+- The pointer and the keyboard, the surveyor's other notes, the report's words, and what else the page draws. No test listens to the sounds or sees the colors.
 
 ## The code
 
