@@ -24,4 +24,6 @@ pub fn windows(edit rng: Rng) -> List<(Int, Int)> {
 }
 
 // Whether the page draws every match, so that no style has hidden any.
-pub fn draws_all(tab: BrowserTab, target: Str) -> Bool { tab.texts(target).size == tab.count(target) }
+pub fn draws_all(tab: BrowserTab, target: Str) -> Bool {
+  tab.texts(target).size == tab.count(target)
+}
