@@ -14,6 +14,7 @@ It's written in Stet, whose pages are experimental. It has been tried only in Ch
 - **Let a lake back in** by choosing it, or use Undo for the last one.
 - **Hint** flags where a useful word begins, and a second press names it. If the river is ruined, it names a lake to let in. Once a river has an ending, and while a mouth is missing, hints aim only at the missing mouths.
 - **Mouths** are the everyday words that a river can be finished as, using only everyday words. Any other ending is a *backwater*. A river with several mouths shows a count, which lists the endings so far when it's chosen. Any finish earns the stamp "Surveyed", and finding all of several mouths earns "Exhausted". While one is missing, a finished river offers "Find another", which lets every lake back in without asking.
+- **Share** copies a link to the river with your lakes, while it has a lake and isn't finished. The link is the river's usual one, then `&lakes=` and each lake's first and last places in the untouched river, counted from 1 and oldest first, as in `?river=shallow&lakes=4-6,2-8`. It carries no endings or stamps. Whoever opens it has an ordinary game from there, at the river's usual address.
 - **The Atlas** has twelve named rivers, one for each day, uncharted ones in three lengths, and deltas. Progress is kept in the browser, and the Atlas lists every river where you have a lake or a stamp. The address always names the open river, and a finished river's report can be copied with that link.
 
 ## The rules
@@ -38,6 +39,9 @@ Players also rely on these, which the brief doesn't mention.
 15. A delta has 20 to 28 letters and three to six mouths. At least three can be reached, with everyday words, without pinching its first tile.
 16. A finished river's report always shows its picture and the stamps that it has earned.
 17. Every dialog shows a way to close it, and every button can be seen, in a window of any size and at any point in a game.
+18. The lakes that a copied link opens are the ones that were sent, on the same tiles and in the same order.
+19. No link, however mangled, gives a position that play couldn't reach.
+20. A link's lakes are made in order, stopping before the first that can't be read or pinched, and any that would leave the river finished are left out from the end. The surveyor then says that the link couldn't all be followed. An empty `lakes=` is ignored, and so are the lakes of a link that names no river.
 
 The brief left these open, and they were settled as follows.
 
@@ -58,7 +62,10 @@ The brief left these open, and they were settled as follows.
 - A dialog that's taller than the window scrolls, and its title and × stay at the top. A window that's too short for the page scrolls too.
 - Under 320 pixels wide, the buttons at the foot may take two rows, and a note that's too long for the room left scrolls.
 - An address that names no river opens the one from the last visit.
-- If the saved text can't be read when the page opens, every river starts afresh, and the text is kept under the key `lake-all-progress.unread`. The surveyor says so on that visit, ahead of the first lesson. It isn't said again, unless the browser couldn't save over that text.
+- A link's lakes take the place of any game that the browser had on that river, without asking, even if none of them can be followed. The river's endings and stamps stay.
+- "Share" is also offered while a lake is chosen, and on a dry river. Its note takes the place of a hint or a chosen lake, and lets go of any tiles that were held.
+- A link to a dry river opens dry, since that isn't a finish. If Undo then leaves a short word, that's a finish like any other.
+- If the saved text can't be read when the page opens, every river starts afresh, and the text is kept under the key `lake-all-progress.unread`. The surveyor says so on that visit, ahead of the first lesson, or below his remark on a link's lakes. It isn't said again, unless the browser couldn't save over that text.
 - A browser that's killed may lose its last minute of saves. A tab that's still running the earlier version drops the recorded endings when it saves.
 
 ## What's proved
