@@ -18,12 +18,16 @@ pub Survey is Json
 pub Progress is Json
 
 // Whether these are the cuts of a game that was played on these letters.
-spec fn are_cuts_of(cuts: [Cut], played: Valley, letters: [u8]) -> Bool {
+pub spec fn are_cuts_of(cuts: [Cut], played: Valley, letters: [u8]) -> Bool {
   spell(played.tiles) == letters
     and cuts.size == played.lakes.size
     and every at, lake in played.lakes {
       cuts[at].first == lake.first() and cuts[at].last == lake.last()
     }
+}
+
+pub fn cuts_of(valley: Valley) -> List<Cut> {
+  valley.lakes.map(lake => Cut { first: lake.first(), last: lake.last() })
 }
 
 // Returns whether the game stands finished as a word that's new for this river.
@@ -47,7 +51,7 @@ pub fn Progress.record(edit self, id: Str, valley: Valley) -> ignorable Bool {
   var endings = @endings(id, spell(valley.tiles))
   is_new = add_ending(edit endings, valley)
   @surveys[id] = Survey {
-    cuts: valley.lakes.map(lake => Cut { first: lake.first(), last: lake.last() }),
+    cuts: cuts_of(valley),
     was_finished: valley.is_finished() or @was_finished(id),
     endings,
   }
@@ -96,18 +100,28 @@ pub fn Progress.restore(self, id: Str, letters: [u8]) -> Valley {
     }
   }
 
+  survey = @surveys.get(id) else return Valley(letters)
+  replay(survey.cuts, letters)
+}
+
+// Pinches each cut in turn from the untouched river, and stops before the first that's refused.
+pub fn replay(cuts: [Cut], letters: [u8]) -> Valley {
+  claim spell(result.tiles) == letters
+  claim every played: Valley {
+    if are_cuts_of(cuts, played, letters) { result == played }
+  }
+
   var valley = Valley(letters)
-  survey = @surveys.get(id) else return valley
-  for at, cut in survey.cuts {
+  for at, cut in cuts {
     invariant spell(valley.tiles) == letters
     invariant every played: Valley {
-      if are_cuts_of(survey.cuts, played, letters) {
+      if are_cuts_of(cuts, played, letters) {
         valley.tiles == played.tiles and valley.lakes == played.lakes[..at]
       }
     }
 
     prove every played: Valley {
-      if are_cuts_of(survey.cuts, played, letters) { is_showing(played.lakes[at], valley.river) }
+      if are_cuts_of(cuts, played, letters) { is_showing(played.lakes[at], valley.river) }
     } by {
       next_lake_is_showing(valley, played, at)
     }
@@ -118,7 +132,7 @@ pub fn Progress.restore(self, id: Str, letters: [u8]) -> Valley {
   }
 
   prove every played: Valley {
-    if are_cuts_of(survey.cuts, played, letters) { valley == played }
+    if are_cuts_of(cuts, played, letters) { valley == played }
   } by {
     lakes_decide_river(valley, played)
   }
