@@ -6,6 +6,7 @@ import ../rules/advice { advise }
 import ../rules/board { Board }
 import ../rules/chart { Span }
 import ../rules/progress { Progress }
+import ../rules/sharing
 import ../rules/valley { Lake, Valley, spell, text_of }
 import ../surveyor/hints { Hint, lesson }
 import ../surveyor/notes { News, note_on_news }
@@ -17,7 +18,8 @@ pub live progress = @saved.value
 
 // An address that names no river gets the one from the last visit.
 var resumed: River = atlas.find(@saved.value.last_river) else atlas.rivers[0]
-live addressed = atlas.find(router.query("river") else "") else @resumed
+live linked = atlas.find(router.query("river") else "")
+live addressed = @linked else @resumed
 
 // These three change together, so that a grip or a note is never about another river.
 pub var river: River = @addressed
@@ -55,8 +57,23 @@ task follow_address {
   id = @river.id
   @saved.change(it => it.last_river = copy id)
 
-  // Otherwise a reload, or a friend who's sent the address, could get another river.
-  if router.query("river") != id { router.replace(router.with_current_query("?river={id}")) }
+  if router.query("lakes") is some(lakes) {
+    if lakes != "" and @linked is not none { follow_link(lakes) }
+
+    // Otherwise a reload would make the lakes again, and lose whatever has been played since.
+    router.replace("?river={id}")
+  } else if router.query("river") != id {
+    // Otherwise a reload, or a friend who's sent the address, could get another river.
+    router.replace(router.with_current_query("?river={id}"))
+  }
+}
+
+fn follow_link(lakes: Str) {
+  followed = sharing.follow(lakes, @river.chart.letters)
+  is_save_unreadable = @news is :unreadable_save
+  @board = Board(followed.valley)
+  save()
+  announce(:followed_link(followed.is_whole, is_save_unreadable))
 }
 
 // Picks up the river as it was last saved, which may have been by another tab.

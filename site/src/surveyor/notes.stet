@@ -20,6 +20,7 @@ pub type News =
   | let_in(lakes: List<Lake>, is_new_ending: Bool)
   | hinted(Hint)
   | unreadable_save
+  | followed_link(is_whole: Bool, is_save_unreadable: Bool)
 
 // The lake that the note offers to let back in.
 pub fn News.lake(self) -> Lake? {
@@ -49,6 +50,18 @@ pub fn note_on_news(news: News, valley: Valley, tally: Tally) -> Note {
     :unreadable_save => Note {
       heading: "My earlier notes could not be read.",
       detail: "Every river starts afresh. These things happen.",
+    }
+    :followed_link(is_whole, is_save_unreadable) => Note {
+      heading: if is_whole {
+        "Somebody has been here first."
+      } else {
+        "The link couldn't all be followed."
+      },
+      detail: if is_save_unreadable {
+        "My earlier notes could not be read. Every other river starts afresh."
+      } else {
+        outlook(valley)
+      },
     }
     :nothing => Note { heading: "Drain the river down to one short word.", detail: outlook(valley) }
     :pinched(word, _) => Note { heading: sign_text(word), detail: outlook(valley) }

@@ -1,0 +1,130 @@
+// Sending a friend the river with its lakes, and opening such a link.
+import test_tabs { BrowserTab, css, open_blank_tab, open_tab }
+import ./playing { lakes, note, pinch_all, river }
+
+with test_tabs
+
+const three_lakes = "/?river=shallow&lakes=4-6,2-8,12-14"
+const been_here = "Somebody has been here first."
+const not_all_followed = "The link couldn't all be followed."
+
+// The stamps on the open river's card in the Atlas.
+fn stamps(tab: BrowserTab) -> List<Text> {
+  tab.click("Atlas")
+  found = tab.texts(css("a[aria-current=page] .stamp"))
+  tab.click("Close")
+  found
+}
+
+test "a link opens with its lakes, at the river's usual address, and can be finished" {
+  set_time_limit(120s)
+  tab = open_tab(each(three_lakes, "/?lakes=4-6%2C2-8%2C12-14&river=shallow"))
+  expect river(tab) == "CASHOWLM" and lakes(tab) == ["MUD", "REED", "ALL"]
+  expect note(tab) == [been_here, "8 letters left in the river."]
+  expect tab.address() == "/?river=shallow" and stamps(tab).is_empty()
+  tab.click("Hint")
+  expect note(tab)[0] == "It can be finished from here."
+  pinch_all(tab, ["SHOW"])
+  expect river(tab) == "CALM" and stamps(tab) == ["Surveyed"]
+}
+
+test "a link's game is kept like any other, from the moment that it opens" {
+  set_time_limit(120s)
+  tab = open_tab(three_lakes)
+  if each(false, true) {
+    tab.reload()
+    expect lakes(tab) == ["MUD", "REED", "ALL"] and note(tab)[0] != been_here
+  }
+
+  tab.click("Undo")
+  expect river(tab) == "CASHALLOWLM"
+  tab.reload()
+  expect river(tab) == "CASHALLOWLM" and lakes(tab) == ["MUD", "REED"]
+}
+
+test "going back to a link doesn't make its lakes again" {
+  set_time_limit(120s)
+  tab = open_tab(three_lakes)
+  tab.click("Undo")
+  tab.click("Atlas")
+  tab.click(css("a", showing: "The Muck"))
+  expect lakes(tab).is_empty() and tab.address() == "/?river=muck"
+  tab.back()
+  expect lakes(tab) == ["MUD", "REED"]
+}
+
+test "a mangled link opens as far as it can be followed, and the surveyor says so" {
+  set_time_limit(120s)
+  rest: Text = each(
+    "1-3,12-14",
+    "4-6",
+    "2-99",
+    "x",
+    "",
+    "%",
+    "%E0%A4",
+    "2-9007199254740993",
+    "9223372036854775807-8",
+    "2-99999999999999999999",
+  )
+  tab = open_tab("/?river=shallow&lakes=4-6,{rest}")
+  expect river(tab) == "CREEDASHALLOWLM" and lakes(tab) == ["MUD"]
+  expect note(tab)[0] == not_all_followed and tab.address() == "/?river=shallow"
+}
+
+test "a link doesn't hand out a finish" {
+  tab = open_tab("{three_lakes},10-16")
+  expect river(tab) == "CASHOWLM" and lakes(tab) == ["MUD", "REED", "ALL"]
+  expect note(tab)[0] == not_all_followed and stamps(tab).is_empty()
+  expect tab.stored(:local, "lake-all-progress") is some(text) and text.contains(`"endings":[]`)
+}
+
+test "empty lakes are ignored, and so are those of a link that names no river" {
+  set_time_limit(120s)
+  link: Text = each("/?river=shallow&lakes=", "/?river=nowhere&lakes=4-6", "/?lakes=4-6")
+  tab = open_tab(link)
+  for _ in 0..2 {
+    expect river(tab) == "CREMUDEDASHALLOWLM" and tab.address() == "/?river=shallow"
+    expect note(tab)[0] == "Pinch out words until one short word is left."
+    tab.reload()
+  }
+
+  pinch_all(tab, ["ALL"])
+  tab.visit(link)
+  expect lakes(tab) == ["ALL"]
+}
+
+test "a link's lakes replace the game on that river in every tab, and nothing else is lost" {
+  set_time_limit(120s)
+  first = open_tab("/?river=muck")
+  pinch_all(first, ["MUD"])
+  first.visit("/?river=brook-0")
+  pinch_all(first, ["CANOE", "COACH", "STAR", "NUT"])
+
+  (sent, opened) = each(("16-19", "STAR"), ("x", ""))
+  second = open_tab("/?river=brook-0&lakes={sent}")
+  for tab in [first, second] {
+    expect lakes(tab).join(" ") == opened
+    expect tab.is_visible("1 of 3 mouths") and stamps(tab) == ["Surveyed"]
+  }
+
+  second.visit("/?river=muck")
+  expect lakes(second) == ["MUD"]
+}
+
+test "a link opens when nothing can be saved" {
+  tab = open_blank_tab()
+  tab.set_storage_full(true)
+  tab.visit(three_lakes)
+  expect lakes(tab) == ["MUD", "REED", "ALL"] and note(tab)[0] == been_here
+}
+
+test "a link's note doesn't hide that the save couldn't be read" {
+  (rest, heading) = each(("", been_here), (",x", not_all_followed))
+  tab = open_blank_tab()
+  tab.store(:local, "lake-all-progress", "spoiled")
+  tab.visit("{three_lakes}{rest}")
+  expect note(tab)
+    == [heading, "My earlier notes could not be read. Every other river starts afresh."]
+  expect river(tab) == "CASHOWLM" and tab.stored(:local, "lake-all-progress.unread") == "spoiled"
+}
