@@ -1,6 +1,7 @@
 import site
 import widgets/dialog
 import widgets/shortcuts
+import ./state/copier { BrowserCopier, Copier }
 import ./state/game
 import ./views/help_dialog { commands }
 import ./views/map { Landscape }
@@ -8,6 +9,8 @@ import ./views/masthead { Masthead }
 import ./views/notebook { Notebook }
 
 const config = site.Config { base: "./" }
+
+with Copier = BrowserCopier {}
 
 var listener = shortcuts.Listener()
 

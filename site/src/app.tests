@@ -24,6 +24,12 @@ test "the help explains mouths, backwaters and deltas" {
   }
 }
 
+test "the help mentions Share" {
+  tab = open_tab("/")
+  tab.click("How to play")
+  expect tab.has_text(css("dialog"), "Share copies a link")
+}
+
 test "the page survives a visitor who presses things at random" {
   set_time_limit(240s)
   tab = open_tab("/")

@@ -30,16 +30,18 @@ fn expect_buttons_to_show(tab: BrowserTab) {
 
 // Each has its own set of buttons at the foot of the page.
 table Stage     | buttons: Str {
-  playing       | "Hint, Undo, Start over"
-  lake_chosen   | "Leave it, Let it back in"
+  playing       | "Share, Hint, Undo, Start over"
+  lake_chosen   | "Share, Leave it, Let it back in"
   mouth_missing | "Hint, Find another, Report, Next river"
   exhausted     | "Start over, Report, Next river"
+  untouched     | "Hint, Undo, Start over"
 }
 
 fn open_delta_at(stage: Stage, edit rng: random.Rng) -> BrowserTab {
   delta = atlas.uncharted(:delta, rng.below(atlas.serial_count))
   var progress = Progress {}, valley = Valley(delta.chart.letters)
   match stage {
+    :untouched => {}
     :playing | :lake_chosen => {
       wander(edit valley, edit rng)
       progress.record(delta.id, valley)

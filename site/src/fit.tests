@@ -1,4 +1,4 @@
-import test_tabs { BrowserTab, css, open_tab, wait }
+import test_tabs { BrowserTab, css, open_blank_tab, open_tab, wait }
 import ./layout { is_inside }
 import ./playing { pinch, pinch_all }
 
@@ -113,6 +113,26 @@ test "the longest hint toward a mouth fits" {
   tab.set_frame_rate(5)
   wait(3s)
   expect tab.is_visible("There is another mouth this way, but it needs a rarer word.")
+  expect_to_fit_any_window(tab)
+}
+
+test "the notes about links fit, and so do those about a chosen lake, beside Share" {
+  set_time_limit(240s)
+  tab = open_blank_tab()
+  tab.store(:local, "lake-all-progress", "spoiled")
+  tab.visit("/?river=jumble&lakes=7-10,12-15,6-16,5-17,x")
+  tab.set_frame_rate(5)
+  expect_to_fit_any_window(tab)
+  tab.click("Share")
+  expect_to_fit_any_window(tab)
+  tab.press_in("Lake Coin", "enter")
+  expect_to_fit_any_window(tab)
+
+  tab.visit("/?river=shallow")
+  pinch_all(tab, ["EMU", "ALLOW", "DASH", "ELM"])
+  tab.click("Hint")
+  wait(3s)
+  expect tab.texts(css(".actions button")) == ["Share", "Leave it", "Let it back in"]
   expect_to_fit_any_window(tab)
 }
 

@@ -1,6 +1,11 @@
 // Sending a friend the river with its lakes, and opening such a link.
+import random
 import test_tabs { BrowserTab, css, open_blank_tab, open_tab }
-import ./playing { lakes, note, pinch_all, river }
+import ./playing { lakes, note, open_saved, pinch_all, river, tile }
+import ./rules/progress { Progress }
+import ./rules/valley { Valley }
+import ./rules/wandering { generated_river, wander }
+import ./state/copier { Copier }
 
 with test_tabs
 
@@ -127,4 +132,106 @@ test "a link's note doesn't hide that the save couldn't be read" {
   expect note(tab)
     == [heading, "My earlier notes could not be read. Every other river starts afresh."]
   expect river(tab) == "CASHOWLM" and tab.stored(:local, "lake-all-progress.unread") == "spoiled"
+}
+
+// Presses "Share", and returns the link from its query on.
+fn share(tab: BrowserTab) -> Text {
+  tab.click("Share")
+  expect note(tab)[0] == "Link copied, lakes and all."
+  (page, query) = (tab.copied() else "").cut('?')
+  expect page.starts_with("http") and page.ends_with("/")
+  "?{query else ""}"
+}
+
+fn open_as_friend(link: Str) -> BrowserTab { open_tab("/{link}", browser: "friend") }
+
+test "Share is offered from the first lake until the finish, and leaves the game as it is" {
+  set_time_limit(120s)
+  tab = open_tab("/")
+  expect not tab.is_visible("Share")
+  pinch_all(tab, ["MUD", "REED", "ALL"])
+  saved = tab.stored(:local, "lake-all-progress")
+  expect share(tab) == "?river=shallow&lakes=4-6,2-8,12-14"
+  expect river(tab) == "CASHOWLM" and lakes(tab) == ["MUD", "REED", "ALL"]
+  expect tab.address() == "/?river=shallow" and tab.stored(:local, "lake-all-progress") == saved
+
+  pinch_all(tab, ["SHOW"])
+  expect not tab.is_visible("Share")
+  tab.click("Report")
+  tab.click("Copy the report")
+  expect (tab.copied() else "").ends_with("/?river=shallow")
+}
+
+test "a lake that was let in isn't sent, and the others nest as they did" {
+  set_time_limit(120s)
+  tab = open_tab("/?river=jumble")
+  pinch_all(tab, ["HATE", "COIN", "BOOK", "RUG"])
+  tab.press_in("Lake Hate", "enter")
+  tab.click("Let it back in")
+  link = share(tab)
+  expect link == "?river=jumble&lakes=7-10,12-15,6-16"
+
+  friend = open_as_friend(link)
+  expect river(friend) == "SLAMCLOCKPOLPVASHATEAND"
+  friend.press_in("Lake Coin", "enter")
+  expect note(friend)[1] == "Its way back is through Lake Rug, which would go too."
+  friend.click("Let it back in")
+  expect lakes(friend) == ["BOOK"]
+}
+
+test "a link from a small phone carries no endings or stamps" {
+  set_time_limit(120s)
+  tab = open_tab("/?river=delta-7")
+  tab.resize(320, 568)
+  tab.set_frame_rate(5)
+  pinch_all(tab, ["TAR", "TOUR", "ATE", "HAS", "HARM"])
+  expect river(tab) == "ACID"
+  tab.click("Find another")
+  pinch_all(tab, ["TAR", "TOUR"])
+  link = share(tab)
+  expect link == "?river=delta-7&lakes=3-5,6-9" and tab.is_visible("1 of 3 mouths")
+
+  friend = open_as_friend(link)
+  expect river(friend) == "ATEACHASHARMID"
+  expect friend.is_visible("0 of 3 mouths") and stamps(friend).is_empty()
+}
+
+test "Share answers while a tile is held, a hint shows or a lake is chosen, and keeps the focus" {
+  set_time_limit(120s)
+  tab = open_tab("/?river=shallow&lakes=4-6")
+  match each("tile", "hint", "lake") {
+    "tile" => tab.press_in(tile(0), "enter")
+    "hint" => tab.click("Hint")
+    else => tab.press_in("Lake Mud", "enter")
+  }
+
+  expect share(tab) == "?river=shallow&lakes=4-6" and lakes(tab) == ["MUD"]
+  expect tab.is_focused("Share")
+}
+
+test "on any kind of river, a friend gets just the lakes that were sent" {
+  set_time_limit(240s)
+  var rng = random.new(each(0..6)), progress = Progress {}
+  played = generated_river(edit rng)
+  var valley = Valley(played.chart.letters)
+  for _ in 0..12 { wander(edit valley, edit rng) }
+  while valley.lakes.is_empty() or valley.is_finished() { wander(edit valley, edit rng) }
+  progress.record(played.id, valley)
+
+  tab = open_saved(progress, played.id)
+  friend = open_as_friend(share(tab))
+  expect river(friend) == river(tab) and lakes(friend) == lakes(tab)
+  expect note(friend)[0] == been_here and share(friend) == share(tab)
+}
+
+type RefusingCopier {}
+
+RefusingCopier is Copier {
+  fn write(self, _text: Str) -> Copier.write { :refused }
+}
+
+test "the surveyor says when the browser won't copy the link" with Copier = RefusingCopier {} {
+  tab = open_tab(three_lakes)
+  tab.click("Share")
+  expect note(tab)[0] == "This browser wouldn't copy it." and river(tab) == "CASHOWLM"
 }

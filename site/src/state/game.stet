@@ -1,4 +1,5 @@
 // The game that's being played, and what the player has hold of.
+import browser
 import router
 import storage
 import ../rivers/atlas { Kind, River }
@@ -11,6 +12,7 @@ import ../rules/valley { Lake, Valley, spell, text_of }
 import ../surveyor/hints { Hint, lesson }
 import ../surveyor/notes { News, note_on_news }
 import ../words/words
+import ./copier { Copier }
 import ./sound
 
 live saved = storage.slot("lake-all-progress", Progress {}, on.outside_change: catch_up())
@@ -153,6 +155,15 @@ pub fn start_over() {
   announce(:nothing)
   @board = Board(Valley(@river.chart.letters))
   save()
+}
+
+pub fn usual_link() -> Text {
+  "{window.location.origin}{window.location.pathname}?river={@river.id}"
+}
+
+pub fn share() {
+  answer = await Copier.write("{usual_link()}&lakes={sharing.write_lakes(@valley)}")
+  announce(:shared(answer is :copied))
 }
 
 pub fn open_uncharted(kind: Kind) {

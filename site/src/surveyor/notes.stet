@@ -20,6 +20,7 @@ pub type News =
   | let_in(lakes: List<Lake>, is_new_ending: Bool)
   | hinted(Hint)
   | unreadable_save
+  | shared(was_copied: Bool)
   | followed_link(is_whole: Bool, is_save_unreadable: Bool)
 
 // The lake that the note offers to let back in.
@@ -51,6 +52,11 @@ pub fn note_on_news(news: News, valley: Valley, tally: Tally) -> Note {
       heading: "My earlier notes could not be read.",
       detail: "Every river starts afresh. These things happen.",
     }
+    :shared(true) => Note {
+      heading: "Link copied, lakes and all.",
+      detail: "Send it to a friend. A second opinion is permitted.",
+    }
+    :shared(false) => Note { heading: "This browser wouldn't copy it.", detail: outlook(valley) }
     :followed_link(is_whole, is_save_unreadable) => Note {
       heading: if is_whole {
         "Somebody has been here first."

@@ -27,6 +27,11 @@ pub view HelpDialog(on.close) {
       "Choose any lake to let it back in. A lake that was pinched around it later goes back too."
     </p>
     <p>
+      <strong>"Second opinions are permitted. "</strong>
+      "Once you have a lake, Share copies a link to the river as you have it, for a friend to go "
+      "on from. Opening such a link replaces any lakes of your own on that river."
+    </p>
+    <p>
       <strong>"There may be several mouths. "</strong>
       "A mouth is an everyday word that the river can be finished as, using only everyday words. "
       "Any other ending is a backwater. If there are several mouths, choose the count at the top "

@@ -62,7 +62,8 @@ footer {
   .actions button { padding-inline: 0.45rem; font-size: 0.8rem }
 }
 
-/* While a mouth is missing, a finished river has four buttons. They do without their icons.
+/* A river with a lake has four buttons, unless it's finished with no mouth missing, or a lake is
+   chosen. They do without their icons.
    The report is drawn in .actions too, so :global must only look inside the buttons. */
 @media (max-width: 1200px) {
   .actions:has(> :nth-child(4)) { gap: 0.25rem }

@@ -1,6 +1,7 @@
 // The foot of the page, where the surveyor comments.
 import icons { Icon }
 import widgets/dialog
+import ../rules/sharing { can_share }
 import ../state/game
 import ../surveyor/notes
 import ./report_dialog { ReportDialog }
@@ -24,6 +25,10 @@ pub view Notebook() {
 }
 
 view Actions() {
+  // It comes first, so that the others stay at the right when it comes and goes.
+  if can_share(game.valley) {
+    <button on.click={await game.share()}><Icon name={icons.share_2}/>"Share"</button>
+  }
   if game.chosen_lake is some(lake) {
     <button
       on.click={

@@ -1,5 +1,4 @@
 // The report on a finished river, to read or to send to someone.
-import browser
 import icons { Icon }
 import ../state/game
 import ../state/motion
@@ -15,8 +14,7 @@ pub view ReportDialog(on.close) {
   var notice = ""
 
   fn copy_report() {
-    link = "{window.location.origin}{window.location.pathname}?river={game.river.id}"
-    text = "{report.as_text(game.river.name, game.valley, game.tally)}\n{link}"
+    text = "{report.as_text(game.river.name, game.valley, game.tally)}\n{game.usual_link()}"
     @notice = if await Clipboard.write(text) {
       "Copied, with a link to this river."
     } else {
