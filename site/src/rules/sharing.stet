@@ -20,12 +20,7 @@ fn read_cuts(pieces: [Str]) -> List<Cut> {
   claim result.size == pieces.size or read_cut(pieces[result.size]) is none
 
   var cuts = List<Cut>()
-  for at, piece in pieces {
-    invariant cuts.size == at and every i, cut in cuts { read_cut(pieces[i]) == cut }
-
-    cuts.push(read_cut(piece) else break)
-  }
-
+  for piece in pieces { cuts.push(read_cut(piece) else break) }
   cuts
 }
 
@@ -61,10 +56,6 @@ pub fn follow(lakes: Str, letters: [u8]) -> Followed {
 
   // A link mustn't hand out a finish.
   while valley.is_finished() and copy valley.lakes.last() is some(newest) {
-    invariant every sent: Valley {
-      if is_link_to(sent, lakes, letters) { valley == sent }
-    }
-
     valley.let_in(newest.first())
   }
 

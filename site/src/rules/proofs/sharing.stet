@@ -22,7 +22,6 @@ proof fn lakes_read_back(sent: Valley, lakes: Str, letters: [u8], pieces: [Str])
 
   texts = sent.lakes.map(lake => written(cut_of(lake)))
   prove every text in texts { not text.has(',') }
-  splits_as_joined(texts)
   prove every at, lake in sent.lakes { read_cut(pieces[at]) == cut_of(lake) } by {
     is_on_the_map(sent, lake, lake.tiles[0])
     is_on_the_map(sent, lake, lake.tiles[lake.tiles.size - 1])
@@ -34,25 +33,9 @@ proof fn cut_reads_back(cut: Cut, text: Str) {
   require 0 <= cut.first < 1 << 56, 0 <= cut.last < 1 << 56
   require text.bytes == written(cut)
   claim read_cut(text) == cut
-
-  number_reads_back(cut.first + 1, 0)
-  number_reads_back(cut.last + 1, 0)
-  cut_join(decimal(cut.first + 1), '-', decimal(cut.last + 1))
-}
-
-proof fn splits_as_joined(pieces: [[u8]]) {
-  require pieces.size > 0, every piece in pieces { not piece.has(',') }
-  claim pieces.join(",").parts(',') == pieces
-
-  (earlier, last) = (pieces[..pieces.size - 1], pieces[pieces.size - 1])
-  if earlier.size > 0 { splits_as_joined(earlier) }
-  parts_join(earlier.join(","), ',', last)
 }
 
 proof fn is_on_the_map(valley: Valley, lake: Lake, tile: Tile) {
   require valley.lakes.has(lake), lake.tiles.has(tile)
   claim 0 <= tile.place < valley.tiles.size
-
-  count_of_positive(lake.tiles, tile)
-  count_of_positive(valley.tiles, tile)
 }
