@@ -64,6 +64,8 @@ The brief left these open, and they were settled as follows.
 - An address that names no river opens the one from the last visit.
 - A link's lakes take the place of any game that the browser had on that river, without asking, even if none of them can be followed. The river's endings and stamps stay.
 - "Share" is also offered while a lake is chosen, and on a dry river. Its note takes the place of a hint or a chosen lake, and lets go of any tiles that were held.
+- Opening an address that has `lakes=` also drops any other parameters from it.
+- While there are four buttons at the foot, they have no icons in a window up to 1,200 pixels wide.
 - A link to a dry river opens dry, since that isn't a finish. If Undo then leaves a short word, that's a finish like any other.
 - If the saved text can't be read when the page opens, every river starts afresh, and the text is kept under the key `lake-all-progress.unread`. The surveyor says so on that visit, ahead of the first lesson, or below his remark on a link's lakes. It isn't said again, unless the browser couldn't save over that text.
 - A browser that's killed may lose its last minute of saves. A tab that's still running the earlier version drops the recorded endings when it saves.
@@ -81,6 +83,8 @@ The brief left these open, and they were settled as follows.
 - **Half of rule 12** ([solver.stet](site/src/rules/solver.stet), [tally.stet](site/src/rules/tally.stet)). Each mouth that's found is a short everyday word, is listed once, and is left by some order of pinches that take only everyday words. A mouth is counted exactly when it's an ending, so a backwater adds nothing, and the missing ones are all the rest, shortest first. "Exhausted" is earned exactly when there are several and none is missing. That no mouth is left out is only tested.
 - **Rule 13** ([progress.stet](site/src/rules/progress.stet)). Saving a game keeps the river's earlier endings in order, including that of a game which the earlier version saved as finished. It adds the river's word exactly when the river is finished and the word isn't there yet, and adds nothing else. That the page saves after every move is only tested.
 - **When hints aim at mouths** ([tally.stet](site/src/rules/tally.stet)). The aim is just the missing mouths, exactly when there's an ending and one is missing. Where the hints then lead is only tested.
+- **Rule 18** ([sharing.stet](site/src/rules/sharing.stet)). The lakes of any unfinished game, on any letters, are written as described above. If there's at least one, following that text gives just the same game, and counts as wholly followed. Putting the text in the link, and taking it from the address, are only tested.
+- **Rule 19, and part of rule 20** (the same file). Whatever the text, it gives a game on the river's own letters, which pinching its lakes in turn from the untouched river also gives. If that game has a lake, it isn't finished. How far a mangled link is followed is only tested.
 
 Rule 15 is checked on every call ([spring.stet](site/src/rivers/spring.stet)): the generator tests each delta with the solver, and makes another if it fails.
 
@@ -94,6 +98,8 @@ In those claims, a word is whatever the lookup finds. It's proved to find only w
 - **The rest of rule 12, and rule 15** ([every_order.tests](site/src/rules/every_order.tests)). The mouths are compared with trying every order, on the named rivers, every day of 2027, 200 generated rivers and 202 deltas, and on all short rivers of a two-letter alphabet. All 100,000 deltas passed the same comparison once, by hand. In Chromium on a desktop, the slowest of them opened in under 0.6 seconds, and the Atlas opened as fast with played deltas as with meanders.
 - **Rule 14** (the same file, and [advice.tests](site/src/rules/advice.tests)). Advice toward missing mouths is compared with trying every order, on every river that three brooks can be pinched into. It's followed from random positions until no mouth is missing, and on the page for three deltas.
 - **Rules 16 and 17** ([report.tests](site/src/report.tests), [controls.tests](site/src/controls.tests)). Windows from 200 pixels wide and 256 high are tried, on each side of most sizes at which the styles change. In them, the tests measure the reports of eight random rivers, with one ending or every mouth, each set of buttons at the foot of the page, and each dialog, scrolled to either end. Each kind of river's name is tried in the header and the report. Text is measured only in the fonts of the machine that runs the tests.
+- **The rest of rule 20** ([rules/sharing.tests](site/src/rules/sharing.tests)). Links to generated rivers are mangled at random, and compared with a slow version that tries every pinch.
+- When "Share" is offered, what it copies, what that opens in another browser, and what's kept afterward ([sharing.tests](site/src/sharing.tests)). A browser that won't copy is played by a fake.
 - The count, the list of endings, the stamps and "Find another" as the page shows them, and that two tabs keep each other's endings ([mouths.tests](site/src/mouths.tests)).
 - That each named river has a tempting word that ruins it, as do at least 95 of 100 generated ones. That isn't asked of deltas.
 - That none of a list of slurs is a word, and nor are their plurals ([words.tests](site/src/words/words.tests)). That a saved game stops just before such a lake.
@@ -106,15 +112,15 @@ In those claims, a word is whatever the lookup finds. It's proved to find only w
 
 | In site/src | |
 |-|-|
-| rules/ | Pinching, charts, the solver, gestures, saved games and the count of mouths |
-| rules/proofs/ | Lemmas for the claims about lakes, saved games and mouths |
+| rules/ | Pinching, charts, the solver, gestures, saved games, the lakes in a link and the count of mouths |
+| rules/proofs/ | Lemmas for the claims about lakes, saved games, links and mouths |
 | words/ | The word lists |
 | rivers/ | The named rivers, and the generator |
 | surveyor/ | Signs, notes, hints and reports |
 | land/ | The river's curve, sites for lakes, motion and paving |
 | state/, views/ | The only folders with vars or views |
 
-The everyday list has 1,540 words, chosen by hand. The vocabulary has about 43,700, taken from the English spelling file that comes with Vim, less the abbreviations and slurs that were noticed. That file's terms must be checked before the site is published. Changing the everyday list or the generator changes what links open, and taking a word out of the vocabulary loses any saved lake that spells it, with those made after it. A test fails in each case.
+The everyday list has 1,540 words, chosen by hand. The vocabulary has about 43,700, taken from the English spelling file that comes with Vim, less the abbreviations and slurs that were noticed. That file's terms must be checked before the site is published. Changing the everyday list or the generator changes what links open, and taking a word out of the vocabulary loses any saved or shared lake that spells it, with those made after it. A test fails in each case.
 
 The page uses Stet's look, icons, dialogs and shortcuts. It leaves these parts:
 
