@@ -72,23 +72,25 @@ The brief left these open, and they were settled as follows.
 
 ## What's proved
 
-- **Rule 1** ([chart.stet](site/src/rules/chart.stet)). Every river, named or generated, is a `Chart`. Each has a route that, played by the game's own pinch, takes only everyday words and leaves a short one. That the generator always comes up with a river is only tested.
+The proofs are about the game's rules, and not the page around them. That the page gives them the right river, lake or press, saves after every move, and shows their answers is only tested. No claim says that it can't panic or hang.
+
+- **Rule 1** ([chart.stet](site/src/rules/chart.stet)). Every river, named or generated, comes with pinches that take only everyday words and leave a short one. That the generator always comes up with a river is only tested.
 - **Rule 2** ([valley.stet](site/src/rules/valley.stet)). A pinch succeeds exactly when its tiles spell a word. It moves just those tiles to a new lake, and a refused pinch changes nothing.
-- **Rule 3** (the same file). Each tile is always in exactly one water, the tiles in each water are in their first order, and every lake spells a word.
-- **Rule 4** (the same file). Letting in a lake always returns it to the river, along with just those lakes that have tiles on both sides of its first. No earlier lake goes.
-- **Rule 5** (the same file). Lakes nest: between a lake's ends there's no tile of the river, and none of a later lake. So the newest lake comes back alone, and that puts everything as it was before its pinch. That the Undo button picks the newest is only tested.
-- **Rule 6** ([notes.stet](site/src/surveyor/notes.stet)). The warning is made from exactly the other lakes that are missing once the chosen one is let in, and is left out only if there are none. Writing out their names, and marking them on the map, are only tested.
-- **Rule 7** ([progress.stet](site/src/rules/progress.stet)). Any game that today's vocabulary allows, on any letters, is restored exactly from its record, and the records read back the same from JSON. Recording one river leaves the others alone, and a stamp is earned only by finishing and is kept. A record with damaged pinches still gives a lawful game on the right letters. When the page saves and loads, and the browser's storage, are only tested.
-- **Rule 8** ([board.stet](site/src/rules/board.stet), [grip.stet](site/src/rules/grip.stet)). It holds after any presses, moves and keys, in any order. If lifting a pointer makes a pinch, that's of just what was held, and a pinch or a lake let in opens the grip. With nothing held, each of the four gestures takes just the tiles between its ends. A drag, by any route, and two fingers do so even after an end has been chosen, while a press that stays on its tile takes the tiles from that end. Passing the browser's events on, which tile is under the pointer, and telling a tremble from a move are only tested.
-- **Half of rule 12** ([solver.stet](site/src/rules/solver.stet), [tally.stet](site/src/rules/tally.stet)). Each mouth that's found is a short everyday word, is listed once, and is left by some order of pinches that take only everyday words. A mouth is counted exactly when it's an ending, so a backwater adds nothing, and the missing ones are all the rest, shortest first. "Exhausted" is earned exactly when there are several and none is missing. That no mouth is left out is only tested.
-- **Rule 13** ([progress.stet](site/src/rules/progress.stet)). Saving a game keeps the river's earlier endings in order, including that of a game which the earlier version saved as finished. It adds the river's word exactly when the river is finished and the word isn't there yet, and adds nothing else. That the page saves after every move is only tested.
-- **When hints aim at mouths** ([tally.stet](site/src/rules/tally.stet)). The aim is just the missing mouths, exactly when there's an ending and one is missing. Where the hints then lead is only tested.
-- **Rule 18** ([sharing.stet](site/src/rules/sharing.stet)). The lakes of any unfinished game, on any letters, are written as described above. If there's at least one, following that text gives just the same game, and counts as wholly followed. Putting the text in the link, and taking it from the address, are only tested.
-- **Rule 19, and part of rule 20** (the same file). Whatever the text, it gives a game on the river's own letters, which pinching its lakes in turn from the untouched river also gives. If that game has a lake, it isn't finished. How far a mangled link is followed is only tested.
+- **Rule 3** (the same file). Each tile is always in the river or in one lake. The tiles in each keep their order, and every lake spells a word.
+- **Rule 4** (the same file). Any lake can be let back in, and brings just the lakes that were later pinched around it.
+- **Rule 5** (the same file). The newest lake comes back alone, and that puts everything as it was before its pinch.
+- **Rule 6** ([notes.stet](site/src/surveyor/notes.stet)). The warning is about exactly the other lakes that would go, and is left out only if there are none. Writing out their names, or their number, is only tested.
+- **Rule 7** ([progress.stet](site/src/rules/progress.stet)). A game whose lakes are all still words comes back exactly from what was saved. Saving one river leaves the others alone. "Surveyed" is earned only by finishing, and no later save takes it away. A save that has wrong pinches, but can still be read, gives a lawful game on the right letters.
+- **Rule 8** ([board.stet](site/src/rules/board.stet), [grip.stet](site/src/rules/grip.stet)). What's held lies within the river after any presses, moves and keys. Lifting a finger or the mouse button pinches only what was held, and a pinch or a lake let in leaves nothing held. A drag, two taps, two fingers and two key presses each take just the tiles between their ends. If one end was already chosen, a tap or a key is the other, while a drag or two fingers start afresh. Which tile is under the pointer, and telling a tremble from a move, are only tested.
+- **Part of rule 12** ([solver.stet](site/src/rules/solver.stet), [tally.stet](site/src/rules/tally.stet)). Each of a river's mouths is listed once, is a short word from the solver's list, and can be reached by pinching only words from that list. The count is of just the mouths that you've finished as, and the rest are missing, shortest first. "Exhausted" is earned exactly when there are several and none is missing. That the solver is given the everyday list, and that no mouth is left out, are only tested.
+- **Rule 13** ([progress.stet](site/src/rules/progress.stet)). Saving keeps a river's endings in order, including that of a game which the earlier version saved as finished. It adds the river's word exactly when the river is finished and the word is new, and adds nothing else.
+- **When hints aim at mouths** ([tally.stet](site/src/rules/tally.stet)). They aim at just the missing mouths, exactly when the river has an ending and a mouth is missing. Where they then lead is only tested.
+- **Rule 18** ([sharing.stet](site/src/rules/sharing.stet)). The list of lakes that "Share" writes opens just the game that was sent, and counts as wholly followed, if the friend has the same letters and vocabulary. That a link opens the same letters is rule 9, which is only tested.
+- **Rule 19, and part of rule 20** (the same file). However a link's lakes are mangled, they give a game that pinching could reach on that river, and don't leave it finished. They may leave it dry, one Undo from a finish. How far a mangled link is followed is only tested.
 
 Rule 15 is checked on every call ([spring.stet](site/src/rivers/spring.stet)): the generator tests each delta with the solver, and makes another if it fails.
 
-In those claims, a word is whatever the lookup finds. It's proved to find only words in the list that it's given, and a test tries every word in both lists. Which words count as everyday is a matter of taste. No claim says that the page can't panic or hang, or what it draws.
+The claims use the game's own checks of what's a word and what's finished. Only listed words are accepted, which is proved. That every listed word is accepted, and that a finish has 3 to 5 letters, are only tested. Which words count as everyday is a matter of taste.
 
 ## What's only tested
 
@@ -97,7 +99,7 @@ In those claims, a word is whatever the lookup finds. It's proved to find only w
 - **Rule 11** ([sites.tests](site/src/land/sites.tests)). The river fits the plain in every shape that it can have. Once they've settled, lakes and signs keep clear of it and of each other on samples of named and generated rivers, after pinches and after lakes are let in, and with as many as 14 lakes. A lake that found no room would overlap something.
 - **The rest of rule 12, and rule 15** ([every_order.tests](site/src/rules/every_order.tests)). The mouths are compared with trying every order, on the named rivers, every day of 2027, 200 generated rivers and 202 deltas, and on all short rivers of a two-letter alphabet. All 100,000 deltas passed the same comparison once, by hand. In Chromium on a desktop, the slowest of them opened in under 0.6 seconds, and the Atlas opened as fast with played deltas as with meanders.
 - **Rule 14** (the same file, and [advice.tests](site/src/rules/advice.tests)). Advice toward missing mouths is compared with trying every order, on every river that three brooks can be pinched into. It's followed from random positions until no mouth is missing, and on the page for three deltas.
-- **Rules 16 and 17** ([report.tests](site/src/report.tests), [controls.tests](site/src/controls.tests)). Windows from 200 pixels wide and 256 high are tried, on each side of most sizes at which the styles change. In them, the tests measure the reports of eight random rivers, with one ending or every mouth, each set of buttons at the foot of the page, and each dialog, scrolled to either end. Each kind of river's name is tried in the header and the report. Text is measured only in the fonts of the machine that runs the tests.
+- **Rules 16 and 17** ([report.tests](site/src/report.tests), [controls.tests](site/src/controls.tests)). Windows from 200 pixels wide and 256 high are tried, on each side of most sizes at which the styles change. In them, the tests measure the reports of eight random rivers, with one ending or every mouth, each set of buttons at the foot of the page, and each dialog, scrolled to either end. Each kind of river's name is tried in the header and the report. Text is measured only in the fonts of the machine that runs the tests, and without a touch screen, where buttons are larger and can hide part of the note ([REVIEWS.md](REVIEWS.md)).
 - **The rest of rule 20** ([rules/sharing.tests](site/src/rules/sharing.tests)). Links to generated rivers are mangled at random, and compared with a slow version that tries every pinch.
 - When "Share" is offered, what it copies, what that opens in another browser, and what's kept afterward ([sharing.tests](site/src/sharing.tests)). A browser that won't copy is played by a fake.
 - The count, the list of endings, the stamps and "Find another" as the page shows them, and that two tabs keep each other's endings ([mouths.tests](site/src/mouths.tests)).
