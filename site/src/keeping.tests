@@ -1,0 +1,91 @@
+// Opening a link to a river where the player has lakes of their own.
+import test_tabs { BrowserTab, css, open_tab }
+import ./playing { lakes, note, pinch_all, river, shown_list }
+
+with test_tabs
+
+const six_lakes: List<Text> = ["CRAB", "GULL", "TIDE", "WAVE", "BOAT", "SALT"]
+const crab_link = "/?river=estuary&lakes=18-21"
+const been_here = "Somebody has been here first."
+const not_all_followed = "The link couldn't all be followed."
+
+fn is_asking(tab: BrowserTab) -> Bool { tab.count(css("dialog")) > 0 }
+
+fn open_with_six_lakes() -> BrowserTab {
+  tab = open_tab("/?river=estuary")
+  pinch_all(tab, six_lakes)
+  tab
+}
+
+fn expect_six_lakes(tab: BrowserTab) {
+  expect lakes(tab) == six_lakes and river(tab) == "SNSPIERANDEOARTEA"
+  expect tab.address() == "/?river=estuary" and not is_asking(tab)
+}
+
+test "a link with other lakes asks first, and anything but choosing them keeps mine" {
+  set_time_limit(120s)
+  tab = open_with_six_lakes()
+  other = open_tab("/?river=estuary")
+  tab.visit(crab_link)
+  expect is_asking(tab)
+  expect_six_lakes(other)
+  match each("keep", "enter", "escape", "reload", "back", "leave") {
+    "keep" => tab.click("Keep mine")
+    "enter" => tab.press("enter")
+    "escape" => tab.press("escape")
+    "reload" => tab.reload()
+    "back" => tab.back()
+    else => for id in ["muck", "estuary"] { tab.visit("/?river={id}") }
+  }
+
+  for open in [tab, other] { expect_six_lakes(open) }
+}
+
+test "choosing a link's lakes leaves just those, also after a reload" {
+  set_time_limit(120s)
+  (rest, heading) = each(("", been_here), (",x", not_all_followed))
+  tab = open_with_six_lakes()
+  tab.visit("{crab_link}{rest}")
+  expect tab.has_text(css("dialog"), "You have 6 lakes on this river, and the link has 1 lake.")
+  tab.click("Use the link's")
+  expect note(tab)[0] == heading
+  for _ in 0..2 {
+    expect lakes(tab) == ["CRAB"] and river(tab) == "SNSPIERANDEOSALBGULLOTIDEAWAVETTARTEA"
+    expect tab.address() == "/?river=estuary" and not is_asking(tab)
+    tab.reload()
+  }
+}
+
+test "a link with no lake that can be followed leaves my game, and the surveyor says so" {
+  set_time_limit(120s)
+  tab = open_with_six_lakes()
+  tab.visit("/?river=estuary&lakes={each("x", "1-3,18-21")}")
+  expect note(tab)[0] == not_all_followed
+  expect_six_lakes(tab)
+  tab.reload()
+  expect_six_lakes(tab)
+}
+
+test "a link to the lakes that I have doesn't ask, and does once I've finished" {
+  set_time_limit(120s)
+  link = "/?river=shallow&lakes=4-6"
+  tab = open_tab(link)
+  for _ in 0..2 {
+    expect not is_asking(tab) and river(tab) == "CREEDASHALLOWLM" and note(tab)[0] == been_here
+    tab.visit(link)
+  }
+
+  pinch_all(tab, ["REED", "ALL", "SHOW"])
+  tab.visit(link)
+  tab.click("Keep mine")
+  expect river(tab) == "CALM" and lakes(tab) == ["MUD", "REED", "ALL", "SHOW"]
+  tab.visit(link)
+  tab.click("Use the link's")
+  expect lakes(tab) == ["MUD"]
+  tab.click("Atlas")
+  expect tab.texts(css("a[aria-current=page] .stamp")) == ["Surveyed"]
+  tab.click("Close")
+  pinch_all(tab, ["REED", "SHALL", "OWL"])
+  tab.click("Report")
+  expect shown_list(tab) == ["CALM", "CAM backwater"]
+}
