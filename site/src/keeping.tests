@@ -1,6 +1,11 @@
 // Opening a link to a river where the player has lakes of their own.
+import random { Rng }
 import test_tabs { BrowserTab, css, open_tab }
-import ./playing { lakes, note, pinch_all, river, shown_list }
+import ./playing { lakes, note, open_saved, pinch_all, river, shown_list }
+import ./rules/progress { Progress }
+import ./rules/sharing { follow, write_lakes }
+import ./rules/valley { Valley }
+import ./rules/wandering { generated_river, wander, wander_to_finish }
 
 with test_tabs
 
@@ -88,4 +93,45 @@ test "a link to the lakes that I have doesn't ask, and does once I've finished" 
   pinch_all(tab, ["REED", "SHALL", "OWL"])
   tab.click("Report")
   expect shown_list(tab) == ["CALM", "CAM backwater"]
+}
+
+type Game = untouched | begun | finished
+type Link = same | same_then_mangled | first_lake | other_game | unreadable
+
+fn play(game: Game, letters: [u8], edit rng: Rng) -> Valley {
+  if game == :finished { return wander_to_finish(letters, :any_word, edit rng) }
+  var valley = Valley(letters)
+  while game == :begun and valley.lakes.size < 2 { wander(edit valley, edit rng) }
+  valley
+}
+
+fn words_of(valley: Valley) -> List<Text> { valley.lakes.map(lake => lake.word().upper_ascii()) }
+
+test "whatever my game and the link, my lakes change only once I've chosen the link's" {
+  set_time_limit(240s)
+  (game, link) = (Game.all[each(0..Game.all.size)], Link.all[each(0..Link.all.size)])
+  var rng = random.new(Int(game) * Link.all.size + Int(link)), progress = Progress {}
+  played = generated_river(edit rng)
+  mine = play(game, played.chart.letters, edit rng)
+  progress.record(played.id, mine)
+  sent = match link {
+    :same => write_lakes(mine)
+    :same_then_mangled => "{write_lakes(mine)},x"
+    :first_lake => write_lakes(mine).cut(',').0
+    :other_game => write_lakes(play(:begun, played.chart.letters, edit rng))
+    :unreadable => "x,{write_lakes(mine)}"
+  }
+
+  theirs = follow(sent, played.chart.letters).valley
+  tabs = [open_saved(progress, played.id), open_tab("/?river={played.id}&lakes={sent}")]
+  must_ask = mine.lakes.size > 0 and theirs.lakes.size > 0 and theirs != mine
+  expect is_asking(tabs[1]) == must_ask and tabs[1].address() == "/?river={played.id}"
+  for tab in tabs {
+    expect lakes(tab) == words_of(if game == :untouched { theirs } else { mine })
+  }
+
+  if must_ask {
+    tabs[1].click("Use the link's")
+    for tab in tabs { expect lakes(tab) == words_of(theirs) }
+  }
 }
