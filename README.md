@@ -42,6 +42,7 @@ Players also rely on these, which the brief doesn't mention.
 18. The lakes that a copied link opens are the ones that were sent, on the same tiles and in the same order.
 19. No link, however mangled, gives a position that play couldn't reach.
 20. A link's lakes are made in order, stopping before the first that can't be read or pinched, and any that would leave the river finished are left out from the end. The surveyor then says that the link couldn't all be followed. An empty `lakes=` is ignored, and so are the lakes of a link that names no river.
+21. No link changes lakes that you've made unless you agree to it. If you have lakes on its river and the link's differ, you're asked which to keep, and anything but choosing the link's keeps yours. If none of its lakes can be followed, your game stays and nothing is asked.
 
 The brief left these open, and they were settled as follows.
 
@@ -62,7 +63,7 @@ The brief left these open, and they were settled as follows.
 - A dialog that's taller than the window scrolls, and its title and × stay at the top. A window that's too short for the page scrolls too.
 - Under 320 pixels wide, the buttons at the foot may take two rows, and a note that's too long for the room left scrolls.
 - An address that names no river opens the one from the last visit.
-- A link's lakes take the place of any game that the browser had on that river, without asking, even if none of them can be followed. The river's endings and stamps stay.
+- A link is compared with your game by the lakes that can be followed, and the same lakes in another order differ. Whichever you keep, the river's endings and stamps stay. If you keep yours, the surveyor says nothing of the link.
 - "Share" is also offered while a lake is chosen, and on a dry river. Its note takes the place of a hint or a chosen lake, and lets go of any tiles that were held.
 - Opening an address that has `lakes=` also drops any other parameters from it.
 - While there are four buttons at the foot, they have no icons in a window up to 1,200 pixels wide.
@@ -87,6 +88,7 @@ The proofs are about the game's rules, and not the page around them. That the pa
 - **When hints aim at mouths** ([tally.stet](site/src/rules/tally.stet)). They aim at just the missing mouths, exactly when the river has an ending and a mouth is missing. Where they then lead is only tested.
 - **Rule 18** ([sharing.stet](site/src/rules/sharing.stet)). The list of lakes that "Share" writes opens just the game that was sent, and counts as wholly followed, if the friend has the same letters and vocabulary. That a link opens the same letters is rule 9, which is only tested.
 - **Rule 19, and part of rule 20** (the same file). However a link's lakes are mangled, they give a game that pinching could reach on that river, and don't leave it finished. They may leave it dry, one Undo from a finish. How far a mangled link is followed is only tested.
+- **Part of rule 21** (the same file, and [app.stet](site/src/app.stet)). A link needs no question exactly when you have no lakes, you have the link's, or none of its lakes can be followed, and in that last case your game is to stay. The page calls the function that takes up a link's lakes only after that rule has allowed it, or a question has been answered yes. That the rule is given your latest game, and that nothing else in opening a link changes it, are only tested.
 
 Rule 15 is checked on every call ([spring.stet](site/src/rivers/spring.stet)): the generator tests each delta with the solver, and makes another if it fails.
 
@@ -101,6 +103,7 @@ The claims use the game's own checks of what's a word and what's finished. Only 
 - **Rule 14** (the same file, and [advice.tests](site/src/rules/advice.tests)). Advice toward missing mouths is compared with trying every order, on every river that three brooks can be pinched into. It's followed from random positions until no mouth is missing, and on the page for three deltas.
 - **Rules 16 and 17** ([report.tests](site/src/report.tests), [controls.tests](site/src/controls.tests)). Windows from 200 pixels wide and 256 high are tried, on each side of most sizes at which the styles change. In them, the tests measure the reports of eight random rivers, with one ending or every mouth, each set of buttons at the foot of the page, and each dialog, scrolled to either end. Each kind of river's name is tried in the header and the report. Text is measured only in the fonts of the machine that runs the tests, and without a touch screen, where buttons are larger and can hide part of the note ([REVIEWS.md](REVIEWS.md)).
 - **The rest of rule 20** ([rules/sharing.tests](site/src/rules/sharing.tests)). Links to generated rivers are mangled at random, and compared with a slow version that tries every pinch.
+- **The rest of rule 21** ([keeping.tests](site/src/keeping.tests)). Untouched, begun and finished games meet five kinds of link, in two tabs, and the question is left in each way.
 - When "Share" is offered, what it copies, what that opens in another browser, and what's kept afterward ([sharing.tests](site/src/sharing.tests)). A browser that won't copy is played by a fake.
 - The count, the list of endings, the stamps and "Find another" as the page shows them, and that two tabs keep each other's endings ([mouths.tests](site/src/mouths.tests)).
 - That each named river has a tempting word that ruins it, as do at least 95 of 100 generated ones. That isn't asked of deltas.

@@ -1,6 +1,7 @@
 import site
 import widgets/dialog
 import widgets/shortcuts
+import ./rules/sharing { Followed }
 import ./state/copier { BrowserCopier, Copier }
 import ./state/game
 import ./views/help_dialog { commands }
@@ -11,6 +12,11 @@ import ./views/notebook { Notebook }
 const config = site.Config { base: "./" }
 
 with Copier = BrowserCopier {}
+
+// A link's lakes are used only if that loses none of the player's, or the player has agreed.
+claim before game.use_link(_) {
+  Followed.arrival returned :opens or dialog.confirm returned true
+}
 
 var listener = shortcuts.Listener()
 

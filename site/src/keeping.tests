@@ -95,6 +95,30 @@ test "a link to the lakes that I have doesn't ask, and does once I've finished" 
   expect shown_list(tab) == ["CALM", "CAM backwater"]
 }
 
+test "a finished river stays finished when a link can't be followed" {
+  tab = open_tab("/?river=shallow&lakes=4-6,2-8,12-14")
+  pinch_all(tab, ["SHOW"])
+  tab.visit("/?river=shallow&lakes=x")
+  expect note(tab)
+    == [not_all_followed, "18 letters drained to 4, leaving 4 lakes and no facilities."]
+}
+
+test "another tab can play on while a link's question is open" {
+  set_time_limit(120s)
+  other = open_tab("/?river=shallow&lakes=4-6")
+  tab = open_tab("/?river=shallow&lakes=12-14")
+  pinch_all(other, ["REED"])
+  (answer, left) = each(("Keep mine", "MUD REED"), ("Use the link's", "ALL"))
+  tab.click(answer)
+  for open in [tab, other] { expect lakes(open).join(" ") == left }
+}
+
+test "the same lakes in another order are another game, since Undo would differ" {
+  tab = open_tab("/?river=shallow&lakes=4-6,12-14")
+  tab.visit("/?river=shallow&lakes=12-14,4-6")
+  expect is_asking(tab) and lakes(tab) == ["MUD", "ALL"]
+}
+
 type Game = untouched | begun | finished
 type Link = same | same_then_mangled | first_lake | other_game | unreadable
 

@@ -99,15 +99,16 @@ test "empty lakes are ignored, and so are those of a link that names no river" {
   expect lakes(tab) == ["ALL"]
 }
 
-test "a link's lakes replace the game on that river in every tab, and nothing else is lost" {
+test "once they're chosen, a link's lakes replace the game in every tab, and nothing else is lost" {
   set_time_limit(120s)
   first = open_tab("/?river=muck")
   pinch_all(first, ["MUD"])
   first.visit("/?river=brook-0")
   pinch_all(first, ["CANOE", "COACH", "STAR", "NUT"])
 
-  (sent, opened) = each(("16-19", "STAR"), ("x", ""))
+  (sent, opened) = each(("16-19", "STAR"), ("x", "CANOE COACH STAR NUT"))
   second = open_tab("/?river=brook-0&lakes={sent}")
+  if sent != "x" { second.click("Use the link's") }
   for tab in [first, second] {
     expect lakes(tab).join(" ") == opened
     expect tab.is_visible("1 of 3 mouths") and stamps(tab) == ["Surveyed"]

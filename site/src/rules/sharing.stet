@@ -63,6 +63,21 @@ pub fn follow(lakes: Str, letters: [u8]) -> Followed {
   Followed { valley, is_whole }
 }
 
+// What a link does about the game that the player has on its river.
+pub type Arrival = opens | asks | keeps_mine
+
+pub fn Followed.arrival(self, mine: Valley) -> Arrival {
+  // Unless the player is asked, they still have just the lakes that they made.
+  claim if result is :opens and mine.lakes.size > 0 { @valley.lakes == mine.lakes }
+
+  // They're asked only when there's a choice, and a lake that can be followed isn't ignored.
+  claim if result is :asks { mine.lakes.size > 0 and mine.lakes != @valley.lakes }
+  claim (result is :keeps_mine) == @valley.lakes.is_empty()
+
+  if @valley.lakes.is_empty() { return :keeps_mine }
+  if mine.lakes.is_empty() or mine.lakes == @valley.lakes { :opens } else { :asks }
+}
+
 // A copied link opens just the game that was sent, and the surveyor finds no fault with it.
 pub fn sent_game_arrives(sent: Valley) -> Bool {
   claim result

@@ -2,12 +2,13 @@
 import browser
 import router
 import storage
+import widgets/dialog
 import ../rivers/atlas { Kind, River }
 import ../rules/advice { advise }
 import ../rules/board { Board }
 import ../rules/chart { Span }
 import ../rules/progress { Progress }
-import ../rules/sharing
+import ../rules/sharing { Followed }
 import ../rules/valley { Lake, Valley, spell, text_of }
 import ../surveyor/hints { Hint, lesson }
 import ../surveyor/notes { News, note_on_news }
@@ -60,10 +61,11 @@ task follow_address {
   @saved.change(it => it.last_river = copy id)
 
   if router.query("lakes") is some(lakes) {
-    if lakes != "" and @linked is not none { follow_link(lakes) }
+    names_river = @linked is not none
 
-    // Otherwise a reload would make the lakes again, and lose whatever has been played since.
+    // Otherwise a reload would follow the link again, even while its question is open.
     router.replace("?river={id}")
+    if lakes != "" and names_river { await follow_link(lakes) }
   } else if router.query("river") != id {
     // Otherwise a reload, or a friend who's sent the address, could get another river.
     router.replace(router.with_current_query("?river={id}"))
@@ -73,9 +75,27 @@ task follow_address {
 fn follow_link(lakes: Str) {
   followed = sharing.follow(lakes, @river.chart.letters)
   is_save_unreadable = @news is :unreadable_save
-  @board = Board(followed.valley)
-  save()
+  arrival = followed.arrival(@valley)
+  if arrival is :asks and not await agrees_to_use(followed.valley) { return }
+  if arrival is not :keeps_mine { use_link(followed.valley) }
   announce(:followed_link(followed.is_whole, is_save_unreadable))
+}
+
+fn agrees_to_use(sent: Valley) -> Bool {
+  mine = @valley.lakes.size.with_noun("lake", "lakes")
+  theirs = sent.lakes.size.with_noun("lake", "lakes")
+  await dialog.confirm(
+    "Keep your lakes, or use the link's?",
+    detail: "You have {mine} on this river, and the link has {theirs}. I can file only one set.",
+    accept: "Use the link's",
+    decline: "Keep mine",
+    is_destructive: true,
+  )
+}
+
+pub fn use_link(take sent: Valley) {
+  @board = Board(sent)
+  save()
 }
 
 // Picks up the river as it was last saved, which may have been by another tab.

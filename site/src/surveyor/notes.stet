@@ -65,6 +65,8 @@ pub fn note_on_news(news: News, valley: Valley, tally: Tally) -> Note {
       },
       detail: if is_save_unreadable {
         "My earlier notes could not be read. Every other river starts afresh."
+      } else if valley.is_finished() {
+        report.findings(valley)
       } else {
         outlook(valley)
       },

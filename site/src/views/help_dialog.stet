@@ -29,7 +29,7 @@ pub view HelpDialog(on.close) {
     <p>
       <strong>"Second opinions are permitted. "</strong>
       "Once you have a lake, Share copies a link to the river as you have it, for a friend to go "
-      "on from. Opening such a link replaces any lakes of your own on that river."
+      "on from. If you open one and have other lakes on that river, you're asked which to keep."
     </p>
     <p>
       <strong>"There may be several mouths. "</strong>
