@@ -1,5 +1,5 @@
 import test_tabs { BrowserTab, css, open_tab }
-import ./playing { lakes, pinch, tile }
+import ./playing { lakes, note, pinch, river, tile }
 
 with test_tabs
 
@@ -32,6 +32,19 @@ test "a key that makes a move does no more when it's held than when it's pressed
   pressed = tab.screen()
   tab.key_repeat(keys[keys.size - 1])
   expect pressed != before and tab.screen() == pressed
+}
+
+test "holding Space on a lake only chooses it, and a fresh press lets it in" {
+  tab = open_tab("/?river=shallow&lakes=4-6,2-8,12-14")
+  tab.focus("Lake Mud")
+  tab.key_down("space")
+  tab.key_repeat("space")
+  tab.key_up("space")
+  expect river(tab) == "CASHOWLM" and lakes(tab) == ["MUD", "REED", "ALL"]
+  expect note(tab)[1] == "Its way back is through Lake Reed, which would go too."
+  expect tab.is_focused("Let it back in")
+  tab.press("space")
+  expect river(tab) == "CREMUDEDASHOWLM" and lakes(tab) == ["ALL"]
 }
 
 test "after an Undo upstream, Shift+Tab still leaves the river" {
