@@ -74,3 +74,53 @@ fn expect_one_tab_stop(tab: BrowserTab) {
   stop = css(".river-tiles [tabindex='0']")
   expect tab.count(stop) == 1 and tab.is_focused(stop)
 }
+
+const nested = "/?river=shallow&lakes=4-6,2-8,12-14"
+const ruined = "/?river=shallow&lakes=3-5,12-16,8-11,7-18"
+const dry = "/?river=delta-7&lakes=3-5,6-9,1-10,13-15,16-19,11-21"
+
+// Each game's link, and then the controls to press in turn. The last of them is the one that's
+// held.
+const ways_to_controls: List<List<Text>> = [
+  [nested, "S, letter 3"],
+  [nested, "S, letter 3", "W, letter 6"],
+  [nested, "Lake Mud"],
+  [nested, "Lake Mud", "Leave it"],
+  [nested, "Lake Mud", "Let it back in"],
+  [nested, "Share"],
+  [nested, "Undo"],
+  [nested, "Start over"],
+  [nested, "Start over", "Cancel"],
+  [nested, "Sound"],
+  [nested, "How to play"],
+  [nested, "Atlas", "Close"],
+  [nested, "Atlas", css("a", showing: "The Muck")],
+  [ruined, "Hint"],
+  [dry, "Lake Tar"],
+  [dry, "Undo"],
+  [dry, "Undo", "Hint"],
+  [dry, "Undo", "Find another"],
+  [dry, "Undo", "Report"],
+  [dry, "Undo", "Next river"],
+]
+
+// What shows after a key has gone down on the last control, repeated, and come up again.
+fn screen_after(way: [Text], key: Str, repeats: Int) -> Text {
+  tab = open_tab(way[0], browser: "{repeats} repeats")
+  tab.set_frame_rate(5)
+  for control in way[1..way.size - 1] { tab.press_in(control, "enter") }
+  before = tab.screen()
+  tab.focus(way[way.size - 1])
+  tab.key_down(key)
+  for _ in 0..repeats { tab.key_repeat(key) }
+  tab.key_up(key)
+  expect tab.screen() != before
+  tab.screen()
+}
+
+test "on any control, holding Space or Enter and letting go does just what a press does" {
+  set_time_limit(240s)
+  way = ways_to_controls[each(0..ways_to_controls.size)]
+  key = each("enter", "space")
+  expect screen_after(way, key, 3) == screen_after(way, key, 0)
+}
