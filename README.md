@@ -43,6 +43,7 @@ Players also rely on these, which the brief doesn't mention.
 19. No link, however mangled, gives a position that play couldn't reach.
 20. A link's lakes are made in order, stopping before the first that can't be read or pinched, and any that would leave the river finished are left out from the end. The surveyor then says that the link couldn't all be followed. An empty `lakes=` is ignored, and so are the lakes of a link that names no river.
 21. No link changes lakes that you've made unless you agree to it. If you have lakes on its river and the link's differ, you're asked which to keep, and anything but choosing the link's keeps yours. If none of its lakes can be followed, your game stays and nothing is asked.
+22. Holding Space or Enter does no more than pressing it.
 
 The brief left these open, and they were settled as follows.
 
@@ -104,6 +105,7 @@ The claims use the game's own checks of what's a word and what's finished. Only 
 - **Rules 16 and 17** ([report.tests](site/src/report.tests), [controls.tests](site/src/controls.tests)). Windows from 200 pixels wide and 256 high are tried, on each side of most sizes at which the styles change. In them, the tests measure the reports of eight random rivers, with one ending or every mouth, each set of buttons at the foot of the page, and each dialog, scrolled to either end. Each kind of river's name is tried in the header and the report. Text is measured only in the fonts of the machine that runs the tests, and without a touch screen, where buttons are larger and can hide part of the note ([REVIEWS.md](REVIEWS.md)).
 - **The rest of rule 20** ([rules/sharing.tests](site/src/rules/sharing.tests)). Links to generated rivers are mangled at random, and compared with a slow version that tries every pinch.
 - **The rest of rule 21** ([keeping.tests](site/src/keeping.tests)). Untouched, begun and finished games meet five kinds of link, in two tabs, and the question is left in each way.
+- **Rule 22** ([keyboard.tests](site/src/keyboard.tests)). Each key is held on each kind of control, and compared with a press.
 - When "Share" is offered, what it copies, what that opens in another browser, and what's kept afterward ([sharing.tests](site/src/sharing.tests)). A browser that won't copy is played by a fake.
 - The count, the list of endings, the stamps and "Find another" as the page shows them, and that two tabs keep each other's endings ([mouths.tests](site/src/mouths.tests)).
 - That each named river has a tempting word that ruins it, as do at least 95 of 100 generated ones. That isn't asked of deltas.

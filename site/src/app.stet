@@ -21,6 +21,8 @@ claim before game.use_link(_) {
 var listener = shortcuts.Listener()
 
 fn handle_key(event: KeyEvent) {
+  // A press can move the focus, and the key's repeats would then press whatever has it.
+  if event.repeat and event.key is "Enter" | " " { event.prevent_default() }
   if event.key == "Escape" { game.let_go() }
   shortcut = @listener.press(event, commands) else return
   if event.repeat { return }

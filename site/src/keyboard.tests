@@ -1,4 +1,4 @@
-import test_tabs { BrowserTab, css, open_tab }
+import test_tabs { BrowserTab, css, open_blank_tab, open_tab }
 import ./playing { lakes, note, pinch, river, tile }
 
 with test_tabs
@@ -78,6 +78,7 @@ fn expect_one_tab_stop(tab: BrowserTab) {
 const nested = "/?river=shallow&lakes=4-6,2-8,12-14"
 const ruined = "/?river=shallow&lakes=3-5,12-16,8-11,7-18"
 const dry = "/?river=delta-7&lakes=3-5,6-9,1-10,13-15,16-19,11-21"
+const muck_card = css("a", showing: "The Muck")
 
 // Each game's link, and then the controls to press in turn. The last of them is the one that's
 // held.
@@ -94,7 +95,7 @@ const ways_to_controls: List<List<Text>> = [
   [nested, "Sound"],
   [nested, "How to play"],
   [nested, "Atlas", "Close"],
-  [nested, "Atlas", css("a", showing: "The Muck")],
+  [nested, "Atlas", muck_card],
   [ruined, "Hint"],
   [dry, "Lake Tar"],
   [dry, "Undo"],
@@ -106,15 +107,20 @@ const ways_to_controls: List<List<Text>> = [
 
 // What shows after a key has gone down on the last control, repeated, and come up again.
 fn screen_after(way: [Text], key: Str, repeats: Int) -> Text {
-  tab = open_tab(way[0], browser: "{repeats} repeats")
-  tab.set_frame_rate(5)
+  tab = open_blank_tab(browser: "{repeats} repeats")
+
+  // Without sound this needs no Chromium, and is much quicker.
+  tab.store(:local, "lake-all-sound", "false")
+  tab.visit(way[0])
   for control in way[1..way.size - 1] { tab.press_in(control, "enter") }
   before = tab.screen()
   tab.focus(way[way.size - 1])
   tab.key_down(key)
   for _ in 0..repeats { tab.key_repeat(key) }
   tab.key_up(key)
-  expect tab.screen() != before
+
+  // Space doesn't follow a link.
+  expect tab.screen() != before or (key == "space" and way.last() == muck_card)
   tab.screen()
 }
 
