@@ -1,6 +1,10 @@
 // Undo can finish a river, and so put other buttons under the player's finger.
+import random
 import test_tabs { css, open_blank_tab, wait }
-import ./playing { lakes, pinch_all, river }
+import ./playing { lakes, open_saved, pinch_all, river }
+import ./rivers/atlas
+import ./rules/progress { Progress }
+import ./rules/wandering { wander_to_finish }
 
 with test_tabs
 
@@ -19,4 +23,25 @@ test "a second tap at the left edge of Undo doesn't wipe a dry river" {
     wait(1s)
     expect river(tab) == "ACID" and lakes(tab) == ["TAR", "TOUR", "ATE", "HAS", "HARM"]
   }
+}
+
+// Which button comes to be in another's place depends on the window, so this tries them all.
+test "once a press has changed the buttons, none of them loses more than one lake unasked" {
+  set_time_limit(240s)
+  (first_press, is_dry) = each(("Undo", true), ("Let it back in", true), ("Leave it", false))
+  var rng = random.new(each(0..2)), progress = Progress {}
+  played = atlas.uncharted(:delta, rng.below(atlas.serial_count))
+  var valley = wander_to_finish(played.chart.letters, :any_word, edit rng)
+  if is_dry { expect valley.pinch(0, valley.river.size) }
+  progress.record(played.id, valley)
+
+  tab = open_saved(progress, played.id)
+  if first_press != "Undo" { tab.press_in(css(".lake:last-child"), "enter") }
+  tab.click(first_press)
+  before = lakes(tab).size
+  wait(1s)
+  buttons = tab.texts(css(".actions button"))
+  tab.click(buttons[each(0..buttons.size)])
+  tab.visit("/?river={played.id}")
+  expect lakes(tab).size >= before - 1
 }
