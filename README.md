@@ -13,7 +13,7 @@ It's written in Stet, whose pages are experimental. It has been tried only in Ch
 - **Pinch** a word by dragging from one end to the other, tapping each end, or squeezing the ends with two fingers. By keyboard, follow the river with the arrows and press Enter on each end.
 - **Let a lake back in** by choosing it, or use Undo for the last one.
 - **Hint** flags where a useful word begins, and a second press names it. If the river is ruined, it names a lake to let in. Once a river has an ending, and while a mouth is missing, hints aim only at the missing mouths.
-- **Mouths** are the everyday words that a river can be finished as, using only everyday words. Any other ending is a *backwater*. A river with several mouths shows a count, which lists the endings so far when it's chosen. Any finish earns the stamp "Surveyed", and finding all of several mouths earns "Exhausted". While one is missing, a finished river offers "Find another", which lets every lake back in without asking.
+- **Mouths** are the everyday words that a river can be finished as, using only everyday words. Any other ending is a *backwater*. A river with several mouths shows a count, which lists the endings so far when it's chosen. Any finish earns the stamp "Surveyed", and finding all of several mouths earns "Exhausted". While one is missing, a finished river offers "Find another", which lets every lake back in.
 - **Share** copies a link to the river with your lakes, while it has a lake and isn't finished. The link is the river's usual one, then `&lakes=` and each lake's first and last places in the untouched river, counted from 1 and oldest first, as in `?river=shallow&lakes=4-6,2-8`. It carries no endings or stamps. Whoever opens it has an ordinary game from there, at the river's usual address.
 - **The Atlas** has twelve named rivers, one for each day, uncharted ones in three lengths, and deltas. Progress is kept in the browser, and the Atlas lists every river where you have a lake or a stamp. The address always names the open river, and a finished river's report can be copied with that link.
 
@@ -44,6 +44,7 @@ Players also rely on these, which the brief doesn't mention.
 20. A link's lakes are made in order, stopping before the first that can't be read or pinched, and any that would leave the river finished are left out from the end. The surveyor then says that the link couldn't all be followed. An empty `lakes=` is ignored, and so are the lakes of a link that names no river.
 21. No link changes lakes that you've made unless you agree to it. If you have lakes on its river and the link's differ, you're asked which to keep, and anything but choosing the link's keeps yours. If none of its lakes can be followed, your game stays and nothing is asked.
 22. Holding Space or Enter does no more than pressing it.
+23. Pressing again where Undo was never loses more than one lake unasked.
 
 The brief left these open, and they were settled as follows.
 
@@ -59,7 +60,7 @@ The brief left these open, and they were settled as follows.
 - A tremble, or the river moving under a still pointer, doesn't make a press a drag.
 - A mouth counts even if rarer words led to it. A game that the earlier version saved as finished has that ending, and an old stamp alone gives none.
 - A river with one mouth has no count, no "Exhausted", and no word from the surveyor on whether an ending is new. Its report still lists its endings, and after a backwater it still offers "Find another" and hints toward its mouth.
-- "Find another" is offered only while the river stands finished. At other times the button is "Start over", which asks first.
+- "Find another" is offered only while the river stands finished. At other times the button is "Start over", which asks first. "Find another" asks only if a lake has been chosen or let in since the last pinch, or since the river was opened.
 - The surveyor calls an ending new only at the move that found it. After a reload, or in another tab, he has it already.
 - A dialog that's taller than the window scrolls, and its title and × stay at the top. A window that's too short for the page scrolls too.
 - Under 320 pixels wide, the buttons at the foot may take two rows, and a note that's too long for the room left scrolls.
@@ -106,6 +107,7 @@ The claims use the game's own checks of what's a word and what's finished. Only 
 - **The rest of rule 20** ([rules/sharing.tests](site/src/rules/sharing.tests)). Links to generated rivers are mangled at random, and compared with a slow version that tries every pinch.
 - **The rest of rule 21** ([keeping.tests](site/src/keeping.tests)). Untouched, begun and finished games meet five kinds of link, in two tabs, and the question is left in each way.
 - **Rule 22** ([keyboard.tests](site/src/keyboard.tests)). Each key is held on each kind of control, and compared with a press.
+- **Rule 23** ([undoing.tests](site/src/undoing.tests)). After Undo has finished a river, each button that then shows is pressed. So it is after "Let it back in" and "Leave it".
 - When "Share" is offered, what it copies, what that opens in another browser, and what's kept afterward ([sharing.tests](site/src/sharing.tests)). A browser that won't copy is played by a fake.
 - The count, the list of endings, the stamps and "Find another" as the page shows them, and that two tabs keep each other's endings ([mouths.tests](site/src/mouths.tests)).
 - That each named river has a tempting word that ruins it, as do at least 95 of 100 generated ones. That isn't asked of deltas.

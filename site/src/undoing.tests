@@ -1,6 +1,6 @@
 // Undo can finish a river, and so put other buttons under the player's finger.
 import random
-import test_tabs { css, open_blank_tab, wait }
+import test_tabs { css, open_blank_tab, open_tab, wait }
 import ./playing { lakes, open_saved, pinch_all, river }
 import ./rivers/atlas
 import ./rules/progress { Progress }
@@ -23,6 +23,25 @@ test "a second tap at the left edge of Undo doesn't wipe a dry river" {
     wait(1s)
     expect river(tab) == "ACID" and lakes(tab) == ["TAR", "TOUR", "ATE", "HAS", "HARM"]
   }
+}
+
+test "Find another asks after Undo, but not straight after a finishing pinch" {
+  set_time_limit(120s)
+  tab = open_tab("/?river=delta-7&lakes=3-5,6-9,1-10,13-15,16-19,11-21")
+  tab.click("Undo")
+  tab.click("Find another")
+  tab.click("Cancel")
+  expect river(tab) == "ACID"
+  if each(false, true) {
+    tab.click("Find another")
+    tab.click("Let them in")
+  } else {
+    tab.press("ctrl+z")
+    pinch_all(tab, ["HARM"])
+    tab.click("Find another")
+  }
+
+  expect lakes(tab).is_empty() and tab.is_focused(css(".river-tiles [tabindex='0']"))
 }
 
 // Which button comes to be in another's place depends on the window, so this tries them all.

@@ -29,6 +29,9 @@ pub var river: River = @addressed
 var board = Board(@saved.value.restore(@river.id, @river.chart.letters))
 pub var news: News = if @saved.is_unreadable { :unreadable_save } else { :nothing }
 
+// Whether a lake has been chosen or let in since the last pinch, or since the game was picked up.
+pub var is_reconsidering = false
+
 // The game is on the river that's named, and a note never points at something that has gone.
 tested claim spell(@valley.tiles) == @river.chart.letters
 tested claim if @news.lake() is some(lake) { @valley.lakes.has(lake) }
@@ -105,6 +108,7 @@ fn catch_up() {
   if restored == @valley and not is_hint_stale { return }
   announce(:nothing)
   @board = Board(restored)
+  @is_reconsidering = false
 }
 
 // Returns whether the river stands finished as a word that's new to it.
@@ -121,6 +125,8 @@ fn save() -> ignorable Bool {
 // While tiles are held the note is about those, and would hide the news.
 fn announce(take event: News) {
   @board.let_go()
+  if event is :pinched(_, _) { @is_reconsidering = false }
+  if event is :let_in(_, _) or event.lake() is not none { @is_reconsidering = true }
   @news = event
 }
 

@@ -74,12 +74,7 @@ view FinishedActions() {
     </button>
   } else {
     <HintButton/>
-    <button
-      on.click={
-        game.start_over()
-        focus_river()
-      }
-    >
+    <button on.click={await find_another()}>
       <Icon name={icons.rotate_ccw}/>"Find another"
     </button>
   }
@@ -90,9 +85,18 @@ view FinishedActions() {
   if @shows_report { <ReportDialog on.close={@shows_report = false}/> }
 }
 
-fn ask_to_start_over() {
+fn agrees_to_start_over() -> Bool {
   detail = "The signs will be taken down without comment."
-  if await dialog.confirm("Let every lake back in?", detail: detail, accept: "Let them in") {
-    game.start_over()
-  }
+  await dialog.confirm("Let every lake back in?", detail: detail, accept: "Let them in")
+}
+
+fn ask_to_start_over() {
+  if await agrees_to_start_over() { game.start_over() }
+}
+
+// After Undo or a chosen lake, this button has taken another's place, and may be pressed for it.
+fn find_another() {
+  if game.is_reconsidering and not await agrees_to_start_over() { return }
+  game.start_over()
+  focus_river()
 }
