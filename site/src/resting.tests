@@ -22,3 +22,36 @@ test "the page rests when a pinch leaves the mouse on a tile's lower edge" {
   tab.set_frame_rate(60)
   expect_to_rest(tab)
 }
+
+// A step also fails by itself if the page goes on changing.
+test "the page rests with the mouse at any edge of anything that answers to it" {
+  set_time_limit(240s)
+  target: Text = each(
+    css(".river-tiles > :nth-child(3) .face"),
+    css(".river-tiles > :nth-child(8) .face"),
+    css(".lake .tile:last-child .face"),
+    css(".plate"),
+    "Undo",
+    css("a[aria-current=page]"),
+  )
+  tab = open_tab("/?river=shallow&lakes=4-6")
+  tab.resize(600, 500)
+  tab.set_frame_rate(5)
+  wait(3s)
+  if target.contains("aria-current") { tab.click("Atlas") }
+  box = tab.bounding_box(target)
+  for share in [0.15, 0.5, 0.85] {
+    for beyond in [-1.0, 0.0, 1.0, 2.0] {
+      (x, y) = (box.x + share * box.width, box.y + share * box.height)
+      for (at_x, at_y) in [
+        (x, box.y - beyond), (x, box.y + box.height + beyond),
+        (box.x - beyond, y), (box.x + box.width + beyond, y),
+      ] {
+        tab.point_at(css("html"), at_x, at_y)
+        resting = tab.bounding_box(target)
+        wait(200ms)
+        expect tab.bounding_box(target) == resting
+      }
+    }
+  }
+}
