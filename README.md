@@ -45,6 +45,7 @@ Players also rely on these, which the brief doesn't mention.
 21. No link changes lakes that you've made unless you agree to it. If you have lakes on its river and the link's differ, you're asked which to keep, and anything but choosing the link's keeps yours. If none of its lakes can be followed, your game stays and nothing is asked.
 22. Holding Space or Enter does no more than pressing it.
 23. Pressing again where Undo was never loses more than one lake unasked.
+24. Under a still pointer, the page comes to rest.
 
 The brief left these open, and they were settled as follows.
 
@@ -108,6 +109,7 @@ The claims use the game's own checks of what's a word and what's finished. Only 
 - **The rest of rule 21** ([keeping.tests](site/src/keeping.tests)). Untouched, begun and finished games meet five kinds of link, in two tabs, and the question is left in each way.
 - **Rule 22** ([keyboard.tests](site/src/keyboard.tests)). Each key is held on each kind of control, and compared with a press.
 - **Rule 23** ([undoing.tests](site/src/undoing.tests)). After Undo has finished a river, each button that then shows is pressed. So it is after "Let it back in" and "Leave it".
+- **Rule 24** ([resting.tests](site/src/resting.tests)). The mouse is left at points around the edges of tiles, a sign, a button and a card.
 - When "Share" is offered, what it copies, what that opens in another browser, and what's kept afterward ([sharing.tests](site/src/sharing.tests)). A browser that won't copy is played by a fake.
 - The count, the list of endings, the stamps and "Find another" as the page shows them, and that two tabs keep each other's endings ([mouths.tests](site/src/mouths.tests)).
 - That each named river has a tempting word that ruins it, as do at least 95 of 100 generated ones. That isn't asked of deltas.

@@ -32,14 +32,16 @@ test "the page rests with the mouse at any edge of anything that answers to it" 
     css(".lake .tile:last-child .face"),
     css(".plate"),
     "Undo",
-    css("a[aria-current=page]"),
+    css(".fresh a"),
   )
   tab = open_tab("/?river=shallow&lakes=4-6")
   tab.resize(600, 500)
   tab.set_frame_rate(5)
   wait(3s)
-  if target.contains("aria-current") { tab.click("Atlas") }
-  box = tab.bounding_box(target)
+  is_card = target == css(".fresh a")
+  if is_card { tab.click("Atlas") }
+  surface = css(if is_card { "dialog" } else { "html" })
+  (box, origin) = (tab.bounding_box(target), tab.bounding_box(surface))
   for share in [0.15, 0.5, 0.85] {
     for beyond in [-1.0, 0.0, 1.0, 2.0] {
       (x, y) = (box.x + share * box.width, box.y + share * box.height)
@@ -47,7 +49,7 @@ test "the page rests with the mouse at any edge of anything that answers to it" 
         (x, box.y - beyond), (x, box.y + box.height + beyond),
         (box.x - beyond, y), (box.x + box.width + beyond, y),
       ] {
-        tab.point_at(css("html"), at_x, at_y)
+        tab.point_at(surface, at_x - origin.x, at_y - origin.y)
         resting = tab.bounding_box(target)
         wait(200ms)
         expect tab.bounding_box(target) == resting

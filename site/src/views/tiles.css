@@ -4,8 +4,9 @@
 .firing-2 { --fired: #e9e0ee }
 .firing-3 { --fired: #efecd2 }
 
+/* Only the reach answers to the pointer. The body lifts on hover, and could slip from under it. */
 .reach { fill: transparent }
-.body { transition: scale 0.15s, translate 0.15s }
+.body { transition: scale 0.15s, translate 0.15s; pointer-events: none }
 .edge { fill: var(--tile-edge, #1d5670) }
 .face {
   fill: var(--tile-face, var(--fired));
