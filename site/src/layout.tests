@@ -1,6 +1,6 @@
 // Questions about where things are drawn, which the page tests share.
 import random { Rng }
-import test_tabs { BoundingBox, BrowserTab }
+import test_tabs { BoundingBox, BrowserTab, css }
 
 pub fn is_inside(inner: BoundingBox, outer: BoundingBox) -> Bool {
   outer.x <= inner.x
@@ -26,4 +26,13 @@ pub fn windows(edit rng: Rng) -> List<(Int, Int)> {
 // Whether the page draws every match, so that no style has hidden any.
 pub fn draws_all(tab: BrowserTab, target: Str) -> Bool {
   tab.texts(target).size == tab.count(target)
+}
+
+// Whether the whole note shows without scrolling, clear of the map and the buttons.
+pub fn is_note_whole(tab: BrowserTab) -> Bool {
+  frames = tab.bounding_boxes(css("footer, .note"))
+  others = tab.bounding_boxes(css("#map, .actions > button"))
+  tab.bounding_boxes(css(".note p")).all(part => {
+    frames.all(frame => is_inside(part, frame)) and not others.any(other => other.overlaps(part))
+  })
 }

@@ -63,3 +63,11 @@ pub fn open_saved(progress: Progress, id: Str) -> BrowserTab {
   tab.set_frame_rate(5)
   tab
 }
+
+pub fn open_on(has_touch: Bool, address: Str) -> BrowserTab {
+  tab = open_blank_tab()
+  if has_touch { tab.add_touch_screen() }
+  tab.visit(address)
+  tab.set_frame_rate(5)
+  tab
+}
