@@ -37,6 +37,7 @@ table Stage     | buttons: Str {
   untouched     | "Hint, Undo, Start over"
 }
 
+// A test that calls this runs both with a touch screen and without.
 fn open_delta_at(stage: Stage, edit rng: random.Rng) -> BrowserTab {
   delta = atlas.uncharted(:delta, rng.below(atlas.serial_count))
   var progress = Progress {}, valley = Valley(delta.chart.letters)
@@ -53,7 +54,7 @@ fn open_delta_at(stage: Stage, edit rng: random.Rng) -> BrowserTab {
     }
   }
 
-  tab = open_saved(progress, delta.id)
+  tab = open_saved(progress, delta.id, has_touch: each(false, true))
   if stage == :lake_chosen { tab.press_in(css(".lake"), "enter") }
   tab
 }

@@ -56,8 +56,9 @@ pub fn shown_list(tab: BrowserTab) -> List<Text> {
 }
 
 // Opens a river in a browser that has this progress saved.
-pub fn open_saved(progress: Progress, id: Str) -> BrowserTab {
+pub fn open_saved(progress: Progress, id: Str, has_touch: Bool = false) -> BrowserTab {
   tab = open_blank_tab()
+  if has_touch { tab.add_touch_screen() }
   tab.store(:local, "lake-all-progress", json.encode(progress))
   tab.visit("/?river={id}")
   tab.set_frame_rate(5)
