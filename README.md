@@ -46,6 +46,7 @@ Players also rely on these, which the brief doesn't mention.
 22. Holding Space or Enter does no more than pressing it.
 23. Pressing again where Undo was never loses more than one lake unasked.
 24. Under a still pointer, the page comes to rest.
+25. Every note can be read, with touch or without. It's whole unless the map is already as small as it goes, and then it scrolls, starting at its first line. A longer note never moves the river.
 
 The brief left these open, and they were settled as follows.
 
@@ -64,7 +65,7 @@ The brief left these open, and they were settled as follows.
 - "Find another" is offered only while the river stands finished. At other times the button is "Start over", which asks first. "Find another" asks only if a lake has been chosen or let in since the last pinch, or since the river was opened.
 - The surveyor calls an ending new only at the move that found it. After a reload, or in another tab, he has it already.
 - A dialog that's taller than the window scrolls, and its title and × stay at the top. A window that's too short for the page scrolls too.
-- Under 320 pixels wide, the buttons at the foot may take two rows, and a note that's too long for the room left scrolls.
+- Under 320 pixels wide, the buttons at the foot may take two rows.
 - An address that names no river opens the one from the last visit.
 - A link is compared with your game by the lakes that can be followed, and the same lakes in another order differ. Whichever you keep, the river's endings and stamps stay. If you keep yours, the surveyor says nothing of the link.
 - "Share" is also offered while a lake is chosen, and on a dry river. Its note takes the place of a hint or a chosen lake, and lets go of any tiles that were held.
@@ -104,7 +105,8 @@ The claims use the game's own checks of what's a word and what's finished. Only 
 - **Rule 11** ([sites.tests](site/src/land/sites.tests)). The river fits the plain in every shape that it can have. Once they've settled, lakes and signs keep clear of it and of each other on samples of named and generated rivers, after pinches and after lakes are let in, and with as many as 14 lakes. A lake that found no room would overlap something.
 - **The rest of rule 12, and rule 15** ([every_order.tests](site/src/rules/every_order.tests)). The mouths are compared with trying every order, on the named rivers, every day of 2027, 200 generated rivers and 202 deltas, and on all short rivers of a two-letter alphabet. All 100,000 deltas passed the same comparison once, by hand. In Chromium on a desktop, the slowest of them opened in under 0.6 seconds, and the Atlas opened as fast with played deltas as with meanders.
 - **Rule 14** (the same file, and [advice.tests](site/src/rules/advice.tests)). Advice toward missing mouths is compared with trying every order, on every river that three brooks can be pinched into. It's followed from random positions until no mouth is missing, and on the page for three deltas.
-- **Rules 16 and 17** ([report.tests](site/src/report.tests), [controls.tests](site/src/controls.tests)). Windows from 200 pixels wide and 256 high are tried, on each side of most sizes at which the styles change. In them, the tests measure the reports of eight random rivers, with one ending or every mouth, each set of buttons at the foot of the page, and each dialog, scrolled to either end. Each kind of river's name is tried in the header and the report. Text is measured only in the fonts of the machine that runs the tests, and without a touch screen, where buttons are larger and can hide part of the note ([REVIEWS.md](REVIEWS.md)).
+- **Rules 16 and 17** ([report.tests](site/src/report.tests), [controls.tests](site/src/controls.tests)). Windows from 200 pixels wide and 256 high are tried, on each side of most sizes at which the styles change. In them, the tests measure the reports of eight random rivers, with one ending or every mouth, each set of buttons at the foot of the page, and each dialog, scrolled to either end. Each kind of river's name is tried in the header and the report. The buttons and dialogs are tried with touch too. Text is measured only in the fonts of the machine that runs the tests.
+- **Rule 25** ([reading.tests](site/src/reading.tests)). The longest note that was found beside each set of buttons is measured in the same windows, with touch and without. In a wider font, it may scroll sooner.
 - **The rest of rule 20** ([rules/sharing.tests](site/src/rules/sharing.tests)). Links to generated rivers are mangled at random, and compared with a slow version that tries every pinch.
 - **The rest of rule 21** ([keeping.tests](site/src/keeping.tests)). Untouched, begun and finished games meet five kinds of link, in two tabs, and the question is left in each way.
 - **Rule 22** ([keyboard.tests](site/src/keyboard.tests)). Each key is held on each kind of control, and compared with a press.

@@ -17,8 +17,8 @@
 body { background: var(--enamel); color: var(--ink) }
 
 .game {
-  display: grid;
-  grid-template: auto minmax(12rem, 1fr) auto / minmax(0, 1fr);
+  display: flex;
+  flex-direction: column;
   height: 100dvh;
   background: var(--enamel);
   color: var(--ink);
@@ -41,3 +41,4 @@ button:not(.primary, .ghost) { background: #fff; color: var(--ink) }
 button:not(.primary, .ghost, :disabled):hover { background: #fbeec8 }
 
 dialog { border: 2px solid var(--ink); background: var(--enamel); color: var(--ink) }
+dialog button { max-width: 100%; white-space: normal }

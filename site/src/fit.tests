@@ -1,13 +1,12 @@
 import test_tabs { BrowserTab, css, open_blank_tab, open_tab, wait }
-import ./layout { is_inside }
+import ./layout { is_inside, is_note_whole }
 import ./playing { pinch, pinch_all }
 
 with test_tabs
 
 fn expect_to_fit(tab: BrowserTab) {
   expect not tab.overflows_horizontally(css("html"))
-  (note, actions) = (tab.bounding_box(css(".note")), tab.bounding_box(css(".actions")))
-  expect is_inside(note, tab.bounding_box(css("footer"))) and not note.overlaps(actions)
+  expect is_note_whole(tab)
   map = tab.bounding_box(css("#map"))
   expect tab.bounding_boxes(css(".tile, .sign")).all(box => is_inside(box, map))
 }

@@ -1,4 +1,4 @@
-.landscape { position: relative; overflow: hidden; background: #faf7ea }
+.landscape { flex: 1 0 12rem; position: relative; overflow: hidden; background: #faf7ea }
 
 svg {
   position: absolute;

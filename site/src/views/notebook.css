@@ -1,14 +1,25 @@
-/* The height is fixed, so that a longer note can't move the river under a finger. */
+/* The height depends only on the window, so that a longer note can't move the river under a finger.
+   It has room for the longest note, but gives way as far as its min-height if the map needs that. */
 footer {
   display: flex;
   align-items: center;
   gap: 1rem;
   height: 5.75rem;
+  min-height: 5.75rem;
   padding: 0 1.5rem;
   border-top: 2px solid var(--ink);
 }
 
-.note { flex: 1; min-width: 0; overflow-wrap: anywhere }
+/* A note that's too long for the room left scrolls. */
+.note {
+  display: grid;
+  flex: 1;
+  align-content: safe center;
+  align-self: stretch;
+  min-width: 0;
+  overflow-y: auto;
+  overflow-wrap: anywhere;
+}
 .note p { margin: 0; line-height: 1.3 }
 .heading { font: 700 1.25rem var(--font-heading) }
 .detail { color: var(--faded-ink); font-size: 1rem }
@@ -28,6 +39,7 @@ footer {
     grid-template: minmax(0, 1fr) auto / auto minmax(0, 1fr);
     gap: 0.25rem 0.75rem;
     height: 9rem;
+    min-height: 9rem;
     padding: 0.25rem 0.75rem 0.6rem;
   }
   .portrait { width: 3rem; height: 3rem }
@@ -37,27 +49,35 @@ footer {
   .actions button { flex: auto }
 }
 
+@media (max-width: 440px) {
+  footer { height: 10rem }
+}
+
 @media (max-width: 359px) {
   footer { grid-template-columns: minmax(0, 1fr) }
   .portrait { display: none }
 }
 
-/* The buttons may take two rows here, and a note that's too long for the rest scrolls. */
+/* The buttons may take two rows here, and the narrower the window, the more lines a note takes. */
 @media (max-width: 319px) {
-  footer { height: 12rem }
-  .note { max-height: 100%; overflow-y: auto }
+  footer { height: calc(25rem - 64vw); min-height: 12rem }
 }
 
 @media (max-height: 480px) and (min-width: 560px) {
-  footer { display: flex; height: 4rem; padding: 0 0.75rem }
+  footer { display: flex; height: 4rem; min-height: 4rem; padding: 0 0.75rem }
   .portrait { display: none }
   .note p { line-height: 1.12 }
   .heading { font-size: 0.9rem }
   .detail { font-size: 0.8rem }
 }
 
-/* A small phone, either way up, has no room for three buttons at their full size. */
-@media (max-width: 359px), (max-height: 480px) and (min-width: 560px) and (max-width: 760px) {
+@media (max-height: 480px) and (min-width: 560px) and (max-width: 700px) {
+  footer { height: 5rem }
+}
+
+/* A phone has no room for three buttons at their full size, and nor has a small window that puts
+   them beside the note. */
+@media (max-width: 440px), (min-width: 761px) and (max-width: 960px), (max-height: 480px) and (min-width: 560px) and (max-width: 960px) {
   .actions { gap: 0.25rem }
   .actions button { padding-inline: 0.45rem; font-size: 0.8rem }
 }

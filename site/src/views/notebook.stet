@@ -14,9 +14,15 @@ live note = match game.held_letters {
 }
 
 pub view Notebook() {
+  task show_first_line {
+    restart on @note
+
+    Window.scroll("note", 0, 0)
+  }
+
   <footer>
     <svg class="portrait" viewBox="-20 -71 40 40" aria-hidden="true"><Surveyor/></svg>
-    <div class="note" role="status">
+    <div id="note" class="note" role="status">
       <p class="heading">{@note.heading}</p>
       <p class="detail">{@note.detail}</p>
     </div>
