@@ -51,7 +51,6 @@ async function openTab(send, origin, { fontSize, hasTouch }) {
   await command("Emulation.setEmulatedMedia", { features: [{ name: "prefers-reduced-motion", value: "reduce" }] });
 
   const tab = {
-    command,
     // Calls a function in the page, once that has been drawn.
     async run(inPage, ...values) {
       const expression = `new Promise(requestAnimationFrame).then(() => (${inPage})(...${JSON.stringify(values)}))`;
@@ -64,13 +63,16 @@ async function openTab(send, origin, { fontSize, hasTouch }) {
       while (!(await tab.run(() => document.querySelector("footer") !== null)));
     },
     resize: (width, height) => command("Emulation.setDeviceMetricsOverride", { width, height, deviceScaleFactor: 1, mobile: false }),
-    async pressEnterIn(selector) {
-      await tab.run((target) => document.querySelector(target).focus(), selector);
+    // Presses Enter on the control that has this label.
+    async press(label) {
+      await tab.run((wanted) => {
+        const controls = [...document.querySelectorAll("button, [role=button]")];
+        controls.find((control) => (control.ariaLabel ?? control.textContent) === wanted).focus();
+      }, label);
       const enter = { key: "Enter", windowsVirtualKeyCode: 13 };
       await command("Input.dispatchKeyEvent", { type: "keyDown", text: "\r", ...enter });
       await command("Input.dispatchKeyEvent", { type: "keyUp", ...enter });
     },
-    close: () => send("Target.disposeBrowserContext", { browserContextId }),
   };
   return tab;
 }

@@ -36,3 +36,25 @@ export function faultsOfPage() {
 
   return faults;
 }
+
+export function faultsOfDialog() {
+  const dialog = document.querySelector("dialog");
+  const frame = dialog.getBoundingClientRect();
+  const faults = [];
+  if (frame.left < 0 || frame.right > innerWidth || frame.top < 0 || frame.bottom > innerHeight) faults.push("it leaves the window");
+  if (dialog.scrollWidth > dialog.clientWidth) faults.push("it scrolls sideways");
+  const buttons = [...dialog.querySelectorAll("button")];
+  for (const button of buttons) {
+    const isCut = button.scrollWidth > button.clientWidth || button.scrollHeight > button.clientHeight;
+    if (isCut) faults.push(`"${button.textContent}" is cut off`);
+  }
+
+  const closer = buttons.find((button) => ["Close", "Cancel", "Keep mine"].includes(button.ariaLabel ?? button.textContent));
+  for (const top of [dialog.scrollHeight, 0]) {
+    dialog.scrollTop = top;
+    const own = closer.getBoundingClientRect();
+    if (own.top < frame.top || own.bottom > frame.bottom) faults.push("its way out is hidden");
+  }
+
+  return faults;
+}
