@@ -5,7 +5,7 @@ A word game. Pinch words out of a winding river of enamel tiles, and each drifts
 It's written in Stet, whose pages are experimental. It has been tried only in Chromium.
 
     stet run --watch    # serves it, and needs Node 22.15 or later
-    stet test           # some tests need Chromium
+    stet test --scripts # the script and some tests need Chromium
     stet release        # writes the site to site/dist
 
 ## How to play
@@ -38,7 +38,7 @@ Players also rely on these, which the brief doesn't mention.
 14. When hints aim at missing mouths, following them from any position reaches one.
 15. A delta has 20 to 28 letters and three to six mouths. At least three can be reached, with everyday words, without pinching its first tile.
 16. A finished river's report always shows its picture and the stamps that it has earned.
-17. Every dialog shows a way to close it, and every button can be seen, in a window of any size and at any point in a game.
+17. Every dialog shows a way to close it, and every button can be seen, in a window of any size and at any point in a game. With larger text in the browser, this and rule 25 hold for font sizes up to 24 pixels, in windows from 320 pixels wide.
 18. The lakes that a copied link opens are the ones that were sent, on the same tiles and in the same order.
 19. No link, however mangled, gives a position that play couldn't reach.
 20. A link's lakes are made in order, stopping before the first that can't be read or pinched, and any that would leave the river finished are left out from the end. The surveyor then says that the link couldn't all be followed. An empty `lakes=` is ignored, and so are the lakes of a link that names no river.
@@ -65,7 +65,7 @@ The brief left these open, and they were settled as follows.
 - "Find another" is offered only while the river stands finished. At other times the button is "Start over", which asks first. "Find another" asks only if a lake has been chosen or let in since the last pinch, or since the river was opened.
 - The surveyor calls an ending new only at the move that found it. After a reload, or in another tab, he has it already.
 - A dialog that's taller than the window scrolls, and its title and × stay at the top. A window that's too short for the page scrolls too.
-- Under 320 pixels wide, the buttons at the foot may take two rows.
+- Under 320 pixels wide, the buttons at the foot go two to a row. This width, and the others at which the styles change, grow with the browser's font size. The map is never under 192 pixels high.
 - An address that names no river opens the one from the last visit.
 - A link is compared with your game by the lakes that can be followed, and the same lakes in another order differ. Whichever you keep, the river's endings and stamps stay. If you keep yours, the surveyor says nothing of the link.
 - "Share" is also offered while a lake is chosen, and on a dry river. Its note takes the place of a hint or a chosen lake, and lets go of any tiles that were held.
@@ -107,6 +107,7 @@ The claims use the game's own checks of what's a word and what's finished. Only 
 - **Rule 14** (the same file, and [advice.tests](site/src/rules/advice.tests)). Advice toward missing mouths is compared with trying every order, on every river that three brooks can be pinched into. It's followed from random positions until no mouth is missing, and on the page for three deltas.
 - **Rules 16 and 17** ([report.tests](site/src/report.tests), [controls.tests](site/src/controls.tests)). Windows from 200 pixels wide and 256 high are tried, on each side of most sizes at which the styles change. In them, the tests measure the reports of eight random rivers, with one ending or every mouth, each set of buttons at the foot of the page, and each dialog, scrolled to either end. Each kind of river's name is tried in the header and the report. The buttons and dialogs are tried with touch too. Text is measured only in the fonts of the machine that runs the tests.
 - **Rule 25** ([reading.tests](site/src/reading.tests)). The longest note that was found beside each set of buttons is measured in the same windows, with touch and without. In a wider font, it may scroll sooner.
+- **Large text** ([large_text.mjs](site/test/large_text.mjs)). A script drives the built site in Chromium, since a page test can't set the font size. At 24 pixels it measures each set of buttons with a long note, and each dialog, in 21 windows, with touch and without. At 20 pixels it tries one finished river.
 - **The rest of rule 20** ([rules/sharing.tests](site/src/rules/sharing.tests)). Links to generated rivers are mangled at random, and compared with a slow version that tries every pinch.
 - **The rest of rule 21** ([keeping.tests](site/src/keeping.tests)). Untouched, begun and finished games meet five kinds of link, in two tabs, and the question is left in each way.
 - **Rule 22** ([keyboard.tests](site/src/keyboard.tests)). Each key is held on each kind of control, and compared with a press.

@@ -2,9 +2,13 @@
 
 @palette { color: #256b8a; gray: warm }
 
+/* The views' media queries are in ems, so that larger text gets the styles of a smaller window. */
+
 :root {
   --font-heading: "Iowan Old Style", Charter, Georgia, "DejaVu Serif", serif;
   --radius: 10px;
+  /* A finger is no larger for the text being so. */
+  --button-size: min(2.6rem, 44px);
   --ink: #22384a;
   --faded-ink: #52646f;
   --enamel: #fffaec;
@@ -34,11 +38,15 @@ body { background: var(--enamel); color: var(--ink) }
 .glaze-6 { --glaze: #14757a; --wash: #86d3c8 }
 .glaze-7 { --glaze: #66751b; --wash: #c3d56c }
 
-button { min-height: 2.6rem; font-weight: 600; white-space: nowrap }
-button.icon { min-width: 2.6rem }
+button { min-height: var(--button-size); font-weight: 600; white-space: nowrap }
+button.icon { min-width: var(--button-size); max-width: 44px }
 button:not(.ghost) { border: 1.5px solid var(--ink) }
 button:not(.primary, .ghost) { background: #fff; color: var(--ink) }
 button:not(.primary, .ghost, :disabled):hover { background: #fbeec8 }
 
 dialog { border: 2px solid var(--ink); background: var(--enamel); color: var(--ink) }
 dialog button { max-width: 100%; white-space: normal }
+
+/* A question's buttons stick to its foot, so that large text can't push them out of sight. */
+dialog.confirm { padding: 24px }
+.confirm-buttons { position: sticky; bottom: -16px; background: var(--enamel); box-shadow: 0 0 0 8px var(--enamel) }

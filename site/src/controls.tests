@@ -3,7 +3,7 @@
 import random
 import test_tabs { BoundingBox, BrowserTab, becomes_true, css, open_tab, wait }
 import ./layout { draws_all, is_inside, windows }
-import ./playing { open_saved }
+import ./playing { open_on, open_saved }
 import ./rivers/atlas { Kind, River }
 import ./rules/progress { Progress }
 import ./rules/valley { Valley }
@@ -119,6 +119,18 @@ test "every dialog draws all that it has and shows a way out, in any window, how
   var rng = random.new(Int(dialog))
   tab = open_delta_at(dialog.stage, edit rng)
   tab.click(dialog.opener)
+  expect_dialog_to_fit(tab, dialog.closer, edit rng)
+}
+
+test "a link's question shows a way out too" {
+  set_time_limit(240s)
+  var rng = random.new(0)
+  tab = open_on(each(false, true), "/?river=shallow&lakes=4-6,2-8")
+  tab.visit("/?river=shallow&lakes=12-14")
+  expect_dialog_to_fit(tab, "Keep mine", edit rng)
+}
+
+fn expect_dialog_to_fit(tab: BrowserTab, closer: Str, edit rng: random.Rng) {
   wait(1s)
   for (width, height) in windows(edit rng) {
     tab.resize(width, height)
@@ -127,11 +139,11 @@ test "every dialog draws all that it has and shows a way out, in any window, how
     for distance in [5000.0, -5000.0] {
       tab.scroll_by(css("dialog"), 0.0, distance)
       wait(200ms)
-      expect_way_out(tab, dialog.closer, whole_window(width, height))
+      expect_way_out(tab, closer, whole_window(width, height))
     }
   }
 
-  tab.click(dialog.closer)
+  tab.click(closer)
   expect tab.count(css("dialog")) == 0
 }
 

@@ -51,7 +51,7 @@ test "choosing a link's lakes leaves just those, also after a reload" {
   (rest, heading) = each(("", been_here), (",x", not_all_followed))
   tab = open_with_six_lakes()
   tab.visit("{crab_link}{rest}")
-  expect tab.has_text(css("dialog"), "You have 6 lakes on this river, and the link has 1 lake.")
+  expect tab.has_text(css("dialog"), "Your 6 lakes would go. The link has 1.")
   tab.click("Use the link's")
   expect note(tab)[0] == heading
   for _ in 0..2 {

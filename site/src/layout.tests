@@ -11,7 +11,7 @@ pub fn is_inside(inner: BoundingBox, outer: BoundingBox) -> Bool {
 
 // Phones and tablets either way up, and each side of the sizes at which the styles change.
 const usual_windows: [(Int, Int)] = [
-  (200, 400), (240, 320), (280, 653), (319, 568),
+  (200, 400), (220, 640), (240, 320), (280, 653), (300, 640), (319, 568), (441, 640),
   (320, 256), (320, 568), (359, 640), (360, 640), (390, 800), (559, 450), (560, 480), (561, 481),
   (568, 320), (760, 1024), (761, 1024), (844, 390), (1200, 800), (1201, 450), (1920, 1080),
 ]

@@ -27,13 +27,13 @@ async function finishDeltaSeven(tab, device) {
   await expectNoFaults(tab, faultsOfPage, `River Acid ${describe(device)}`, windows);
 }
 
-const phones = [[320, 480], [320, 568], [360, 640], [390, 844], [568, 320], [844, 390]];
+const phones = [[320, 256], [320, 480], [320, 568], [360, 640], [390, 844], [568, 320], [844, 390]];
 
 // Those, and the narrowest windows that each set of styles is for, which grow with the font.
 function windowsFor({ fontSize }) {
   const from = (ems) => Math.ceil(ems * fontSize);
   const above = (ems) => Math.floor(ems * fontSize) + 1;
-  const tall = [from(20), from(22.5), above(27.5), above(35), above(47.5), above(60), above(75)];
+  const tall = [from(13.75), from(18.75), from(20), from(22.5), above(27.5), above(35), above(47.5), above(60), above(75)];
   const short = [from(35), above(35), above(43.75), above(60), above(75)];
   return [...phones, ...tall.map((width) => [width, above(30)]), ...short.map((width) => [width, from(30)])];
 }

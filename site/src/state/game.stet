@@ -86,10 +86,9 @@ fn follow_link(lakes: Str) {
 
 fn agrees_to_use(sent: Valley) -> Bool {
   mine = @valley.lakes.size.with_noun("lake", "lakes")
-  theirs = sent.lakes.size.with_noun("lake", "lakes")
   await dialog.confirm(
-    "Keep your lakes, or use the link's?",
-    detail: "You have {mine} on this river, and the link has {theirs}. I can file only one set.",
+    "Use the link's lakes?",
+    detail: "Your {mine} would go. The link has {sent.lakes.size}.",
     accept: "Use the link's",
     decline: "Keep mine",
     is_destructive: true,

@@ -21,7 +21,7 @@ strong { padding: 0.5rem 0.65rem 0; font: 700 0.9rem var(--font-heading) }
 .standing, .count { padding: 0 0.65rem 0.45rem; color: var(--faded-ink); font-size: 0.85rem }
 .count { margin-top: -0.45rem }
 
-@media (max-width: 600px) {
+@media (width <= 37.5em) {
   .fresh { grid-template-columns: 1fr; gap: 1rem }
   .named, .others { grid-template-columns: 1fr 1fr; gap: 0.6rem }
 }

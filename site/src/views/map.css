@@ -1,4 +1,5 @@
-.landscape { flex: 1 0 12rem; position: relative; overflow: hidden; background: #faf7ea }
+/* The map has no text to make room for, so its least height is in pixels. */
+.landscape { flex: 1 0 192px; position: relative; overflow: hidden; background: #faf7ea }
 
 svg {
   position: absolute;

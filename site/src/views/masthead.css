@@ -25,7 +25,7 @@ h1 span { font-weight: 400 }
 .river span { color: var(--faded-ink); font-size: 0.875rem }
 .tools { display: flex; gap: 0.5rem }
 
-@media (max-width: 760px), (max-height: 480px) {
+@media (width <= 47.5em), (height <= 30em) {
   header { gap: 0.6rem; padding: 0.3rem 0.75rem }
   h1 { padding: 0.45rem 0.65rem; font-size: 0.85rem; text-align: center }
   h1 span { display: block; font-size: 0.7rem }
@@ -35,18 +35,19 @@ h1 span { font-weight: 400 }
 }
 
 /* A phone has no room for the count beside the tools, so it goes below with the river's name. */
-@media (max-width: 560px) {
+@media (width <= 35em) {
   header:has(.count) { flex-wrap: wrap; justify-content: space-between; row-gap: 0.3rem }
   .title:has(.count) { order: 1; flex-basis: 100% }
-  .count { min-height: 2rem; padding-block: 0; font-size: 0.8rem }
+  .count { min-height: 32px; padding-block: 0; font-size: 0.8rem }
 }
 
-@media (max-width: 359px) {
+@media (width < 22.5em) {
   header { column-gap: 0.25rem; padding-inline: 0.5rem }
 }
 
 /* Here there's no room for the name beside the tools, even without a count. */
-@media (max-width: 319px) {
+@media (width < 20em) {
   header { flex-wrap: wrap; justify-content: space-between }
   .title { order: 1; flex-basis: 100% }
+  .tools button { width: var(--button-size); padding-inline: 0 }
 }

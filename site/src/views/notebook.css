@@ -28,18 +28,18 @@ footer {
 
 .actions { display: flex; gap: 0.5rem }
 
-@media (max-width: 1200px) {
+@media (width <= 75em) {
   .heading { font-size: 1rem }
   .detail { font-size: 0.875rem }
 }
 
-@media (max-width: 760px) {
+@media (width <= 47.5em) {
   footer {
     display: grid;
     grid-template: minmax(0, 1fr) auto / auto minmax(0, 1fr);
     gap: 0.25rem 0.75rem;
-    height: 9rem;
-    min-height: 9rem;
+    height: calc(6.4rem + var(--button-size));
+    min-height: calc(6.4rem + var(--button-size));
     padding: 0.25rem 0.75rem 0.6rem;
   }
   .portrait { width: 3rem; height: 3rem }
@@ -49,21 +49,30 @@ footer {
   .actions button { flex: auto }
 }
 
-@media (max-width: 440px) {
-  footer { height: 10rem }
+@media (width <= 27.5em) {
+  footer { height: calc(7.4rem + var(--button-size)) }
 }
 
-@media (max-width: 359px) {
+@media (width < 22.5em) {
   footer { grid-template-columns: minmax(0, 1fr) }
   .portrait { display: none }
 }
 
-/* The buttons may take two rows here, and the narrower the window, the more lines a note takes. */
-@media (max-width: 319px) {
-  footer { height: calc(25rem - 64vw); min-height: 12rem }
+/* The buttons go two to a row here, and the narrower the window, the more lines a note takes. */
+@media (width < 20em) {
+  footer { height: calc(6.8rem + 2 * var(--button-size)); min-height: 192px }
+  .actions button { flex-basis: 40% }
 }
 
-@media (max-height: 480px) and (min-width: 560px) {
+@media (width < 18.75em) {
+  footer { height: calc(8.8rem + 2 * var(--button-size)) }
+}
+
+@media (width < 13.75em) {
+  footer { height: calc(11.2rem + 2 * var(--button-size)) }
+}
+
+@media (height <= 30em) and (width >= 35em) {
   footer { display: flex; height: 4rem; min-height: 4rem; padding: 0 0.75rem }
   .portrait { display: none }
   .note p { line-height: 1.12 }
@@ -71,13 +80,13 @@ footer {
   .detail { font-size: 0.8rem }
 }
 
-@media (max-height: 480px) and (min-width: 560px) and (max-width: 700px) {
+@media (height <= 30em) and (width >= 35em) and (width <= 43.75em) {
   footer { height: 5rem }
 }
 
 /* A phone has no room for three buttons at their full size, and nor has a small window that puts
    them beside the note. */
-@media (max-width: 440px), (min-width: 761px) and (max-width: 960px), (max-height: 480px) and (min-width: 560px) and (max-width: 960px) {
+@media (width <= 27.5em), (width > 47.5em) and (width <= 60em), (height <= 30em) and (width >= 35em) and (width <= 60em) {
   .actions { gap: 0.25rem }
   .actions button { padding-inline: 0.45rem; font-size: 0.8rem }
 }
@@ -85,7 +94,7 @@ footer {
 /* A river with a lake has four buttons, unless it's finished with no mouth missing, or a lake is
    chosen. They do without their icons.
    The report is drawn in .actions too, so :global must only look inside the buttons. */
-@media (max-width: 1200px) {
+@media (width <= 75em) {
   .actions:has(> :nth-child(4)) { gap: 0.25rem }
   .actions:has(> :nth-child(4)) button { padding-inline: 0.45rem; font-size: 0.8rem }
   .actions:has(> :nth-child(4)) > button :global(svg) { display: none }

@@ -16,7 +16,7 @@
 }
 h2 { margin: 0; font: 700 1.5rem var(--font-heading); overflow-wrap: anywhere }
 
-@media (max-width: 319px) {
+@media (width < 20em) {
   .panel { padding-inline: 0.75rem }
   h2 { font-size: 1.1rem }
 }
