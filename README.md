@@ -4,9 +4,9 @@ A word game. Pinch words out of a winding river of enamel tiles, and each drifts
 
 It's written in Stet, whose pages are experimental. It has been tried only in Chromium.
 
-    stet run --watch    # serves it, and needs Node 22.15 or later
-    stet test --scripts # the script and some tests need Chromium
-    stet release        # writes the site to site/dist
+    stet run --watch       # serves it, and needs Node 22.15 or later
+    stet test --scripts    # the script and some tests need Chromium
+    stet release           # writes the site to site/dist
 
 ## How to play
 
@@ -14,7 +14,7 @@ It's written in Stet, whose pages are experimental. It has been tried only in Ch
 - **Let a lake back in** by choosing it, or use Undo for the last one.
 - **Hint** flags where a useful word begins, and a second press names it. If the river is ruined, it names a lake to let in. Once a river has an ending, and while a mouth is missing, hints aim only at the missing mouths.
 - **Mouths** are the everyday words that a river can be finished as, using only everyday words. Any other ending is a *backwater*. A river with several mouths shows a count, which lists the endings so far when it's chosen. Any finish earns the stamp "Surveyed", and finding all of several mouths earns "Exhausted". While one is missing, a finished river offers "Find another", which lets every lake back in.
-- **Share** copies a link to the river with your lakes, while it has a lake and isn't finished. The link is the river's usual one, then `&lakes=` and each lake's first and last places in the untouched river, counted from 1 and oldest first, as in `?river=shallow&lakes=4-6,2-8`. It carries no endings or stamps. Whoever opens it has an ordinary game from there, at the river's usual address.
+- **Share** copies a link to the river with your lakes, while it has a lake and isn't finished. The link is the river's usual one, then `&lakes=` and each lake's first and last places in the untouched river, counted from 1 and oldest first, as in `?river=shallow&lakes=4-6,2-8`. It carries no endings or stamps. Whoever opens it has an ordinary game from there, at the river's usual address, and is asked first if they have other lakes on that river.
 - **The Atlas** has twelve named rivers, one for each day, uncharted ones in three lengths, and deltas. Progress is kept in the browser, and the Atlas lists every river where you have a lake or a stamp. The address always names the open river, and a finished river's report can be copied with that link.
 
 ## The rules
@@ -52,7 +52,7 @@ The brief left these open, and they were settled as follows.
 
 - The vocabulary's words have 3 to 8 letters, and read downstream.
 - It leaves out words that would be read on a sign as a slur on a people, a sexuality or a disability. They were screened by hand, which may have missed some. A word whose usual meaning is innocent stays, such as PANSY, as does one that only contains or resembles a slur, such as SPICE.
-- Letters that a player's pinches happen to join up in the river aren't screened.
+- An untouched river's letters aren't screened, and can spell something offensive by chance. Nor are letters that a player's pinches happen to join up.
 - A saved game with a lake that's no longer a word opens as it was just before that pinch, and keeps its stamp.
 - A river is finished when it's any word of 3 to 5 letters, and not only the one it was made from.
 - A pinch may take the whole river, even a finished one. That leaves it dry, which isn't a finish.

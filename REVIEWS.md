@@ -1,5 +1,7 @@
 # Reviews
 
+The bugs in both of these reviews have been fixed, and the owner has settled their questions. README.md says what holds now.
+
 ## 2027-01-08, at d7eebfb
 
 ### Bug: on a touch phone, the surveyor's note is cut off, at a finish and when he warns of lakes
