@@ -1,6 +1,6 @@
 import test_tabs { BrowserTab, css, open_blank_tab, open_tab, wait }
 import ./layout { is_inside, is_note_whole }
-import ./playing { pinch, pinch_all }
+import ./playing { note, pinch, pinch_all }
 
 with test_tabs
 
@@ -45,6 +45,16 @@ test "a long remark stays on its sign" {
   plate = tab.bounding_box(css(".plate"))
   expect tab.count(css(".sign text")) == 3
   expect tab.bounding_boxes(css(".sign text")).all(line => is_inside(line, plate))
+}
+
+test "in an upright window a sign has only its lake's name, and the note still has the remark" {
+  (width, height, sign) =
+    each((600, 720, "Lake Mud.|As advertised."), (600, 721, "Lake|Mud"), (390, 800, "Lake|Mud"))
+  tab = open_tab("/")
+  tab.resize(width, height)
+  pinch(tab, "MUD")
+  expect tab.texts(css(".sign text")).join("|") == sign
+    and note(tab)[0] == "Lake Mud. As advertised."
 }
 
 test "a lake reads from left to right, clear of its sign and the river" {

@@ -61,6 +61,21 @@ test "choosing a link's lakes leaves just those, also after a reload" {
   }
 }
 
+test "if I keep mine, the surveyor says nothing of the link, and its other parameters are dropped" {
+  set_time_limit(120s)
+  tab = open_tab("/?river=elevenses")
+  pinch_all(tab, ["CAKE"])
+  tab.visit("/?river=elevenses&lakes=5-7,9-12&from=friend")
+  expect tab.is_visible("Your 1 lake would go. The link has 2.")
+  tab.click("Keep mine")
+  expect river(tab) == "FLAPTEAOTT" and tab.address() == "/?river=elevenses"
+  expect note(tab) == ["Drain the river down to one short word.", "10 letters left in the river."]
+
+  // Without lakes, an address keeps its other parameters.
+  tab.visit("/?from=friend")
+  expect tab.address() == "/?river=elevenses&from=friend"
+}
+
 test "a link with no lake that can be followed leaves my game, and the surveyor says so" {
   set_time_limit(120s)
   tab = open_with_six_lakes()

@@ -3,6 +3,35 @@ import ./playing { lakes, note, pinch, river, tile }
 
 with test_tabs
 
+test "the arrows, Home and End follow the river, and stop at its ends" {
+  tab = open_tab("/")
+  tab.focus(tile(0))
+  for (key, reached) in [
+    ("left", "C, letter 1"), ("down", "R, letter 2"), ("home", "C, letter 1"),
+    ("end", "M, letter 18"), ("right", "M, letter 18"),
+  ] {
+    tab.press(key)
+    expect tab.is_focused(reached)
+  }
+
+  for key in ["left", "left", "left", "left", "enter", "up", "up", "enter"] { tab.press(key) }
+  expect river(tab) == "CREMUDEDASHOWLM" and lakes(tab) == ["ALL"]
+  expect tab.is_focused("O, letter 12")
+}
+
+test "the note quotes up to twelve letters whole, and only the ends of more" {
+  tab = open_tab("/")
+  tab.press_in(tile(0), "enter")
+  for _ in 0..11 { tab.press("right") }
+  expect note(tab)[0] == "CREMUDEDASHA"
+  tab.press("right")
+  expect note(tab)[0] == "CREMU…ASHAL"
+  for key in ["end", "enter"] { tab.press(key) }
+  expect note(tab)
+    == ["CREMU…LOWLM is not a lake.", "Anything over 8 letters is a sea, and another department."]
+  expect river(tab) == "CREMUDEDASHALLOWLM" and lakes(tab).is_empty()
+}
+
 test "leaning on the Undo key takes back one pinch and no more" {
   set_time_limit(120s)
   tab = open_tab("/")

@@ -25,6 +25,29 @@ test "the report lists the player's own lakes in order, and can be copied" {
   expect copied.contains(signs.join("\n")) and copied.ends_with("/?river=shallow")
 }
 
+test "a copied report has the count, the signs, the verdict and a link, and says that it's copied" {
+  set_time_limit(120s)
+  tab = open_tab("/?river=brook-0")
+  pinch_all(tab, ["CANOE", "COACH", "STAR", "NUT"])
+  tab.click("Report")
+  tab.click("Copy the report")
+  expect tab.texts(css("dialog [role=status]")) == ["Copied, with a link to this river."]
+  (report, link) = (tab.copied() else "").cut_last('\n')
+  expect report == """
+    Brook No. 0
+    20 letters drained to 3, leaving 4 lakes and no facilities.
+    1 of 3 mouths.
+
+    Lake Canoe. Adequate.
+    Lake Coach. Parties not welcome.
+    Lake Star. One out of five.
+    Lake Nut. May contain traces.
+
+    River Cow. Straight. I have seen worse.
+    """
+  expect link is some(text) and text.starts_with("http") and text.ends_with("/?river=brook-0")
+}
+
 test "Next river passes over those that have been surveyed" {
   set_time_limit(120s)
   tab = open_tab("/?river=elevenses")
@@ -33,6 +56,18 @@ test "Next river passes over those that have been surveyed" {
   for word in ["MUD", "SHALLOW", "REED"] { pinch(tab, word) }
   tab.click("Next river")
   expect tab.texts(css("header strong")) == ["The Drizzle"] and river(tab) == "DACHMISTARAINTOATMP"
+}
+
+test "Next river goes round to the first after the last, and starts there after an uncharted one" {
+  set_time_limit(120s)
+  (id, pinched) = each(
+    ("estuary", "CRAB GULL TIDE WAVE BOAT SALT OAR PIER SAND NET"),
+    ("brook-0", "CANOE COACH STAR NUT"),
+  )
+  tab = open_tab("/?river={id}")
+  pinch_all(tab, pinched.split(' ').list())
+  tab.click("Next river")
+  expect tab.texts(css("header strong")) == ["The Shallow"] and tab.address() == "/?river=shallow"
 }
 
 // The picture is drawn across the report, twice as wide as it's high, with these stamps on it.

@@ -1,7 +1,7 @@
 // Undo can finish a river, and so put other buttons under the player's finger.
 import random
 import test_tabs { css, open_blank_tab, open_tab, wait }
-import ./playing { lakes, open_saved, pinch_all, river }
+import ./playing { lakes, note, open_saved, pinch_all, river }
 import ./rivers/atlas
 import ./rules/progress { Progress }
 import ./rules/wandering { wander_to_finish }
@@ -42,6 +42,25 @@ test "Find another asks after Undo, but not straight after a finishing pinch" {
   }
 
   expect lakes(tab).is_empty() and tab.is_focused(css(".river-tiles [tabindex='0']"))
+}
+
+test "Find another asks after a lake has been left alone, but not after a refusal or a reload" {
+  set_time_limit(120s)
+  tab = open_tab("/?river=brook-0")
+  pinch_all(tab, ["CANOE", "COACH", "STAR", "NUT"])
+  detour = each("refusal", "lake", "lake and reload")
+  if detour == "refusal" {
+    pinch_all(tab, ["CO"])
+    expect note(tab)[0] == "CO is not a lake."
+  } else {
+    for button in ["Hint", "Leave it"] { tab.click(button) }
+  }
+
+  if detour == "lake and reload" { tab.reload() }
+  tab.click("Find another")
+  asks = detour == "lake"
+  expect tab.is_visible("Let every lake back in?") == asks
+  expect lakes(tab).size == if asks { 4 } else { 0 }
 }
 
 // Which button comes to be in another's place depends on the window, so this tries them all.
