@@ -11,7 +11,7 @@ import ../rules/progress { Progress }
 import ../rules/sharing { Followed }
 import ../rules/valley { Lake, Valley, spell, text_of }
 import ../surveyor/hints { Hint, lesson }
-import ../surveyor/notes { News, note_on_news }
+import ../surveyor/news { News, note_on_news }
 import ../words/words
 import ./copier { Copier }
 import ./sound

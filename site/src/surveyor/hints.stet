@@ -3,7 +3,8 @@ import ../rules/advice { Advice }
 import ../rules/chart { Span }
 import ../rules/solver { Aim }
 import ../rules/valley { Valley, text_of }
-import ./notes { Note, capitals, lake_name, way_back }
+import ./names { capitals, lake_name }
+import ./notes { Note, way_back }
 
 pub data Hint { advice: Advice, aim: Aim, names_word: Bool }
 

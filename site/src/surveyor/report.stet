@@ -1,7 +1,7 @@
 // The surveyor's report on a finished river.
 import ../rules/tally { Tally }
 import ../rules/valley { Valley, text_of }
-import ./notes { as_name, sign_text }
+import ./names { as_name, sign_text }
 
 const verdicts: List<Text> = [
   "I have seen worse.",

@@ -3,7 +3,7 @@ import time
 import ../rivers/atlas { Kind, River }
 import ../rules/valley { Valley, text_of }
 import ../state/game
-import ../surveyor/notes { capitals }
+import ../surveyor/names { capitals }
 import ./panel { Panel }
 import ./stamps { Stamps }
 import ./thumbnail { Thumbnail }

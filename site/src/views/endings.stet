@@ -1,6 +1,6 @@
 // The words that the open river has been finished as, and blanks for the mouths still to be found.
 import ../state/game
-import ../surveyor/notes { capitals }
+import ../surveyor/names { capitals }
 import ./panel { Panel }
 
 pub live title = game.tally.count() else "Endings"

@@ -3,7 +3,7 @@ import ../land/sites { Site }
 import ../rules/valley { Lake }
 import ../state/game
 import ../state/motion
-import ../surveyor/notes { lake_name }
+import ../surveyor/names { lake_name }
 import ./signs { Sign }
 import ./tiles { EnamelTile }
 import ./water { Oxbow }

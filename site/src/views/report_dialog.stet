@@ -2,7 +2,7 @@
 import icons { Icon }
 import ../state/game
 import ../state/motion
-import ../surveyor/notes { lake_name }
+import ../surveyor/names { lake_name }
 import ../surveyor/remarks { remark_on }
 import ../surveyor/report
 import ./endings { Endings }

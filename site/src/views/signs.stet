@@ -2,7 +2,7 @@
 import ../land/point { Point }
 import ../land/sites { Site }
 import ../state/motion
-import ../surveyor/notes { as_name, lake_name }
+import ../surveyor/names { as_name, lake_name }
 import ../surveyor/remarks { sign_lines }
 
 // A sign stands to the left of its plot's middle, which leaves this much room for the surveyor.
