@@ -16,6 +16,13 @@ test "a new player is shown ALL and then SHOW, and is then left alone" {
   expect note(tab) == ["Lake Show. Nothing to see.", "11 letters left in the river."]
 }
 
+test "the flags stay up while tiles are held" {
+  tab = open_tab("/")
+  tab.press_in(tile(11), "enter")
+  expect note(tab) == ["A", "Now the other end of the word."]
+  expect flagged(tab) == ["A", "L"] and tab.count(css(".flag")) == 2
+}
+
 test "a hint flags a word's first letter, and a second hint names the word" {
   tab = open_tab("/?river=elevenses")
   pinch(tab, "CAKE")

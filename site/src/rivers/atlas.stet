@@ -23,6 +23,9 @@ pub const rivers: List<River> = Charted.all.map(entry => River {
   chart: Chart.parse(bends_of(entry)) else panic("a river in the atlas has a rare word"),
 })
 
+// A new player starts here.
+pub const shallow: River = rivers[Int(Charted.shallow)]
+
 table Charted | title: Str             | note: Str {
   shallow     | "The Shallow"          | "Suitable for beginners and ducks."
   elevenses   | "The Elevenses"        | "Rises near a kettle."

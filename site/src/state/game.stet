@@ -10,8 +10,8 @@ import ../rules/chart { Span }
 import ../rules/progress { Progress }
 import ../rules/sharing { Followed }
 import ../rules/valley { Lake, Valley, spell, text_of }
-import ../surveyor/hints { Hint, lesson }
-import ../surveyor/news { News, note_on_news }
+import ../surveyor/hints { Hint }
+import ../surveyor/news { News }
 import ../words/words
 import ./copier { Copier }
 import ./sound
@@ -20,14 +20,17 @@ live saved = storage.slot("lake-all-progress", Progress {}, on.outside_change: c
 pub live progress = @saved.value
 
 // An address that names no river gets the one from the last visit.
-var resumed: River = atlas.find(@saved.value.last_river) else atlas.rivers[0]
+var resumed: River = atlas.find(@saved.value.last_river) else atlas.shallow
 live linked = atlas.find(router.query("river") else "")
 live addressed = @linked else @resumed
 
 // These three change together, so that a grip or a note is never about another river.
 pub var river: River = @addressed
 var board = Board(@saved.value.restore(@river.id, @river.chart.letters))
-pub var news: News = if @saved.is_unreadable { :unreadable_save } else { :nothing }
+pub var news = News.nothing
+
+// The surveyor says so when the page opens, and goes on until he has news of something else.
+pub var is_save_unreadable = @saved.is_unreadable
 
 // Whether a lake has been chosen or let in since the last pinch, or since the game was picked up.
 pub var is_reconsidering = false
@@ -35,7 +38,6 @@ pub var is_reconsidering = false
 // The game is on the river that's named, and a note never points at something that has gone.
 tested claim spell(@valley.tiles) == @river.chart.letters
 tested claim if @news.lake() is some(lake) { @valley.lakes.has(lake) }
-tested claim every flag in @note.flags { 0 <= flag < @valley.river.size }
 tested claim if @news is :hinted(hint) { hint.aim == @tally.aim() }
 
 // A river that stands finished has that ending on record.
@@ -49,11 +51,6 @@ pub live held_letters = @held.map(span => text_of(@valley.river[span.from..span.
 pub live is_word_held = @held_letters is some(letters) and words.is_word(letters)
 pub live chosen_lake = if @held is none { @news.lake() } else { none }
 pub live lakes_to_go = @chosen_lake.map(lake => @valley.returning_with(lake.first())) else []
-
-live is_learning = @news is :nothing | :pinched(_, _) and not @progress.was_finished(@river.id)
-
-pub live note =
-  (if @is_learning { lesson(@valley) } else { none }) else note_on_news(@news, @valley, @tally)
 
 task follow_address {
   restart on @addressed
@@ -77,11 +74,10 @@ task follow_address {
 
 fn follow_link(lakes: Str) {
   followed = sharing.follow(lakes, @river.chart.letters)
-  is_save_unreadable = @news is :unreadable_save
   arrival = followed.arrival(@valley)
   if arrival is :asks and not await agrees_to_use(followed.valley) { return }
   if arrival is not :keeps_mine { use_link(followed.valley) }
-  announce(:followed_link(followed.is_whole, is_save_unreadable))
+  announce(:followed_link(followed.is_whole))
 }
 
 fn agrees_to_use(sent: Valley) -> Bool {
@@ -127,6 +123,9 @@ fn announce(take event: News) {
   if event is :pinched(_, _) { @is_reconsidering = false }
   if event is :let_in(_, _) or event.lake() is not none { @is_reconsidering = true }
   @news = event
+
+  // A link is followed as the page opens, so its news would leave no time to read about the save.
+  if event is not :followed_link(_) { @is_save_unreadable = false }
 }
 
 pub fn press(tile: Int, pointer: Int) { @board.press(tile, pointer) }
@@ -142,7 +141,8 @@ pub fn choose(tile: Int) {
 }
 
 pub fn let_go() {
-  announce(if @news.lake() is none { @news } else { :nothing })
+  @board.let_go()
+  if @news.lake() is not none { announce(:nothing) }
 }
 
 fn pinch(span: Span) {

@@ -1,4 +1,4 @@
-// The surveyor's help, which is given in two reluctant parts, and the lesson on the first river.
+// The surveyor's help, which is given in two reluctant parts.
 import ../rules/advice { Advice }
 import ../rules/chart { Span }
 import ../rules/solver { Aim }
@@ -42,21 +42,5 @@ fn Hint.pointing_to(self, span: Span, valley: Valley, heading: Str) -> Note {
     heading,
     detail: "The word is {word}. I assumed you knew.",
     flags: [span.from, span.to - 1],
-  }
-}
-
-pub fn lesson(valley: Valley) -> Note? {
-  match text_of(valley.river) {
-    "cremudedashallowlm" => Note {
-      heading: "Pinch out words until one short word is left.",
-      detail: "Start with ALL. Drag from its A to its last L, or tap each end.",
-      flags: [11, 13],
-    }
-    "cremudedashowlm" => Note {
-      heading: "Lake All. Smaller than expected.",
-      detail: "The banks have closed up and spelled SHOW. They do that.",
-      flags: [9, 12],
-    }
-    else => none
   }
 }

@@ -16,9 +16,8 @@ pub type News =
   | visited(Lake)
   | let_in(lakes: List<Lake>, is_new_ending: Bool)
   | hinted(Hint)
-  | unreadable_save
   | shared(was_copied: Bool)
-  | followed_link(is_whole: Bool, is_save_unreadable: Bool)
+  | followed_link(is_whole: Bool)
 
 // The lake that the note offers to let back in.
 pub fn News.lake(self) -> Lake? {
@@ -40,33 +39,33 @@ pub fn note_on_news(news: News, valley: Valley, tally: Tally) -> Note {
       detail: if valley.is_finished() { on_finish(news, valley, tally) } else { outlook(valley) },
     }
     :hinted(hint) => hint.note(valley)
-    :unreadable_save => Note {
-      heading: "My earlier notes could not be read.",
-      detail: "Every river starts afresh. These things happen.",
-    }
     :shared(true) => Note {
       heading: "Link copied, lakes and all.",
       detail: "Send it to a friend. A second opinion is permitted.",
     }
     :shared(false) => Note { heading: "This browser wouldn't copy it.", detail: outlook(valley) }
-    :followed_link(is_whole, is_save_unreadable) => Note {
-      heading: if is_whole {
-        "Somebody has been here first."
-      } else {
-        "The link couldn't all be followed."
-      },
-      detail: if is_save_unreadable {
-        "My earlier notes could not be read. Every other river starts afresh."
-      } else if valley.is_finished() {
-        report.findings(valley)
-      } else {
-        outlook(valley)
-      },
+    :followed_link(is_whole) => Note {
+      heading: on_link(is_whole),
+      detail: if valley.is_finished() { report.findings(valley) } else { outlook(valley) },
     }
     :nothing => Note { heading: "Drain the river down to one short word.", detail: outlook(valley) }
     :pinched(word, _) => Note { heading: sign_text(word), detail: outlook(valley) }
     :refused(span) => note_on_refused(text_of(valley.river[span.from..span.to]))
   }
+}
+
+// If a link opened the page, the surveyor has both things to say, and the link goes first.
+pub fn note_on_unreadable_save(news: News) -> Note {
+  loss = "My earlier notes could not be read."
+  if news is :followed_link(is_whole) {
+    Note { heading: on_link(is_whole), detail: "{loss} Every other river starts afresh." }
+  } else {
+    Note { heading: loss, detail: "Every river starts afresh. These things happen." }
+  }
+}
+
+fn on_link(is_whole: Bool) -> Text {
+  if is_whole { "Somebody has been here first." } else { "The link couldn't all be followed." }
 }
 
 fn on_finish(news: News, valley: Valley, tally: Tally) -> Text {

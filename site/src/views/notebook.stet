@@ -3,19 +3,14 @@ import icons { Icon }
 import widgets/dialog
 import ../rules/sharing { can_share }
 import ../state/game
-import ../surveyor/notes
+import ../state/surveyor
 import ./report_dialog { ReportDialog }
 import ./signs { Surveyor }
 import ./tiles { focus_river }
 
-live note = match game.held_letters {
-  some(letters) => notes.note_on_held(letters)
-  none => game.note
-}
-
 pub view Notebook() {
   task show_first_line {
-    restart on @note
+    restart on surveyor.note
 
     Window.scroll("note", 0, 0)
   }
@@ -23,8 +18,8 @@ pub view Notebook() {
   <footer>
     <svg class="portrait" viewBox="-20 -71 40 40" aria-hidden="true"><Surveyor/></svg>
     <div id="note" class="note" role="status">
-      <p class="heading">{@note.heading}</p>
-      <p class="detail">{@note.detail}</p>
+      <p class="heading">{surveyor.note.heading}</p>
+      <p class="detail">{surveyor.note.detail}</p>
     </div>
     <div class="actions"><Actions/></div>
   </footer>

@@ -5,6 +5,7 @@ import ../rules/valley { Tile }
 import ../state/game
 import ../state/motion
 import ../state/pointer
+import ../state/surveyor
 
 // Only one tile is a tab stop, and the arrow keys move along the river from there.
 var focused_place = 0
@@ -47,7 +48,7 @@ pub view RiverTiles() {
       is_held = game.held is some(span) and span.from <= index < span.to
       <g
         id="tile-{tile.place}"
-        class.flagged={game.note.flags.has(index)}
+        class.flagged={surveyor.flags.has(index)}
         class.refused={game.news is :refused(tried) and tried.from <= index < tried.to}
         role="button"
         tabindex={if index == @tab_stop { 0 } else { -1 }}
@@ -66,7 +67,7 @@ pub view RiverTiles() {
 
 // These are drawn after all the tiles, so that no tile covers one. Each stands on the upper bank.
 pub view Flags() {
-  for index in game.note.flags {
+  for index in surveyor.flags {
     pose = motion.shown.poses[game.valley.river[index].place]
     side = Point.toward(pose.flow.angle()).quarter_turned()
     bank = if side.y > 0.0 { side * -1.0 } else { side }
