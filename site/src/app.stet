@@ -14,6 +14,7 @@ const config = site.Config { base: "./" }
 with Copier = BrowserCopier {}
 
 // A link's lakes are used only if that loses none of the player's, or the player has agreed.
+// state/links.stet makes the call, but the claim stands here so that it covers the whole page.
 claim before game.use_link(_) {
   Followed.arrival returned :opens or dialog.confirm returned true
 }

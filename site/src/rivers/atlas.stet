@@ -26,6 +26,14 @@ pub const rivers: List<River> = Charted.all.map(entry => River {
 // A new player starts here.
 pub const shallow: River = rivers[Int(Charted.shallow)]
 
+// The first named river after this one that has no stamp, going round from the last to the first.
+// After any other kind of river, it starts at the first.
+pub fn next_unsurveyed(current: River, progress: Progress) -> River? {
+  after = (rivers.find_where(named => named.id == current.id) else -1) + 1
+  in_turn = rivers[after..] + rivers[..after]
+  in_turn.first_where(named => not progress.was_finished(named.id))
+}
+
 table Charted | title: Str             | note: Str {
   shallow     | "The Shallow"          | "Suitable for beginners and ducks."
   elevenses   | "The Elevenses"        | "Rises near a kettle."

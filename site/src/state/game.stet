@@ -1,31 +1,23 @@
-// The game that's being played, and what the player has hold of.
-import browser
-import router
+// The game that's being played, and the player's moves. Each move is saved as it's made.
 import storage
-import widgets/dialog
-import ../rivers/atlas { Kind, River }
+import ../rivers/atlas { River }
 import ../rules/advice { advise }
 import ../rules/board { Board }
 import ../rules/chart { Span }
 import ../rules/progress { Progress }
-import ../rules/sharing { Followed }
 import ../rules/valley { Lake, Valley, spell, text_of }
 import ../surveyor/hints { Hint }
 import ../surveyor/news { News }
 import ../words/words
-import ./copier { Copier }
+import ./address
 import ./sound
 
 live saved = storage.slot("lake-all-progress", Progress {}, on.outside_change: catch_up())
 pub live progress = @saved.value
 
-// An address that names no river gets the one from the last visit.
-var resumed: River = atlas.find(@saved.value.last_river) else atlas.shallow
-live linked = atlas.find(router.query("river") else "")
-live addressed = @linked else @resumed
-
-// These three change together, so that a grip or a note is never about another river.
-pub var river: River = @addressed
+// These three change together, so that a grip or a note is never about another river. An address
+// that names no river gets the one from the last visit.
+pub var river: River = address.river else atlas.find(@saved.value.last_river) else atlas.shallow
 var board = Board(@saved.value.restore(@river.id, @river.chart.letters))
 pub var news = News.nothing
 
@@ -52,45 +44,15 @@ pub live is_word_held = @held_letters is some(letters) and words.is_word(letters
 pub live chosen_lake = if @held is none { @news.lake() } else { none }
 pub live lakes_to_go = @chosen_lake.map(lake => @valley.returning_with(lake.first())) else []
 
-task follow_address {
-  restart on @addressed
-
-  @river = @addressed
+// Only navigation.stet calls this. To open a river, change the address.
+pub fn switch_to(take next: River) {
+  @river = next
   catch_up()
   id = @river.id
   @saved.change(it => it.last_river = copy id)
-
-  if router.query("lakes") is some(lakes) {
-    names_river = @linked is not none
-
-    // Otherwise a reload would follow the link again, even while its question is open.
-    router.replace("?river={id}")
-    if lakes != "" and names_river { await follow_link(lakes) }
-  } else if router.query("river") != id {
-    // Otherwise a reload, or a friend who's sent the address, could get another river.
-    router.replace(router.with_current_query("?river={id}"))
-  }
 }
 
-fn follow_link(lakes: Str) {
-  followed = sharing.follow(lakes, @river.chart.letters)
-  arrival = followed.arrival(@valley)
-  if arrival is :asks and not await agrees_to_use(followed.valley) { return }
-  if arrival is not :keeps_mine { use_link(followed.valley) }
-  announce(:followed_link(followed.is_whole))
-}
-
-fn agrees_to_use(sent: Valley) -> Bool {
-  mine = @valley.lakes.size.with_noun("lake", "lakes")
-  await dialog.confirm(
-    "Use the link's lakes?",
-    detail: "Your {mine} would go. The link has {sent.lakes.size}.",
-    accept: "Use the link's",
-    decline: "Keep mine",
-    is_destructive: true,
-  )
-}
-
+// This loses the player's own lakes without asking, so a claim in app.stet limits when it's called.
 pub fn use_link(take sent: Valley) {
   @board = Board(sent)
   save()
@@ -118,7 +80,7 @@ fn save() -> ignorable Bool {
 }
 
 // While tiles are held the note is about those, and would hide the news.
-fn announce(take event: News) {
+pub fn announce(take event: News) {
   @board.let_go()
   if event is :pinched(_, _) { @is_reconsidering = false }
   if event is :let_in(_, _) or event.lake() is not none { @is_reconsidering = true }
@@ -180,27 +142,4 @@ pub fn start_over() {
   announce(:nothing)
   @board = Board(Valley(@river.chart.letters))
   save()
-}
-
-pub fn usual_link() -> Text {
-  "{window.location.origin}{window.location.pathname}?river={@river.id}"
-}
-
-pub fn share() {
-  answer = await Copier.write("{usual_link()}&lakes={sharing.write_lakes(@valley)}")
-  announce(:shared(answer is :copied))
-}
-
-pub fn open_uncharted(kind: Kind) {
-  router.push("?river={atlas.uncharted(kind, Random.below(atlas.serial_count)).id}")
-}
-
-// Opens the next named river that has yet to be finished, or else an uncharted one.
-pub fn move_on() {
-  after = (atlas.rivers.find_where(named => named.id == @river.id) else -1) + 1
-  in_turn = atlas.rivers[after..] + atlas.rivers[..after]
-  match in_turn.first_where(named => not @progress.was_finished(named.id)) {
-    some(next) => router.push("?river={next.id}")
-    none => open_uncharted(:river)
-  }
 }

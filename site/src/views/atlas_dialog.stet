@@ -3,6 +3,7 @@ import time
 import ../rivers/atlas { Kind, River }
 import ../rules/valley { Valley, text_of }
 import ../state/game
+import ../state/navigation
 import ../surveyor/names { capitals }
 import ./panel { Panel }
 import ./stamps { Stamps }
@@ -27,7 +28,7 @@ pub view AtlasDialog(on.close) {
           for kind in Kind.all {
             <button
               on.click={
-                game.open_uncharted(kind)
+                navigation.open_uncharted(kind)
                 on.close()
               }
             >

@@ -3,6 +3,8 @@ import icons { Icon }
 import widgets/dialog
 import ../rules/sharing { can_share }
 import ../state/game
+import ../state/links
+import ../state/navigation
 import ../state/surveyor
 import ./report_dialog { ReportDialog }
 import ./signs { Surveyor }
@@ -28,7 +30,7 @@ pub view Notebook() {
 view Actions() {
   // It comes first, so that the others stay at the right when it comes and goes.
   if can_share(game.valley) {
-    <button on.click={await game.share()}><Icon name={icons.share_2}/>"Share"</button>
+    <button on.click={await links.share()}><Icon name={icons.share_2}/>"Share"</button>
   }
   if game.chosen_lake is some(lake) {
     <button
@@ -80,7 +82,7 @@ view FinishedActions() {
     </button>
   }
   <button on.click={@shows_report = true}><Icon name={icons.clipboard_list}/>"Report"</button>
-  <button class="primary" on.click={game.move_on()}>
+  <button class="primary" on.click={navigation.move_on()}>
     "Next river"<Icon name={icons.arrow_right}/>
   </button>
   if @shows_report { <ReportDialog on.close={@shows_report = false}/> }

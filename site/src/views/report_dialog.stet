@@ -1,5 +1,6 @@
 // The report on a finished river, to read or to send to someone.
 import icons { Icon }
+import ../state/address
 import ../state/game
 import ../state/motion
 import ../surveyor/names { lake_name }
@@ -14,7 +15,7 @@ pub view ReportDialog(on.close) {
   var notice = ""
 
   fn copy_report() {
-    text = "{report.as_text(game.river.name, game.valley, game.tally)}\n{game.usual_link()}"
+    text = "{report.as_text(game.river.name, game.valley, game.tally)}\n{address.link_to(game.river)}"
     @notice = if await Clipboard.write(text) {
       "Copied, with a link to this river."
     } else {
