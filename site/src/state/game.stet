@@ -25,6 +25,7 @@ pub var news = News.nothing
 pub var is_save_unreadable = @saved.is_unreadable
 
 // Whether a lake has been chosen or let in since the last pinch, or since the game was picked up.
+// Either can put "Find another" under a finger that was on another button, so it then asks first.
 pub var is_reconsidering = false
 
 // The game is on the river that's named, and a note never points at something that has gone.
@@ -82,8 +83,6 @@ fn save() -> ignorable Bool {
 // While tiles are held the note is about those, and would hide the news.
 pub fn announce(take event: News) {
   @board.let_go()
-  if event is :pinched(_, _) { @is_reconsidering = false }
-  if event is :let_in(_, _) or event.lake() is not none { @is_reconsidering = true }
   @news = event
 
   // A link is followed as the page opens, so its news would leave no time to read about the save.
@@ -110,7 +109,9 @@ pub fn let_go() {
 fn pinch(span: Span) {
   letters = text_of(@valley.river[span.from..span.to])
   if @board.pinch(span) {
-    announce(:pinched(letters, save()))
+    is_new_ending = save()
+    @is_reconsidering = false
+    announce(:pinched(letters, is_new_ending))
     sound.plop()
     if @valley.is_finished() { sound.fanfare() }
   } else {
@@ -122,15 +123,21 @@ fn pinch(span: Span) {
 pub fn ask_for_hint() {
   aim = @tally.aim()
   advice = advise(@valley, aim) else return
+  if advice is :let_in(_) { @is_reconsidering = true }
   announce(:hinted(Hint { advice, aim, names_word: @news is :hinted(_) }))
 }
 
-pub fn visit(lake: Lake) { announce(:visited(lake)) }
+pub fn visit(lake: Lake) {
+  @is_reconsidering = true
+  announce(:visited(lake))
+}
 
 pub fn let_in(lake: Lake) {
   returning = @valley.returning_with(lake.first())
   @board.let_in(lake.first())
-  announce(:let_in(returning, save()))
+  is_new_ending = save()
+  @is_reconsidering = true
+  announce(:let_in(returning, is_new_ending))
   sound.gurgle()
 }
 

@@ -97,7 +97,6 @@ fn ask_to_start_over() {
   if await agrees_to_start_over() { game.start_over() }
 }
 
-// After Undo or a chosen lake, this button has taken another's place, and may be pressed for it.
 fn find_another() {
   if game.is_reconsidering and not await agrees_to_start_over() { return }
   game.start_over()
