@@ -2,6 +2,7 @@
 import json
 import test_tabs { BrowserTab, css, open_blank_tab, wait }
 import ./rules/progress { Progress }
+import ./state/copier { Copier }
 
 pub fn river(tab: BrowserTab) -> Text { tab.texts(css(".river-tiles .tile")).join("") }
 pub fn held(tab: BrowserTab) -> Text { tab.texts(css(".river-tiles [aria-pressed=true]")).join("") }
@@ -71,4 +72,11 @@ pub fn open_on(has_touch: Bool, address: Str) -> BrowserTab {
   tab.visit(address)
   tab.set_frame_rate(5)
   tab
+}
+
+// Plays a browser that won't copy.
+pub data RefusingCopier {}
+
+pub RefusingCopier is Copier {
+  fn write(self, _text: Str) -> Copier.write { :refused }
 }

@@ -1,10 +1,11 @@
 import random
 import test_tabs { BrowserTab, css, open_tab, wait }
 import ./layout { draws_all, is_inside, windows }
-import ./playing { open_saved, pinch, pinch_all, river, shown_list }
+import ./playing { RefusingCopier, open_saved, pinch, pinch_all, river, shown_list }
 import ./rivers/atlas
 import ./rules/progress { Progress }
 import ./rules/wandering { generated_river, wander_to_finish }
+import ./state/copier { Copier }
 
 with test_tabs
 
@@ -46,6 +47,16 @@ test "a copied report has the count, the signs, the verdict and a link, and says
     River Cow. Straight. I have seen worse.
     """
   expect link is some(text) and text.starts_with("http") and text.ends_with("/?river=brook-0")
+}
+
+test "the report says when the browser won't copy it" with Copier = RefusingCopier {} {
+  set_time_limit(120s)
+  tab = open_tab("/?river=brook-0")
+  pinch_all(tab, ["CANOE", "COACH", "STAR", "NUT"])
+  tab.click("Report")
+  tab.click("Copy the report")
+  expect tab.texts(css("dialog [role=status]")) == ["This browser wouldn't copy it."]
+  expect tab.copied() is none
 }
 
 test "Next river passes over those that have been surveyed" {

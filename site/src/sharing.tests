@@ -1,7 +1,7 @@
 // Sending a friend the river with its lakes, and opening such a link.
 import random
 import test_tabs { BrowserTab, css, open_blank_tab, open_tab }
-import ./playing { lakes, note, open_saved, pinch_all, river, tile }
+import ./playing { RefusingCopier, lakes, note, open_saved, pinch_all, river, tile }
 import ./rules/progress { Progress }
 import ./rules/valley { Valley }
 import ./rules/wandering { generated_river, wander }
@@ -223,12 +223,6 @@ test "on any kind of river, a friend gets just the lakes that were sent" {
   friend = open_as_friend(share(tab))
   expect river(friend) == river(tab) and lakes(friend) == lakes(tab)
   expect note(friend)[0] == been_here and share(friend) == share(tab)
-}
-
-type RefusingCopier {}
-
-RefusingCopier is Copier {
-  fn write(self, _text: Str) -> Copier.write { :refused }
 }
 
 test "the surveyor says when the browser won't copy the link" with Copier = RefusingCopier {} {

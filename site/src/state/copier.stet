@@ -1,4 +1,5 @@
-// A test's browser never refuses to copy, so a test puts one that does behind this port.
+// All copying goes through this port. A test's browser never refuses to copy, so a test puts one
+// that does behind it.
 pub port Copier {
   write(text: Str) within forever -> copied | refused
 }

@@ -25,7 +25,9 @@ task follow_address {
 
 fn open(river: River) { router.push("?river={river.id}") }
 
-pub fn open_uncharted(kind: Kind) { open(atlas.uncharted(kind, Random.below(atlas.serial_count))) }
+pub fn open_uncharted(kind: Kind) {
+  open(atlas.uncharted(kind, Random.below(atlas.serial_count)))
+}
 
 // Opens the next named river that has yet to be finished, or else an uncharted one.
 pub fn move_on() {

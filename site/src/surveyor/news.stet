@@ -5,7 +5,7 @@ import ../rules/tally { Tally }
 import ../rules/valley { Lake, Valley, spell, text_of }
 import ./hints { Hint }
 import ./names { names_of, sign_text }
-import ./notes { Note, note_on_refused, way_back }
+import ./notes { Note, copy_refusal, note_on_refused, way_back }
 import ./report
 
 // The last thing that happened.
@@ -43,7 +43,7 @@ pub fn note_on_news(news: News, valley: Valley, tally: Tally) -> Note {
       heading: "Link copied, lakes and all.",
       detail: "Send it to a friend. A second opinion is permitted.",
     }
-    :shared(false) => Note { heading: "This browser wouldn't copy it.", detail: outlook(valley) }
+    :shared(false) => Note { heading: copy_refusal, detail: outlook(valley) }
     :followed_link(is_whole) => Note {
       heading: on_link(is_whole),
       detail: if valley.is_finished() { report.findings(valley) } else { outlook(valley) },

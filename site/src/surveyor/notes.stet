@@ -6,6 +6,9 @@ import ./names { capitals, lake_name, names_of }
 // `flags` are the tiles that the note refers to, counting along the river.
 pub data Note { heading: Text, detail: Text, flags: List<Int> = [] }
 
+// He says this of a link and of a report alike.
+pub const copy_refusal = "This browser wouldn't copy it."
+
 pub fn note_on_held(letters: Str) -> Note {
   detail = if letters.size == 1 {
     "Now the other end of the word."

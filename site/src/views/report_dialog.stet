@@ -1,9 +1,11 @@
 // The report on a finished river, to read or to send to someone.
 import icons { Icon }
 import ../state/address
+import ../state/copier { Copier }
 import ../state/game
 import ../state/motion
 import ../surveyor/names { lake_name }
+import ../surveyor/notes { copy_refusal }
 import ../surveyor/remarks { remark_on }
 import ../surveyor/report
 import ./endings { Endings }
@@ -15,12 +17,10 @@ pub view ReportDialog(on.close) {
   var notice = ""
 
   fn copy_report() {
-    text = "{report.as_text(game.river.name, game.valley, game.tally)}\n{address.link_to(game.river)}"
-    @notice = if await Clipboard.write(text) {
-      "Copied, with a link to this river."
-    } else {
-      "This browser wouldn't copy it."
-    }
+    text =
+      "{report.as_text(game.river.name, game.valley, game.tally)}\n{address.link_to(game.river)}"
+    answer = await Copier.write(text)
+    @notice = if answer is :copied { "Copied, with a link to this river." } else { copy_refusal }
   }
 
   <Panel title={game.river.name} on.close={on.close()}>
