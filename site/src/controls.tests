@@ -71,6 +71,19 @@ test "every button can be seen at each stage of a game, in any window" {
   }
 }
 
+test "the buttons at the foot lose their icons only in a row of four, up to 1,200 pixels wide" {
+  set_time_limit(120s)
+  stage = Stage.all[each(0..Stage.all.size)]
+  var rng = random.new(Int(stage))
+  tab = open_delta_at(stage, edit rng)
+  icons = css(".actions svg")
+  tab.resize(1201, 800)
+  expect draws_all(tab, icons)
+  tab.resize(1200, 800)
+  expect tab.texts(icons).size
+    == if tab.count(css(".actions button")) == 4 { 0 } else { tab.count(icons) }
+}
+
 // Each named river, a daily one, and each kind of uncharted one with its longest number.
 fn one_of_each_name() -> River {
   rivers = atlas.rivers

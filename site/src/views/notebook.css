@@ -1,16 +1,14 @@
-/* The height depends only on the window, so that a longer note can't move the river under a finger.
-   It has room for the longest note, but gives way as far as its min-height if the map needs that. */
-footer {
-  display: flex;
-  align-items: center;
-  gap: 1rem;
-  height: 5.75rem;
-  min-height: 5.75rem;
-  padding: 0 1.5rem;
-  border-top: 2px solid var(--ink);
-}
+/* The foot has three layouts: wide, short and narrow. Each window gets exactly one, and a layout's
+   block below has all of its heights.
 
-/* A note that's too long for the room left scrolls. */
+   The height depends only on the window, so that a longer note can't move the river under a finger.
+   It has room for the longest note. If the map is down to its own least height, the foot gives way
+   as far as its min-height, and the note scrolls. */
+
+footer { align-items: center; border-top: 2px solid var(--ink) }
+
+.portrait { flex: none; border: 2px solid var(--ink); border-radius: 50%; background: #cfe6e2 }
+
 .note {
   display: grid;
   flex: 1;
@@ -24,22 +22,57 @@ footer {
 .heading { font: 700 1.25rem var(--font-heading) }
 .detail { color: var(--faded-ink); font-size: 1rem }
 
-.portrait { flex: none; width: 3.75rem; height: 3.75rem; border: 2px solid var(--ink); border-radius: 50%; background: #cfe6e2 }
-
 .actions { display: flex; gap: 0.5rem }
 
+/* In any but a large window, the note and the buttons are smaller, and a row of four has no icons.
+   The short and narrow layouts make the note smaller still. */
 @media (width <= 75em) {
   .heading { font-size: 1rem }
   .detail { font-size: 0.875rem }
+
+  .actions { gap: 0.25rem }
+  .actions button { padding-inline: 0.45rem; font-size: 0.8rem }
+  /* The report is drawn in .actions too, so :global must only look inside the buttons. */
+  .four-buttons > button :global(svg) { display: none }
+
+  /* Fewer than four keep their full size where there's room: beside the note in a window over 60em
+     wide, and below it in anything wider than a phone. */
+  @media (width > 60em), (27.5em < width < 35em), (27.5em < width <= 47.5em) and (height > 30em) {
+    .actions:not(.four-buttons) { gap: 0.5rem }
+    .actions:not(.four-buttons) button { padding-inline: revert-layer; font-size: revert-layer }
+  }
 }
 
-@media (width <= 47.5em) {
+/* Wide: the portrait, the note and the buttons stand in a row. */
+@media (width > 47.5em) and (height > 30em) {
+  footer { display: flex; gap: 1rem; padding: 0 1.5rem }
+  .portrait { width: 3.75rem; height: 3.75rem }
+
+  /* This holds four lines of the note, or three in a large window. */
+  footer { height: 5.75rem; min-height: 5.75rem }
+}
+
+/* Short, such as a phone on its side: the note and the buttons stand in a low row. */
+@media (width >= 35em) and (height <= 30em) {
+  footer { display: flex; gap: 1rem; padding: 0 0.75rem }
+  @media (width <= 47.5em) { footer { gap: 0.75rem } }
+  .portrait { display: none }
+  .note p { line-height: 1.12 }
+  .heading { font-size: 0.9rem }
+  .detail { font-size: 0.8rem }
+
+  /* Each rem holds about one line of the note. */
+  footer { min-height: 4rem }
+  @media (width > 43.75em) { footer { height: 4rem } }
+  @media (width <= 43.75em) { footer { height: 5rem } }
+}
+
+/* Narrow, such as an upright phone: the buttons go below the note. */
+@media (width < 35em), (width <= 47.5em) and (height > 30em) {
   footer {
     display: grid;
     grid-template: minmax(0, 1fr) auto / auto minmax(0, 1fr);
     gap: 0.25rem 0.75rem;
-    height: calc(6.4rem + var(--button-size));
-    min-height: calc(6.4rem + var(--button-size));
     padding: 0.25rem 0.75rem 0.6rem;
   }
   .portrait { width: 3rem; height: 3rem }
@@ -47,55 +80,28 @@ footer {
   .detail { font-size: 0.85rem }
   .actions { grid-column: 1 / -1; flex-wrap: wrap }
   .actions button { flex: auto }
-}
 
-@media (width <= 27.5em) {
-  footer { height: calc(7.4rem + var(--button-size)) }
-}
+  @media (width < 22.5em) {
+    footer { grid-template-columns: minmax(0, 1fr) }
+    .portrait { display: none }
+  }
 
-@media (width < 22.5em) {
-  footer { grid-template-columns: minmax(0, 1fr) }
-  .portrait { display: none }
-}
+  /* The narrower the window, the more lines a note takes. Each --note-room includes the foot's
+     padding and gaps. */
+  @media (width >= 20em) {
+    /* The buttons take one row, and four lines of the note always show. */
+    footer { height: calc(var(--note-room) + var(--button-size)); min-height: calc(6.4rem + var(--button-size)) }
+    @media (width > 27.5em) { footer { --note-room: 6.4rem } } /* four lines */
+    @media (width <= 27.5em) { footer { --note-room: 7.4rem } } /* five lines */
+  }
 
-/* The buttons go two to a row here, and the narrower the window, the more lines a note takes. */
-@media (width < 20em) {
-  footer { height: calc(6.8rem + 2 * var(--button-size)); min-height: 192px }
-  .actions button { flex-basis: 40% }
-}
-
-@media (width < 18.75em) {
-  footer { height: calc(8.8rem + 2 * var(--button-size)) }
-}
-
-@media (width < 13.75em) {
-  footer { height: calc(11.2rem + 2 * var(--button-size)) }
-}
-
-@media (height <= 30em) and (width >= 35em) {
-  footer { display: flex; height: 4rem; min-height: 4rem; padding: 0 0.75rem }
-  .portrait { display: none }
-  .note p { line-height: 1.12 }
-  .heading { font-size: 0.9rem }
-  .detail { font-size: 0.8rem }
-}
-
-@media (height <= 30em) and (width >= 35em) and (width <= 43.75em) {
-  footer { height: 5rem }
-}
-
-/* A phone has no room for three buttons at their full size, and nor has a small window that puts
-   them beside the note. */
-@media (width <= 27.5em), (width > 47.5em) and (width <= 60em), (height <= 30em) and (width >= 35em) and (width <= 60em) {
-  .actions { gap: 0.25rem }
-  .actions button { padding-inline: 0.45rem; font-size: 0.8rem }
-}
-
-/* A river with a lake has four buttons, unless it's finished with no mouth missing, or a lake is
-   chosen. They do without their icons.
-   The report is drawn in .actions too, so :global must only look inside the buttons. */
-@media (width <= 75em) {
-  .actions:has(> :nth-child(4)) { gap: 0.25rem }
-  .actions:has(> :nth-child(4)) button { padding-inline: 0.45rem; font-size: 0.8rem }
-  .actions:has(> :nth-child(4)) > button :global(svg) { display: none }
+  @media (width < 20em) {
+    /* The buttons take two rows. The min-height is those and four lines at the usual font size, in
+       pixels so that larger text can't raise it. It only happens to equal the map's least height. */
+    .actions button { flex-basis: 40% }
+    footer { height: calc(var(--note-room) + 2 * var(--button-size)); min-height: 192px }
+    @media (width >= 18.75em) { footer { --note-room: 6.8rem } } /* four lines */
+    @media (13.75em <= width < 18.75em) { footer { --note-room: 8.8rem } } /* six lines */
+    @media (width < 13.75em) { footer { --note-room: 11.2rem } } /* eight lines */
+  }
 }

@@ -23,9 +23,13 @@ pub view Notebook() {
       <p class="heading">{surveyor.note.heading}</p>
       <p class="detail">{surveyor.note.detail}</p>
     </div>
-    <div class="actions"><Actions/></div>
+    <div class="actions" class.four-buttons={@has_four_buttons}><Actions/></div>
   </footer>
 }
+
+// Whether Actions draws four buttons, which need a tighter row than two or three do.
+live has_four_buttons = game.chosen_lake is none
+  and if game.valley.is_finished() { game.tally.missing().size > 0 } else { can_share(game.valley) }
 
 view Actions() {
   // It comes first, so that the others stay at the right when it comes and goes.
