@@ -128,7 +128,8 @@ test "a river with one mouth has no count, but its report lists its endings" {
   expect tab.copied() is some(copied) and not copied.contains("mouth")
 }
 
-const earlier_save = """
+// Saves looked like this before endings were recorded.
+const save_without_endings = """
   \{"last_river": "shallow", "surveys": \{
     "brook-0": \{"was_finished": true, "cuts": [
       \{"first": 4, "last": 8}, \{"first": 1, "last": 10},
@@ -138,10 +139,10 @@ const earlier_save = """
   }}
   """
 
-test "a game that the earlier version saved as finished has that ending, and a stamp alone has none" {
+test "in a save that lists no endings, a finished game has its ending, and a stamp alone has none" {
   set_time_limit(120s)
   tab = open_blank_tab()
-  tab.store(:local, "lake-all-progress", earlier_save)
+  tab.store(:local, "lake-all-progress", save_without_endings)
   tab.visit("/")
   expect card(tab, "brook-0") == ["1 of 3 mouths", "Surveyed"]
   expect card(tab, "brook-33") == ["0 of 3 mouths", "Surveyed"]
@@ -164,7 +165,7 @@ test "a tab that hasn't yet heard of another's finish doesn't save over it" {
   set_time_limit(120s)
   tab = open_tab("/?river=brook-0")
   pinch_all(tab, ["CANOE", "COACH", "STAR"])
-  tab.store(:local, "lake-all-progress", earlier_save, is_heard: false)
+  tab.store(:local, "lake-all-progress", save_without_endings, is_heard: false)
   pinch_all(tab, ["OWN"])
   expect river(tab) == "CUT" and listed(tab) == ["COW", "CUT", "---"]
   expect note(tab)[1].starts_with("A new mouth.")

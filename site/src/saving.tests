@@ -35,7 +35,7 @@ test "a link gives a friend the same river, and a broken link gives the first" {
 }
 
 // The page runs as JavaScript, while rivers/links.tests runs as native code.
-test "a generated river opens with the letters and lakes that the first version saved" {
+test "a save from before endings were recorded opens generated rivers with the same letters and lakes" {
   tab = open_blank_tab()
   tab.store(
     :local,

@@ -59,8 +59,8 @@ pub fn Progress.record(edit self, id: Str, valley: Valley) -> ignorable Bool {
   is_new
 }
 
-// The words that the river has been finished as, in the order found. The earlier version wrote none
-// down, so a game that it saved as finished has its ending only in its cuts.
+// The words that the river has been finished as, in the order found. Saves from before endings were
+// recorded list none, so a finished game in one of those has its ending only in its cuts.
 pub fn Progress.endings(self, id: Str, letters: [u8]) -> List<Text> {
   claim if @restore(id, letters) returns saved {
     if saved.is_finished() and not @written_endings(id).has(text_of(saved.river)) {

@@ -84,7 +84,7 @@ test "an ending is recorded once, in the order found, and a dry river isn't one"
   expect progress.endings("x", brook) == ["nut", "cow"] and progress.endings("y", brook).is_empty()
 }
 
-test "a game that the earlier version saved as finished keeps that ending, and a stamp gives none" {
+test "in a save that lists no endings, a finished game keeps its ending, and a stamp gives none" {
   var progress = json.decode<Progress>("""
     \{"surveys": \{
       "finished": \{"was_finished": true, "cuts": [

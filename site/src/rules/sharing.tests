@@ -67,7 +67,8 @@ test "any game that can be shared opens as it was sent" (seed: u32) {
   }
 }
 
-// The ticket's rules, done slowly. For each piece it tries every pinch, and it keeps each position.
+// A slow model of `follow`. It makes the lakes in order, stops before the first that no pinch can
+// make, and then goes back until the river isn't finished.
 fn follow_slowly(lakes: Str, letters: [u8]) -> Followed {
   pieces = lakes.split(',').list()
   var positions: List<Valley> = [Valley(letters)]
@@ -109,7 +110,7 @@ fn mangled(lakes: Str, edit rng: Rng) -> Text {
   }
 }
 
-test "a finished game's link, mangled more and more, opens as the slow rules say" (seed: u32) {
+test "a finished game's link, mangled more and more, opens as the slow model says" (seed: u32) {
   var rng = random.new(seed)
   letters = generated_river(edit rng).chart.letters
   var lakes = write_lakes(wander_to_finish(letters, :any_word, edit rng))
@@ -119,6 +120,6 @@ test "a finished game's link, mangled more and more, opens as the slow rules say
   }
 }
 
-test "any text at all opens as the slow rules say" (lakes: Text) {
+test "any text at all opens as the slow model says" (lakes: Text) {
   expect follow("4-6,{lakes}", shallow) == follow_slowly("4-6,{lakes}", shallow)
 }
