@@ -5,7 +5,7 @@ import ./playing { held, lakes, pinch, river, tile }
 import ./rivers/atlas
 import ./rules/progress { Progress }
 import ./rules/valley { Valley }
-import ./rules/wandering { generated_river, wander }
+import ./test_helpers/valleys { generated_river, wander }
 
 with test_tabs
 

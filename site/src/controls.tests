@@ -7,7 +7,7 @@ import ./playing { open_on, open_saved }
 import ./rivers/atlas { Kind, River }
 import ./rules/progress { Progress }
 import ./rules/valley { Valley }
-import ./rules/wandering { wander, wander_to_finish }
+import ./test_helpers/valleys { wander, wander_to_finish }
 
 with test_tabs
 

@@ -5,7 +5,7 @@ import ./playing { lakes, note, open_saved, pinch_all, river, shown_list }
 import ./rules/progress { Progress }
 import ./rules/sharing { follow, write_lakes }
 import ./rules/valley { Valley }
-import ./rules/wandering { generated_river, wander, wander_to_finish }
+import ./test_helpers/valleys { generated_river, wander, wander_to_finish }
 
 with test_tabs
 

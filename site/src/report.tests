@@ -4,7 +4,7 @@ import ./layout { draws_all, is_inside, windows }
 import ./playing { RefusingCopier, open_saved, pinch, pinch_all, river, shown_list }
 import ./rivers/atlas
 import ./rules/progress { Progress }
-import ./rules/wandering { generated_river, wander_to_finish }
+import ./test_helpers/valleys { generated_river, wander_to_finish }
 import ./state/copier { Copier }
 
 with test_tabs

@@ -4,7 +4,7 @@ import test_tabs { BrowserTab, css, open_blank_tab, open_tab }
 import ./playing { RefusingCopier, lakes, note, open_saved, pinch_all, river, tile }
 import ./rules/progress { Progress }
 import ./rules/valley { Valley }
-import ./rules/wandering { generated_river, wander }
+import ./test_helpers/valleys { generated_river, wander }
 import ./state/copier { Copier }
 
 with test_tabs

@@ -4,7 +4,7 @@ import test_tabs { css, open_blank_tab, open_tab, wait }
 import ./playing { lakes, note, open_saved, pinch_all, river }
 import ./rivers/atlas
 import ./rules/progress { Progress }
-import ./rules/wandering { wander_to_finish }
+import ./test_helpers/valleys { wander_to_finish }
 
 with test_tabs
 

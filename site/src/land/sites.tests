@@ -2,7 +2,7 @@ import random
 import ../rivers/atlas
 import ../rules/advice { words_showing }
 import ../rules/valley { spell }
-import ../rules/wandering { generated_river, wander }
+import ../test_helpers/valleys { generated_river, wander }
 
 fn expect_room_for_all(valley: Valley, plain: Plain, sites: [Site]) {
   expect sites.size == valley.lakes.size

@@ -1,7 +1,7 @@
 import random
 import ../rivers/atlas
 import ./progress { Progress }
-import ./wandering { generated_river, wander }
+import ../test_helpers/valleys { generated_river, wander }
 
 expect words_showing("xshowz") == [Span { from: 1, to: 5 }, Span { from: 2, to: 5 }]
 expect words_showing("xz").is_empty()

@@ -8,7 +8,7 @@ import ./advice { advise }
 import ./chart { Span }
 import ./solver { Aim }
 import ./valley { Valley, spell, text_of }
-import ./wandering { generated_river, wander }
+import ../test_helpers/valleys { generated_river, wander }
 
 // `verdicts` remembers which rivers can be finished, since many orders lead to the same one.
 type Model { known: Set<List<u8>>, verdicts: Map<List<u8>, Bool> = Map() }

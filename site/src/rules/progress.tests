@@ -1,26 +1,13 @@
 import random
 import ../rivers/atlas
-import ./advice { words_showing }
-import ./wandering { generated_river, wander }
-
-// One move in four lets a lake in, and the rest pinch a word.
-fn play(edit valley: Valley, move: u8) {
-  choice = Int(move) / 4
-  showing = words_showing(valley.river.map(tile => tile.letter))
-  if move % 4 == 0 and valley.lakes.size > 0 {
-    valley.let_in(valley.lakes[choice % valley.lakes.size].first())
-  } else if showing.size > 0 {
-    span = showing[choice % showing.size]
-    expect valley.pinch(span.from, span.to)
-  }
-}
+import ../test_helpers/valleys { after_pinching, generated_river, wander }
 
 // So letting a lake in never leads to a position that pinches alone couldn't reach.
-test "any game is restored exactly from its pinches" (which: u8, moves: [u8; 16]) {
+test "any game is restored exactly from its pinches" (which: u8, seed: u32) {
   river = atlas.rivers[Int(which) % atlas.rivers.size]
-  var valley = Valley(river.chart.letters), progress = Progress {}
-  for move in moves {
-    play(edit valley, move)
+  var valley = Valley(river.chart.letters), progress = Progress {}, rng = random.new(seed)
+  for _ in 0..16 {
+    wander(edit valley, edit rng)
     progress.record(river.id, valley)
     expect progress.restore(river.id, river.chart.letters) == valley
   }
@@ -64,22 +51,12 @@ test "a cut that makes no sense is dropped" {
 
 const brook = "ccoacanoechownustart"
 
-fn after_pinching(pinched: [Str]) -> Valley {
-  var valley = Valley(brook)
-  for word in pinched {
-    from = spell(valley.river).find_bytes(word) else panic("that word isn't in the river")
-    expect valley.pinch(from, from + word.size)
-  }
-
-  valley
-}
-
 test "an ending is recorded once, in the order found, and a dry river isn't one" {
   var progress = Progress {}
-  expect progress.record("x", after_pinching(["canoe", "coach", "star", "cow"]))
-  expect not progress.record("x", after_pinching(["canoe", "coach", "star", "cow", "nut"]))
-  expect progress.record("x", after_pinching(["canoe", "coach", "star", "nut"]))
-  expect not progress.record("x", after_pinching(["star", "canoe", "coach", "cow"]))
+  expect progress.record("x", after_pinching(brook, ["canoe", "coach", "star", "cow"]))
+  expect not progress.record("x", after_pinching(brook, ["canoe", "coach", "star", "cow", "nut"]))
+  expect progress.record("x", after_pinching(brook, ["canoe", "coach", "star", "nut"]))
+  expect not progress.record("x", after_pinching(brook, ["star", "canoe", "coach", "cow"]))
   expect not progress.record("x", Valley(brook))
   expect progress.endings("x", brook) == ["nut", "cow"] and progress.endings("y", brook).is_empty()
 }

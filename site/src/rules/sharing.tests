@@ -1,13 +1,7 @@
 import random { Rng }
-import ./valley { text_of }
-import ./wandering { generated_river, wander, wander_to_finish }
+import ../test_helpers/valleys { generated_river, wander, wander_to_finish, waters }
 
 const shallow = "cremudedashallowlm"
-
-// The river, and then each lake.
-fn waters(valley: Valley) -> Text {
-  ([text_of(valley.river)] + valley.lakes.map(lake => lake.word())).join(" ")
-}
 
 test "a link names each lake by its ends in the untouched river, counted from 1, oldest first" {
   var valley = Valley(shallow)
@@ -40,18 +34,18 @@ test "a link is followed up to the first lake that can't be read or pinched, and
     "99999999999999999999-2",
   )
   followed = follow("4-6,{bad}{each("", ",12-14")}", shallow)
-  expect waters(followed.valley) == "creedashallowlm mud" and not followed.is_whole
+  expect waters(followed.valley) == ["creedashallowlm", "mud"] and not followed.is_whole
   expect follow("{bad},12-14", shallow).valley.lakes.size == if bad == "4-6" { 2 } else { 0 }
 }
 
 test "a lake that would finish the river is left out" {
   followed = follow("4-6,2-8,12-14,10-16{each("", ",x", ",1-2")}", shallow)
-  expect waters(followed.valley) == "cashowlm mud reed all" and not followed.is_whole
+  expect waters(followed.valley) == ["cashowlm", "mud", "reed", "all"] and not followed.is_whole
 }
 
 test "a dry river isn't finished, so it's sent whole, though its way lay through a finish" {
   followed = follow("4-6,2-8,12-14,10-16,1-18", shallow)
-  expect waters(followed.valley) == " mud reed all show calm" and followed.is_whole
+  expect waters(followed.valley) == ["", "mud", "reed", "all", "show", "calm"] and followed.is_whole
   expect can_share(followed.valley)
 }
 

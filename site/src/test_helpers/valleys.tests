@@ -1,10 +1,26 @@
-// Random rivers and random play, which several tests share.
+// Playing by the rules alone, with no page: chosen pinches, random rivers and random play.
 import random { Rng }
 import time
 import ../rivers/atlas { Kind, River }
-import ./advice { advise, words_showing }
-import ./solver { Aim }
-import ./valley { Valley, spell }
+import ../rules/advice { advise, words_showing }
+import ../rules/solver { Aim }
+import ../rules/valley { Valley, spell, text_of }
+
+// Pinches off each word in turn, where it first shows in the river.
+pub fn after_pinching(letters: Str, pinched: [Str]) -> Valley {
+  var valley = Valley(letters)
+  for word in pinched {
+    from = spell(valley.river).find_bytes(word) else panic("the word isn't in the river")
+    expect valley.pinch(from, from + word.size)
+  }
+
+  valley
+}
+
+// The river, and then each lake.
+pub fn waters(valley: Valley) -> List<Text> {
+  [text_of(valley.river)] + valley.lakes.map(lake => lake.word())
+}
 
 // A daily river or an uncharted one, of any kind.
 pub fn generated_river(edit rng: Rng) -> River {
