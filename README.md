@@ -105,19 +105,19 @@ The claims use the game's own checks of what's a word and what's finished. Only 
 - **Rule 11** ([sites.tests](site/src/land/sites.tests)). The river fits the plain in every shape that it can have. Once they've settled, lakes and signs keep clear of it and of each other on samples of named and generated rivers, after pinches and after lakes are let in, and with as many as 14 lakes. A lake that found no room would overlap something.
 - **The rest of rule 12, and rule 15** ([every_order.tests](site/src/rules/every_order.tests)). The mouths are compared with trying every order, on the named rivers, every day of 2027, 200 generated rivers and 202 deltas, and on all short rivers of a two-letter alphabet. All 100,000 deltas passed the same comparison once, by hand. In Chromium on a desktop, the slowest of them opened in under 0.6 seconds, and the Atlas opened as fast with played deltas as with meanders.
 - **Rule 14** (the same file, and [advice.tests](site/src/rules/advice.tests)). Advice toward missing mouths is compared with trying every order, on every river that three brooks can be pinched into. It's followed from random positions until no mouth is missing, and on the page for three deltas.
-- **Rules 16 and 17** ([report.tests](site/src/report.tests), [controls.tests](site/src/controls.tests)). Windows from 200 pixels wide and 256 high are tried, on each side of most sizes at which the styles change. In them, the tests measure the reports of eight random rivers, with one ending or every mouth, each set of buttons at the foot of the page, and each dialog, scrolled to either end. Each kind of river's name is tried in the header and the report. The buttons and dialogs are tried with touch too. Text is measured only in the fonts of the machine that runs the tests.
-- **Rule 25** ([reading.tests](site/src/reading.tests)). The longest note that was found beside each set of buttons is measured in the same windows, with touch and without. In a wider font, it may scroll sooner.
+- **Rules 16 and 17** ([report.tests](site/src/page_tests/report.tests), [layout/buttons.tests](site/src/page_tests/layout/buttons.tests)). Windows from 200 pixels wide and 256 high are tried, on each side of most sizes at which the styles change. In them, the tests measure the reports of eight random rivers, with one ending or every mouth, each set of buttons at the foot of the page, and each dialog, scrolled to either end. Each kind of river's name is tried in the header and the report. The buttons and dialogs are tried with touch too. Text is measured only in the fonts of the machine that runs the tests.
+- **Rule 25** ([layout/note.tests](site/src/page_tests/layout/note.tests)). The longest note that was found beside each set of buttons is measured in the same windows, with touch and without. In a wider font, it may scroll sooner.
 - **Large text** ([large_text.mjs](site/test/large_text.mjs)). A script drives the built site in Chromium, since a page test can't set the font size. At 24 pixels it measures each set of buttons with a long note, and each dialog, in 21 windows, with touch and without. At 20 pixels it tries one finished river.
 - **The rest of rule 20** ([rules/sharing.tests](site/src/rules/sharing.tests)). Links to generated rivers are mangled at random, and compared with a slow version that tries every pinch.
-- **The rest of rule 21** ([keeping.tests](site/src/keeping.tests)). Untouched, begun and finished games meet five kinds of link, in two tabs, and the question is left in each way.
-- **Rule 22** ([keyboard.tests](site/src/keyboard.tests)). Each key is held on each kind of control, and compared with a press.
-- **Rule 23** ([undoing.tests](site/src/undoing.tests)). After Undo has finished a river, each button that then shows is pressed. So it is after "Let it back in" and "Leave it".
-- **Rule 24** ([resting.tests](site/src/resting.tests)). The mouse is left at points around the edges of tiles, a sign, a button and a card.
-- When "Share" is offered, what it copies, what that opens in another browser, and what's kept afterward ([sharing.tests](site/src/sharing.tests)). A browser that won't copy is played by a fake.
-- The count, the list of endings, the stamps and "Find another" as the page shows them, and that two tabs keep each other's endings ([mouths.tests](site/src/mouths.tests)).
+- **The rest of rule 21** ([link_question.tests](site/src/page_tests/link_question.tests)). Untouched, begun and finished games meet five kinds of link, in two tabs, and the question is left in each way.
+- **Rule 22** ([keyboard.tests](site/src/page_tests/keyboard.tests)). Each key is held on each kind of control, and compared with a press.
+- **Rule 23** ([find_another.tests](site/src/page_tests/find_another.tests)). After Undo has finished a river, each button that then shows is pressed. So it is after "Let it back in" and "Leave it".
+- **Rule 24** ([still_pointer.tests](site/src/page_tests/still_pointer.tests)). The mouse is left at points around the edges of tiles, a sign, a button and a card.
+- When "Share" is offered, what it copies, what that opens in another browser, and what's kept afterward ([shared_links.tests](site/src/page_tests/shared_links.tests)). A browser that won't copy is played by a fake.
+- The count, the list of endings, the stamps and "Find another" as the page shows them, and that two tabs keep each other's endings ([mouths.tests](site/src/page_tests/mouths.tests)).
 - That each named river has a tempting word that ruins it, as do at least 95 of 100 generated ones. That isn't asked of deltas.
 - That none of a list of slurs is a word, and nor are their plurals ([words.tests](site/src/words/words.tests)). That a saved game stops just before such a lake.
-- That the surveyor says when a save couldn't be read, and not on a first visit or when a record is only cut short ([saving.tests](site/src/saving.tests)).
+- That the surveyor says when a save couldn't be read, and not on a first visit or when a record is only cut short ([saving.tests](site/src/page_tests/saving.tests)).
 - That two tabs agree, and that the Atlas leads to every saved game.
 - That the game is on the river that's named, and that no note offers a lake or flags a tile that isn't there. That a finished river has its ending on record, and that a hint's aim is up to date. These are checked after every event of every page test ([game.stet](site/src/state/game.stet)).
 - The pointer and the keyboard, the surveyor's other notes, the report's words, and what else the page draws. No test listens to the sounds or sees the colors.

@@ -1,5 +1,6 @@
+// The page as a whole. Each of its subjects has a file in page_tests/.
 import test_tabs { css, open_tab }
-import ./playing { lakes, note, pinch, pinch_all }
+import ./test_helpers/playing { lakes, note, pinch, pinch_all }
 
 with test_tabs
 

@@ -1,5 +1,6 @@
+// The count of mouths, the list of endings and the stamps.
 import test_tabs { BrowserTab, css, open_blank_tab, open_tab }
-import ./playing { lakes, note, pinch_all, river, shown_list }
+import ../test_helpers/playing { lakes, note, pinch_all, river, shown_list }
 
 with test_tabs
 

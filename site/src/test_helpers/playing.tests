@@ -1,8 +1,8 @@
 // Steps and questions that the page tests share.
 import json
 import test_tabs { BrowserTab, css, open_blank_tab, wait }
-import ./rules/progress { Progress }
-import ./state/copier { Copier }
+import ../rules/progress { Progress }
+import ../state/copier { Copier }
 
 pub fn river(tab: BrowserTab) -> Text { tab.texts(css(".river-tiles .tile")).join("") }
 pub fn held(tab: BrowserTab) -> Text { tab.texts(css(".river-tiles [aria-pressed=true]")).join("") }

@@ -1,11 +1,11 @@
 // Sending a friend the river with its lakes, and opening such a link.
 import random
 import test_tabs { BrowserTab, css, open_blank_tab, open_tab }
-import ./playing { RefusingCopier, lakes, note, open_saved, pinch_all, river, tile }
-import ./rules/progress { Progress }
-import ./rules/valley { Valley }
-import ./test_helpers/valleys { generated_river, wander }
-import ./state/copier { Copier }
+import ../test_helpers/playing { RefusingCopier, lakes, note, open_saved, pinch_all, river, tile }
+import ../rules/progress { Progress }
+import ../rules/valley { Valley }
+import ../test_helpers/valleys { generated_river, wander }
+import ../state/copier { Copier }
 
 with test_tabs
 

@@ -1,10 +1,10 @@
-// Undo can finish a river, and so put other buttons under the player's finger.
+// When "Find another" asks first. Undo can finish a river, and so put it under the player's finger.
 import random
 import test_tabs { css, open_blank_tab, open_tab, wait }
-import ./playing { lakes, note, open_saved, pinch_all, river }
-import ./rivers/atlas
-import ./rules/progress { Progress }
-import ./test_helpers/valleys { wander_to_finish }
+import ../test_helpers/playing { lakes, note, open_saved, pinch_all, river }
+import ../rivers/atlas
+import ../rules/progress { Progress }
+import ../test_helpers/valleys { wander_to_finish }
 
 with test_tabs
 

@@ -1,11 +1,12 @@
+// Choosing a river in the Atlas, and finding a saved game there.
 import json
 import random
 import test_tabs { css, open_blank_tab, open_tab }
-import ./playing { held, lakes, pinch, river, tile }
-import ./rivers/atlas
-import ./rules/progress { Progress }
-import ./rules/valley { Valley }
-import ./test_helpers/valleys { generated_river, wander }
+import ../test_helpers/playing { held, lakes, pinch, river, tile }
+import ../rivers/atlas
+import ../rules/progress { Progress }
+import ../rules/valley { Valley }
+import ../test_helpers/valleys { generated_river, wander }
 
 with test_tabs
 

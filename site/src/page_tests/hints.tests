@@ -1,6 +1,7 @@
+// The first lesson, and the hints.
 import test_tabs { BrowserTab, css, open_tab }
-import ./rivers/atlas
-import ./playing { lakes, note, pinch, pinch_all, river, tile }
+import ../rivers/atlas
+import ../test_helpers/playing { lakes, note, pinch, pinch_all, river, tile }
 
 with test_tabs
 

@@ -2,12 +2,12 @@
 // game.
 import random
 import test_tabs { BoundingBox, BrowserTab, becomes_true, css, open_tab, wait }
-import ./layout { draws_all, is_inside, windows }
-import ./playing { open_on, open_saved }
-import ./rivers/atlas { Kind, River }
-import ./rules/progress { Progress }
-import ./rules/valley { Valley }
-import ./test_helpers/valleys { wander, wander_to_finish }
+import ../../test_helpers/measuring { draws_all, is_inside, windows }
+import ../../test_helpers/playing { open_on, open_saved }
+import ../../rivers/atlas { Kind, River }
+import ../../rules/progress { Progress }
+import ../../rules/valley { Valley }
+import ../../test_helpers/valleys { wander, wander_to_finish }
 
 with test_tabs
 

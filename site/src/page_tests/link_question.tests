@@ -1,11 +1,11 @@
 // Opening a link to a river where the player has lakes of their own.
 import random { Rng }
 import test_tabs { BrowserTab, css, open_tab }
-import ./playing { lakes, note, open_saved, pinch_all, river, shown_list }
-import ./rules/progress { Progress }
-import ./rules/sharing { follow, write_lakes }
-import ./rules/valley { Valley }
-import ./test_helpers/valleys { generated_river, wander, wander_to_finish }
+import ../test_helpers/playing { lakes, note, open_saved, pinch_all, river, shown_list }
+import ../rules/progress { Progress }
+import ../rules/sharing { follow, write_lakes }
+import ../rules/valley { Valley }
+import ../test_helpers/valleys { generated_river, wander, wander_to_finish }
 
 with test_tabs
 

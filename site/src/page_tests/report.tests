@@ -1,11 +1,12 @@
+// What a finished river offers: its report, and the next river.
 import random
 import test_tabs { BrowserTab, css, open_tab, wait }
-import ./layout { draws_all, is_inside, windows }
-import ./playing { RefusingCopier, open_saved, pinch, pinch_all, river, shown_list }
-import ./rivers/atlas
-import ./rules/progress { Progress }
-import ./test_helpers/valleys { generated_river, wander_to_finish }
-import ./state/copier { Copier }
+import ../test_helpers/measuring { draws_all, is_inside, windows }
+import ../test_helpers/playing { RefusingCopier, open_saved, pinch, pinch_all, river, shown_list }
+import ../rivers/atlas
+import ../rules/progress { Progress }
+import ../test_helpers/valleys { generated_river, wander_to_finish }
+import ../state/copier { Copier }
 
 with test_tabs
 

@@ -1,5 +1,6 @@
+// Pinching with a mouse or with fingers, at rest and while the water moves.
 import test_tabs { BrowserTab, css, open_tab, wait }
-import ./playing { held, lakes, note, pinch, position, river, tile }
+import ../test_helpers/playing { held, lakes, note, pinch, position, river, tile }
 
 with test_tabs
 

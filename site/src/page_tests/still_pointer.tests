@@ -1,6 +1,6 @@
 // Under a still pointer, the page comes to rest.
 import test_tabs { BrowserTab, css, open_tab, wait }
-import ./playing { lakes, pinch }
+import ../test_helpers/playing { lakes, pinch }
 
 with test_tabs
 

@@ -1,8 +1,8 @@
 // All of every note can be read, with a touch screen or without.
 import random
 import test_tabs { BrowserTab, css, wait }
-import ./layout { is_inside, is_note_whole, windows }
-import ./playing { note, open_on, pinch_all, tile }
+import ../../test_helpers/measuring { is_inside, is_note_whole, windows }
+import ../../test_helpers/playing { note, open_on, pinch_all, tile }
 
 with test_tabs
 

@@ -1,5 +1,6 @@
+// Playing by keyboard: the arrows, the focus, and keys that are held down.
 import test_tabs { BrowserTab, css, open_blank_tab, open_tab }
-import ./playing { lakes, note, pinch, river, tile }
+import ../test_helpers/playing { lakes, note, pinch, river, tile }
 
 with test_tabs
 

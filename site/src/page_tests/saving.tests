@@ -1,5 +1,6 @@
+// What a later visit or another tab finds, and saves that can't be read.
 import test_tabs { BrowserTab, css, open_blank_tab, open_tab }
-import ./playing { held, lakes, note, pinch, river, tile }
+import ../test_helpers/playing { held, lakes, note, pinch, river, tile }
 
 with test_tabs
 

@@ -1,6 +1,6 @@
 import test_tabs { BrowserTab, css, open_blank_tab, open_tab, wait }
-import ./layout { is_inside, is_note_whole }
-import ./playing { note, pinch, pinch_all }
+import ../../test_helpers/measuring { is_inside, is_note_whole }
+import ../../test_helpers/playing { note, pinch, pinch_all }
 
 with test_tabs
 
