@@ -1,11 +1,12 @@
 // The page as a whole. Each of its subjects has a file in page_tests/.
-import test_tabs { css, open_tab }
+import test_tabs { css }
+import ./test_helpers/browsers { open_page }
 import ./test_helpers/playing { lakes, note, pinch, pinch_all }
 
 with test_tabs
 
 test "the shortcuts do what the help says, but not from behind it" {
-  tab = open_tab("/")
+  tab = open_page("/")
   pinch(tab, "MUD")
   tab.click("How to play")
   expect tab.is_visible("Let the last lake back in")
@@ -18,7 +19,7 @@ test "the shortcuts do what the help says, but not from behind it" {
 }
 
 test "the help explains mouths, backwaters and deltas" {
-  tab = open_tab("/")
+  tab = open_page("/")
   tab.click("How to play")
   for phrase in ["A mouth is an everyday word", "Any other ending is a backwater", "A delta has"] {
     expect tab.has_text(css("dialog"), phrase)
@@ -26,21 +27,21 @@ test "the help explains mouths, backwaters and deltas" {
 }
 
 test "the help mentions Share" {
-  tab = open_tab("/")
+  tab = open_page("/")
   tab.click("How to play")
   expect tab.has_text(css("dialog"), "Share copies a link")
 }
 
 test "the page survives a visitor who presses things at random" {
   set_time_limit(240s)
-  tab = open_tab("/")
+  tab = open_page("/")
   for word in ["ALL", "SHOW", "MUD"] { pinch(tab, word) }
   tab.run_random_steps(60)
 }
 
 test "the page survives random presses while mouths are being hunted" {
   set_time_limit(240s)
-  tab = open_tab("/?river=brook-0")
+  tab = open_page("/?river=brook-0", frame_rate: 60)
   pinch_all(tab, ["CANOE", "COACH", "STAR", "NUT"])
   tab.run_random_steps(60)
 }

@@ -1,18 +1,19 @@
 // Choosing a river in the Atlas, and finding a saved game there.
 import json
 import random
-import test_tabs { css, open_blank_tab, open_tab }
-import ../test_helpers/playing { held, lakes, pinch, river, tile }
+import test_tabs { css }
 import ../rivers/atlas
 import ../rules/progress { Progress }
 import ../rules/valley { Valley }
+import ../test_helpers/browsers { open_page }
+import ../test_helpers/playing { held, lakes, pinch, river, tile }
 import ../test_helpers/valleys { generated_river, wander }
 
 with test_tabs
 
 test "the atlas says how each river stands, and keeps a stamp after starting over" {
   set_time_limit(120s)
-  tab = open_tab("/?river=elevenses")
+  tab = open_page("/?river=elevenses")
   for word in ["CAKE", "TEA", "POT"] { pinch(tab, word) }
   tab.visit("/?river=shallow")
   pinch(tab, "ALL")
@@ -28,7 +29,7 @@ test "the atlas says how each river stands, and keeps a stamp after starting ove
 }
 
 test "Back returns to the last river, even in the middle of a pinch" {
-  tab = open_tab("/")
+  tab = open_page("/")
   pinch(tab, "ALL")
   tab.click("Atlas")
   tab.click("New meander")
@@ -39,20 +40,18 @@ test "Back returns to the last river, even in the middle of a pinch" {
 }
 
 test "a new delta is numbered and linked like any other uncharted river" {
-  tab = open_tab("/")
+  tab = open_page("/")
   tab.click("Atlas")
   tab.click("New delta")
   serial = tab.address().cut_text("?river=delta-").1 else panic("the address names no delta")
   expect tab.texts(css("header strong")) == ["Delta No. {serial}"] and 20 <= river(tab).size <= 28
-  expect river(open_tab(tab.address(), browser: "friend")) == river(tab)
-  expect river(open_tab("/?river=delta-100000", browser: "stranger")) == "CREMUDEDASHALLOWLM"
+  expect river(open_page(tab.address(), browser: "friend")) == river(tab)
+  expect river(open_page("/?river=delta-100000", browser: "stranger")) == "CREMUDEDASHALLOWLM"
 }
 
 test "the day's river goes by the player's own date" {
   (time_zone, date) = each(("UTC", "1 Mar"), ("Pacific/Honolulu", "28 Feb"))
-  tab = open_blank_tab()
-  tab.set_time_zone(time_zone)
-  tab.visit("/")
+  tab = open_page("/", time_zone: time_zone)
   tab.click("Atlas")
   tab.click(css(".fresh a"))
   expect tab.texts(css("header strong")) == ["River of {date} 2027"]
@@ -60,7 +59,7 @@ test "the day's river goes by the player's own date" {
 
 test "a game on an uncharted river can be found again after opening another" {
   set_time_limit(120s)
-  tab = open_tab("/?river=brook-7")
+  tab = open_page("/?river=brook-7")
   pinch(tab, "WARM")
   tab.visit("/?river=muck")
   tab.click("Atlas")
@@ -79,9 +78,7 @@ test "the atlas has one link to every saved game, of whatever kind and however m
     progress.record(one.id, if i % 3 == 0 { one.chart.played_out() } else { valley })
   }
 
-  tab = open_blank_tab()
-  tab.store(:local, "lake-all-progress", json.encode(progress))
-  tab.visit("/")
+  tab = open_page("/", saved: json.encode(progress))
   tab.click("Atlas")
   while tab.is_visible("Show earlier ones") { tab.click("Show earlier ones") }
   for one in played { expect tab.count(css("a[href$='?river={one.id}']")) == 1 }

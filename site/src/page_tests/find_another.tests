@@ -1,20 +1,18 @@
 // When "Find another" asks first. Undo can finish a river, and so put it under the player's finger.
+import json
 import random
-import test_tabs { css, open_blank_tab, open_tab, wait }
-import ../test_helpers/playing { lakes, note, open_saved, pinch_all, river }
+import test_tabs { css, wait }
 import ../rivers/atlas
 import ../rules/progress { Progress }
+import ../test_helpers/browsers { open_page }
+import ../test_helpers/playing { lakes, note, pinch_all, river }
 import ../test_helpers/valleys { wander_to_finish }
 
 with test_tabs
 
 test "a second tap at the left edge of Undo doesn't wipe a dry river" {
   set_time_limit(120s)
-  tab = open_blank_tab()
-  tab.add_touch_screen()
-  tab.resize(390, 844)
-  tab.visit("/?river=delta-7")
-  tab.set_frame_rate(5)
+  tab = open_page("/?river=delta-7", has_touch: true, window: (390, 844))
   pinch_all(tab, ["TAR", "TOUR", "ATE", "HAS", "HARM", "ACID"])
   undo = tab.bounding_box("Undo")
   for _ in 0..2 {
@@ -27,7 +25,7 @@ test "a second tap at the left edge of Undo doesn't wipe a dry river" {
 
 test "Find another asks after Undo, but not straight after a finishing pinch" {
   set_time_limit(120s)
-  tab = open_tab("/?river=delta-7&lakes=3-5,6-9,1-10,13-15,16-19,11-21")
+  tab = open_page("/?river=delta-7&lakes=3-5,6-9,1-10,13-15,16-19,11-21")
   tab.click("Undo")
   tab.click("Find another")
   tab.click("Cancel")
@@ -46,7 +44,7 @@ test "Find another asks after Undo, but not straight after a finishing pinch" {
 
 test "Find another asks after a lake has been left alone, but not after a refusal or a reload" {
   set_time_limit(120s)
-  tab = open_tab("/?river=brook-0")
+  tab = open_page("/?river=brook-0")
   pinch_all(tab, ["CANOE", "COACH", "STAR", "NUT"])
   detour = each("refusal", "lake", "lake and reload")
   if detour == "refusal" {
@@ -73,7 +71,7 @@ test "once a press has changed the buttons, none of them loses more than one lak
   if is_dry { expect valley.pinch(0, valley.river.size) }
   progress.record(played.id, valley)
 
-  tab = open_saved(progress, played.id)
+  tab = open_page("/?river={played.id}", saved: json.encode(progress))
   if first_press != "Undo" { tab.press_in(css(".lake:last-child"), "enter") }
   tab.click(first_press)
   before = lakes(tab).size

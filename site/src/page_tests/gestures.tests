@@ -1,5 +1,7 @@
-// Pinching with a mouse or with fingers, at rest and while the water moves.
-import test_tabs { BrowserTab, css, open_tab, wait }
+// Pinching with a mouse or with fingers. The water moves under a gesture, so most of these tests
+// ask for all the frames that a player would get.
+import test_tabs { BrowserTab, css, wait }
+import ../test_helpers/browsers { open_page }
 import ../test_helpers/playing { held, lakes, note, pinch, position, river, tile }
 
 with test_tabs
@@ -21,7 +23,7 @@ test "a drag across a word pinches it off, from either end and in any window" {
   set_time_limit(120s)
   (from, to) = each((11, 13), (13, 11))
   (width, height) = each((1280, 800), (390, 800), (1600, 500))
-  tab = open_tab("/")
+  tab = open_page("/", frame_rate: 60)
   tab.resize(width, height)
   expect river(tab) == whole
   point_at(tab, from)
@@ -33,7 +35,7 @@ test "a drag across a word pinches it off, from either end and in any window" {
 }
 
 test "two fingers keep their letters while they squeeze together" {
-  tab = open_tab("/")
+  tab = open_page("/", frame_rate: 60)
   touch(tab, 9, 1)
   touch(tab, 15, 2)
   (x, y) = position(tab, 10)
@@ -45,7 +47,7 @@ test "two fingers keep their letters while they squeeze together" {
 }
 
 test "the keyboard pinches, and its focus stays where the banks closed" {
-  tab = open_tab("/")
+  tab = open_page("/", frame_rate: 60)
   tab.focus(tile(0))
   for key in ["right", "right", "right", "enter", "right", "right"] { tab.press(key) }
   expect held(tab) == "MUD"
@@ -59,14 +61,14 @@ test "letters that aren't a word stay in the river, and the surveyor says why" {
     ("AS", "Anything under 3 letters is a puddle."),
     ("DASHALLOW", "Anything over 8 letters is a sea, and another department."),
   )
-  tab = open_tab("/")
+  tab = open_page("/")
   pinch(tab, letters)
   expect river(tab) == whole and note(tab) == ["{letters} is not a lake.", why]
   expect tab.texts(css(".refused .tile")).join("") == letters
 }
 
 test "Escape, or a second tap on the same tile, lets go" {
-  tab = open_tab("/")
+  tab = open_page("/", frame_rate: 60)
   tab.click(tile(3))
   expect held(tab) == "M"
   if each(true, false) { tab.press("escape") } else { tab.click(tile(3)) }
@@ -74,7 +76,7 @@ test "Escape, or a second tap on the same tile, lets go" {
 }
 
 test "a drag that ends far from the river does nothing" {
-  tab = open_tab("/")
+  tab = open_page("/", frame_rate: 60)
   point_at(tab, 11)
   tab.pointer_down()
   point_at(tab, 13)
@@ -84,7 +86,7 @@ test "a drag that ends far from the river does nothing" {
 }
 
 test "a touch that's interrupted does nothing" {
-  tab = open_tab("/")
+  tab = open_page("/", frame_rate: 60)
   touch(tab, 11, 1)
   (x, y) = position(tab, 13)
   tab.finger_move(css("#map"), x, y)
@@ -94,7 +96,7 @@ test "a touch that's interrupted does nothing" {
 }
 
 test "a press on the bank takes the nearest tile, and one out on the plain lets go" {
-  tab = open_tab("/")
+  tab = open_page("/", frame_rate: 60)
   (x, y) = position(tab, 12)
   for (below, expected) in [(45.0, "L"), (120.0, "")] {
     tab.finger_down(css("#map"), x, y + below)
@@ -104,7 +106,7 @@ test "a press on the bank takes the nearest tile, and one out on the plain lets 
 }
 
 test "a tap on a tile that's still moving takes just that tile" {
-  tab = open_tab("/")
+  tab = open_page("/", frame_rate: 60)
   for index in [9, 15] { tab.click(tile(index)) }
   wait(400ms)
   point_at(tab, 2)
@@ -116,14 +118,14 @@ test "a tap on a tile that's still moving takes just that tile" {
 }
 
 test "the tap that makes a lake doesn't also choose it" {
-  tab = open_tab("/")
+  tab = open_page("/", frame_rate: 60)
   for index in [3, 5] { tab.tap(tile(index)) }
   expect note(tab) == ["Lake Mud. As advertised.", "15 letters left in the river."]
 }
 
 // For a moment after a move, the picture's river still has the tiles that it had before.
 test "just after a pinch, a press on the bank takes the tile beside it" {
-  tab = open_tab("/")
+  tab = open_page("/", frame_rate: 60)
   for index in [3, 5] { tab.press_in(tile(index), "enter") }
   wait(100ms)
   (x, y) = position(tab, 14)
@@ -135,7 +137,7 @@ test "just after a pinch, a press on the bank takes the tile beside it" {
 
 test "just after a pinch or an Undo, a drag takes the tiles that it crosses" {
   (undoes, first, left) = each((false, 8, "CREEDASHOWLM"), (true, 11, without_all))
-  tab = open_tab("/")
+  tab = open_page("/", frame_rate: 60)
   for index in [3, 5] { tab.press_in(tile(index), "enter") }
   if undoes {
     wait(1.5s)
@@ -152,7 +154,7 @@ test "just after a pinch or an Undo, a drag takes the tiles that it crosses" {
 }
 
 test "just after a pinch, a drag keeps its word when the pointer trembles on the last tile" {
-  tab = open_tab("/")
+  tab = open_page("/", frame_rate: 60)
   for index in [3, 5] { tab.press_in(tile(index), "enter") }
   wait(100ms)
   point_at(tab, 8)
@@ -165,8 +167,7 @@ test "just after a pinch, a drag keeps its word when the pointer trembles on the
 
 test "at any moment after a move, a drag reaches just the tile that's drawn under the pointer" {
   set_time_limit(240s)
-  tab = open_tab("/")
-  tab.set_frame_rate(10)
+  tab = open_page("/", frame_rate: 10)
   for index in [3, 5] { tab.press_in(tile(index), "enter") }
   if each(false, true) {
     wait(2s)
@@ -186,7 +187,7 @@ test "at any moment after a move, a drag reaches just the tile that's drawn unde
 
 test "a word that gives under a drag doesn't slip out from under the pointer" {
   set_time_limit(120s)
-  tab = open_tab("/")
+  tab = open_page("/", frame_rate: 60)
   (x, y) = position(tab, 15)
   (beside_x, beside_y) = position(tab, each(14, 16))
   point_at(tab, 9)
@@ -199,7 +200,7 @@ test "a word that gives under a drag doesn't slip out from under the pointer" {
 }
 
 test "two fingers take the word between them, even after a stray tap" {
-  tab = open_tab("/")
+  tab = open_page("/", frame_rate: 60)
   tab.tap(tile(9))
   touch(tab, 11, 1)
   touch(tab, 13, 2)
@@ -209,7 +210,7 @@ test "two fingers take the word between them, even after a stray tap" {
 
 test "a slur is refused like any other letters, and a word inside it is accepted" {
   set_time_limit(120s)
-  tab = open_tab("/?river=2027-04-26")
+  tab = open_page("/?river=2027-04-26")
   for letters in ["LOT", "CHINK"] { pinch(tab, letters) }
   expect river(tab) == "CHINKHHATSHIFTEAROWLCKORK"
   expect note(tab)[1] == "It isn't in my vocabulary. Words read downstream."
@@ -221,7 +222,7 @@ test "a drag takes its own word, though an end was chosen before it" {
   set_time_limit(240s)
   (chosen, by_key) = each((9, false), (11, false), (13, false), (9, true))
   (from, to) = each((11, 13), (13, 11))
-  tab = open_tab("/")
+  tab = open_page("/", frame_rate: 60)
   if by_key { tab.press_in(tile(chosen), "enter") } else { tab.click(tile(chosen)) }
   point_at(tab, from)
   tab.pointer_down()
@@ -232,7 +233,7 @@ test "a drag takes its own word, though an end was chosen before it" {
 }
 
 test "a finger's drag takes its own word after a stray tap" {
-  tab = open_tab("/")
+  tab = open_page("/", frame_rate: 60)
   tab.tap(tile(9))
   touch(tab, 3, 1)
   (x, y) = position(tab, 5)
@@ -242,7 +243,7 @@ test "a finger's drag takes its own word after a stray tap" {
 }
 
 test "after a tap, a drag that comes back to where it began lets go" {
-  tab = open_tab("/")
+  tab = open_page("/", frame_rate: 60)
   before = note(tab)
   tab.click(tile(9))
   point_at(tab, 13)
@@ -253,8 +254,7 @@ test "after a tap, a drag that comes back to where it began lets go" {
 }
 
 test "a second tap that trembles and lingers still chooses the other end" {
-  tab = open_tab("/")
-  tab.set_frame_rate(10)
+  tab = open_page("/", frame_rate: 10)
   tab.click(tile(9))
   (x, y) = position(tab, 15)
   point_at(tab, 15)
@@ -267,8 +267,7 @@ test "a second tap that trembles and lingers still chooses the other end" {
 
 test "a second tap keeps its tile, however far the river moves under it" {
   set_time_limit(240s)
-  tab = open_tab("/")
-  tab.set_frame_rate(10)
+  tab = open_page("/", frame_rate: 10)
   for index in [9, 15] { tab.press_in(tile(index), "enter") }
   if each(false, true) {
     wait(2s)
@@ -304,7 +303,7 @@ test "a second tap keeps its tile, however far the river moves under it" {
 
 test "a second tap keeps its tile when it trembles at the very edge" {
   set_time_limit(120s)
-  tab = open_tab("/")
+  tab = open_page("/", frame_rate: 60)
   tab.click(tile(9))
   (x, y) = position(tab, 15)
   (beside_x, beside_y) = position(tab, each(14, 16))

@@ -1,6 +1,7 @@
 // The first lesson, and the hints.
-import test_tabs { BrowserTab, css, open_tab }
+import test_tabs { BrowserTab, css }
 import ../rivers/atlas
+import ../test_helpers/browsers { open_page, save_key }
 import ../test_helpers/playing { lakes, note, pinch, pinch_all, river, tile }
 
 with test_tabs
@@ -8,7 +9,7 @@ with test_tabs
 fn flagged(tab: BrowserTab) -> List<Text> { tab.texts(css(".flagged .tile")) }
 
 test "a new player is shown ALL and then SHOW, and is then left alone" {
-  tab = open_tab("/")
+  tab = open_page("/")
   expect flagged(tab) == ["A", "L"]
   pinch(tab, "ALL")
   expect flagged(tab) == ["S", "W"]
@@ -18,14 +19,14 @@ test "a new player is shown ALL and then SHOW, and is then left alone" {
 }
 
 test "the flags stay up while tiles are held" {
-  tab = open_tab("/")
+  tab = open_page("/")
   tab.press_in(tile(11), "enter")
   expect note(tab) == ["A", "Now the other end of the word."]
   expect flagged(tab) == ["A", "L"] and tab.count(css(".flag")) == 2
 }
 
 test "a hint flags a word's first letter, and a second hint names the word" {
-  tab = open_tab("/?river=elevenses")
+  tab = open_page("/?river=elevenses")
   pinch(tab, "CAKE")
   tab.click("Hint")
   expect flagged(tab) == ["T"] and note(tab)[0] == "It can be finished from here."
@@ -36,7 +37,7 @@ test "a hint flags a word's first letter, and a second hint names the word" {
 }
 
 test "in a ruined river, a hint offers to let in the lake that's to blame" {
-  tab = open_tab("/")
+  tab = open_page("/")
   for word in ["EMU", "ALL"] { pinch(tab, word) }
   tab.click("Hint")
   expect note(tab)[0] == "It can't be finished from here. I would let in Lake Emu."
@@ -45,7 +46,7 @@ test "in a ruined river, a hint offers to let in the lake that's to blame" {
 }
 
 test "a hint warns when only rarer words can finish the river" {
-  tab = open_tab("/")
+  tab = open_page("/")
   pinch(tab, "LOW")
   tab.click("Hint")
   expect note(tab)[0] == "It can be finished, but now needs a rarer word."
@@ -60,7 +61,7 @@ fn pinch_named_word(tab: BrowserTab) {
 
 test "a player who does only what the hints say finishes a daily river that they had ruined" {
   set_time_limit(120s)
-  tab = open_tab("/?river=2027-03-01")
+  tab = open_page("/?river=2027-03-01")
   for word in ["CANE", "HERO"] { pinch(tab, word) }
   tab.click("Hint")
   expect note(tab)[0] == "It can't be finished from here. I would let in Lake Hero."
@@ -83,7 +84,7 @@ fn hint(tab: BrowserTab) -> Text {
 
 test "once a river has an ending, hints aim only at its missing mouths" {
   set_time_limit(120s)
-  tab = open_tab("/?river=brook-33")
+  tab = open_page("/?river=brook-33")
   pinch_all(tab, ["ROB", "HORSE"])
   expect hint(tab) == "It can be finished from here."
   pinch_all(tab, ["KEEN", "LOAD"])
@@ -113,7 +114,7 @@ test "once a river has an ending, hints aim only at its missing mouths" {
 
 test "after a backwater, hints aim at a river's only mouth" {
   set_time_limit(120s)
-  tab = open_tab("/")
+  tab = open_page("/")
   pinch_all(tab, ["MUD", "REED", "SHALL", "OWL"])
 
   // No one lake's return is enough, so he starts with the newest.
@@ -126,9 +127,9 @@ test "after a backwater, hints aim at a river's only mouth" {
 }
 
 test "a hint is withdrawn if another tab has found an ending, though the river is as it was" {
-  tab = open_tab("/?river=brook-0")
+  tab = open_page("/?river=brook-0")
   expect hint(tab) == "It can be finished from here."
-  tab.store(:local, "lake-all-progress", `{"surveys": {"brook-0": {"endings": ["cow"]}}}`)
+  tab.store(:local, save_key, `{"surveys": {"brook-0": {"endings": ["cow"]}}}`)
   expect flagged(tab).is_empty() and hint(tab) == "There is another mouth this way."
 }
 
@@ -136,7 +137,7 @@ test "a hint is withdrawn if another tab has found an ending, though the river i
 test "a player who does only what the hints say exhausts a delta" {
   set_time_limit(240s)
   delta = atlas.uncharted(:delta, each(0, 7, 99_999))
-  tab = open_tab("/?river={delta.id}")
+  tab = open_page("/?river={delta.id}")
   expect river(tab) == delta.chart.letters.upper_ascii().utf8_lossy()
   expect tab.is_visible("0 of {delta.mouths().size} mouths")
 

@@ -1,11 +1,12 @@
 // Playing by keyboard: the arrows, the focus, and keys that are held down.
-import test_tabs { BrowserTab, css, open_blank_tab, open_tab }
+import test_tabs { BrowserTab, css }
+import ../test_helpers/browsers { open_page }
 import ../test_helpers/playing { lakes, note, pinch, river, tile }
 
 with test_tabs
 
 test "the arrows, Home and End follow the river, and stop at its ends" {
-  tab = open_tab("/")
+  tab = open_page("/")
   tab.focus(tile(0))
   for (key, reached) in [
     ("left", "C, letter 1"), ("down", "R, letter 2"), ("home", "C, letter 1"),
@@ -21,7 +22,7 @@ test "the arrows, Home and End follow the river, and stop at its ends" {
 }
 
 test "the note quotes up to twelve letters whole, and only the ends of more" {
-  tab = open_tab("/")
+  tab = open_page("/")
   tab.press_in(tile(0), "enter")
   for _ in 0..11 { tab.press("right") }
   expect note(tab)[0] == "CREMUDEDASHA"
@@ -35,7 +36,7 @@ test "the note quotes up to twelve letters whole, and only the ends of more" {
 
 test "leaning on the Undo key takes back one pinch and no more" {
   set_time_limit(120s)
-  tab = open_tab("/")
+  tab = open_page("/")
   for word in ["ALL", "SHOW", "MUD"] { pinch(tab, word) }
   for key in ["ctrl", "z"] { tab.key_down(key) }
   for _ in 0..2 { tab.key_repeat("z") }
@@ -53,7 +54,7 @@ test "a key that makes a move does no more when it's held than when it's pressed
     ("Hint", "enter"),
     ("Undo", "enter"),
   )
-  tab = open_tab("/")
+  tab = open_page("/")
   for index in [11, 13, 9, 12] { tab.press_in(tile(index), "enter") }
   tab.focus(target)
   before = tab.screen()
@@ -65,7 +66,7 @@ test "a key that makes a move does no more when it's held than when it's pressed
 }
 
 test "holding Space on a lake only chooses it, and a fresh press lets it in" {
-  tab = open_tab("/?river=shallow&lakes=4-6,2-8,12-14")
+  tab = open_page("/?river=shallow&lakes=4-6,2-8,12-14")
   tab.focus("Lake Mud")
   tab.key_down("space")
   tab.key_repeat("space")
@@ -78,7 +79,7 @@ test "holding Space on a lake only chooses it, and a fresh press lets it in" {
 }
 
 test "after an Undo upstream, Shift+Tab still leaves the river" {
-  tab = open_tab("/")
+  tab = open_page("/")
   for index in [3, 5] { tab.press_in(tile(index), "enter") }
   tab.press("ctrl+z")
   tab.press("shift+tab")
@@ -87,7 +88,7 @@ test "after an Undo upstream, Shift+Tab still leaves the river" {
 
 test "the focused tile stays the river's one tab stop, as lakes come and go on either side of it" {
   set_time_limit(120s)
-  (tab, other) = (open_tab("/"), open_tab("/"))
+  (tab, other) = (open_page("/"), open_page("/"))
   tab.focus(tile(each(0, 8, 17)))
   for index in [11, 13, 3, 5] {
     other.press_in(tile(index), "enter")
@@ -137,11 +138,8 @@ const ways_to_controls: List<List<Text>> = [
 
 // What shows after a key has gone down on the last control, repeated, and come up again.
 fn screen_after(way: [Text], key: Str, repeats: Int) -> Text {
-  tab = open_blank_tab(browser: "{repeats} repeats")
-
   // Without sound this needs no Chromium, and is much quicker.
-  tab.store(:local, "lake-all-sound", "false")
-  tab.visit(way[0])
+  tab = open_page(way[0], browser: "{repeats} repeats", has_sound: false)
   for control in way[1..way.size - 1] { tab.press_in(control, "enter") }
   before = tab.screen()
   tab.focus(way[way.size - 1])

@@ -1,12 +1,13 @@
 // Making lakes and letting them back in.
-import test_tabs { BrowserTab, css, open_tab, wait }
+import test_tabs { BrowserTab, css, wait }
+import ../test_helpers/browsers { open_page }
 import ../test_helpers/playing { held, lakes, note, pinch, position, river, tile }
 
 with test_tabs
 
 test "each pinch leaves a lake with a sign, until the river is one word" {
   set_time_limit(120s)
-  tab = open_tab("/")
+  tab = open_page("/")
   pinch(tab, "ALL")
   expect note(tab) == [
     "Lake All. Smaller than expected.",
@@ -24,7 +25,7 @@ test "each pinch leaves a lake with a sign, until the river is one word" {
 
 test "ruinous words are accepted, and the surveyor says when no word is left" {
   set_time_limit(120s)
-  tab = open_tab("/")
+  tab = open_page("/")
   for word in ["EMU", "ALLOW", "DASH", "ELM"] { pinch(tab, word) }
   expect river(tab) == "CRD"
   expect note(tab)[1] == "3 letters stranded, and no word among them. Choose a lake to let back in."
@@ -34,7 +35,7 @@ fn choose_lake(tab: BrowserTab, name: Str) { tab.click(css(".sign .name", text: 
 
 test "the first lake can be let back in while later ones stay" {
   set_time_limit(120s)
-  tab = open_tab("/")
+  tab = open_page("/")
   for word in ["MUD", "ALL", "SHOW"] { pinch(tab, word) }
   choose_lake(tab, "Mud")
   expect note(tab) == ["Lake Mud. As advertised.", "It can go back where it came from."]
@@ -44,7 +45,7 @@ test "the first lake can be let back in while later ones stay" {
 
 test "the surveyor says which lakes would go too, and then just those go" {
   set_time_limit(120s)
-  tab = open_tab("/")
+  tab = open_page("/")
   for word in ["ALL", "MUD", "SHOW"] { pinch(tab, word) }
   tab.press_in("Lake All", "enter")
   expect note(tab)[1] == "Its way back is through Lake Show, which would go too."
@@ -56,7 +57,7 @@ test "the surveyor says which lakes would go too, and then just those go" {
 
 test "three or more lakes that would go too are counted in the note, and marked on the map" {
   set_time_limit(120s)
-  tab = open_tab("/?river=allotment")
+  tab = open_page("/?river=allotment")
   for word in ["SHED", "SLUG", "PEA", "ROSE", "RAKE"] { pinch(tab, word) }
   tab.press_in("Lake Shed", "enter")
   expect note(tab)[1] == "Its way back is through 3 lakes, which would go too."
@@ -66,7 +67,7 @@ test "three or more lakes that would go too are counted in the note, and marked 
 }
 
 test "a lake that's chosen can be left alone" {
-  tab = open_tab("/")
+  tab = open_page("/")
   pinch(tab, "ALL")
   choose_lake(tab, "All")
   tab.click("Leave it")
@@ -74,7 +75,7 @@ test "a lake that's chosen can be left alone" {
 }
 
 test "Undo lets in the last lake, and drops a pinch that was half made" {
-  tab = open_tab("/")
+  tab = open_page("/")
   expect tab.is_disabled("Undo")
   for word in ["ALL", "MUD"] { pinch(tab, word) }
   tab.click(tile(6))
@@ -83,7 +84,7 @@ test "Undo lets in the last lake, and drops a pinch that was half made" {
 }
 
 test "Undo takes nested lakes one at a time" {
-  tab = open_tab("/")
+  tab = open_page("/")
   for word in ["ALL", "SHOW"] { pinch(tab, word) }
   tab.click("Undo")
   expect river(tab) == "CREMUDEDASHOWLM" and lakes(tab) == ["ALL"]
@@ -91,7 +92,7 @@ test "Undo takes nested lakes one at a time" {
 }
 
 test "starting over asks first" {
-  tab = open_tab("/")
+  tab = open_page("/")
   for word in ["ALL", "MUD"] { pinch(tab, word) }
   tab.click("Start over")
   tab.click("Cancel")
@@ -104,8 +105,7 @@ test "starting over asks first" {
 }
 
 test "the river ends up straight, however fast the pinches come" {
-  tab = open_tab("/")
-  tab.set_frame_rate(10)
+  tab = open_page("/", frame_rate: 10)
   for (first, last) in [(11, 13), (9, 12), (3, 5), (1, 4)] {
     tab.press_in(tile(first), "enter")
     tab.press_in(tile(last), "enter")
@@ -118,7 +118,7 @@ test "the river ends up straight, however fast the pinches come" {
 }
 
 test "a lake glazes the ground only while it's there" {
-  tab = open_tab("/")
+  tab = open_page("/")
   pinch(tab, "ALL")
   expect tab.count(css(".lake.glaze-3")) == 1 and tab.count(css(".band.glaze-3")) == 2
   tab.click("Undo")
@@ -127,7 +127,7 @@ test "a lake glazes the ground only while it's there" {
 
 test "even the last word can be pinched off, and let back in" {
   set_time_limit(120s)
-  tab = open_tab("/")
+  tab = open_page("/")
   for word in ["MUD", "SHALLOW", "REED", "CALM"] { pinch(tab, word) }
   expect note(tab) == ["Lake Calm. So am I.", "There is now no river. Please let a lake back in."]
   choose_lake(tab, "Mud")

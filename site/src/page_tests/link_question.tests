@@ -1,10 +1,12 @@
 // Opening a link to a river where the player has lakes of their own.
+import json
 import random { Rng }
-import test_tabs { BrowserTab, css, open_tab }
-import ../test_helpers/playing { lakes, note, open_saved, pinch_all, river, shown_list }
+import test_tabs { BrowserTab, css }
 import ../rules/progress { Progress }
 import ../rules/sharing { follow, write_lakes }
 import ../rules/valley { Valley }
+import ../test_helpers/browsers { open_page }
+import ../test_helpers/playing { lakes, note, pinch_all, river, shown_list }
 import ../test_helpers/valleys { generated_river, wander, wander_to_finish }
 
 with test_tabs
@@ -17,7 +19,7 @@ const not_all_followed = "The link couldn't all be followed."
 fn is_asking(tab: BrowserTab) -> Bool { tab.count(css("dialog")) > 0 }
 
 fn open_with_six_lakes() -> BrowserTab {
-  tab = open_tab("/?river=estuary")
+  tab = open_page("/?river=estuary")
   pinch_all(tab, six_lakes)
   tab
 }
@@ -30,7 +32,7 @@ fn expect_six_lakes(tab: BrowserTab) {
 test "a link with other lakes asks first, and anything but choosing them keeps mine" {
   set_time_limit(120s)
   tab = open_with_six_lakes()
-  other = open_tab("/?river=estuary")
+  other = open_page("/?river=estuary")
   tab.visit(crab_link)
   expect is_asking(tab)
   expect_six_lakes(other)
@@ -63,7 +65,7 @@ test "choosing a link's lakes leaves just those, also after a reload" {
 
 test "if I keep mine, the surveyor says nothing of the link, and its other parameters are dropped" {
   set_time_limit(120s)
-  tab = open_tab("/?river=elevenses")
+  tab = open_page("/?river=elevenses")
   pinch_all(tab, ["CAKE"])
   tab.visit("/?river=elevenses&lakes=5-7,9-12&from=friend")
   expect tab.is_visible("Your 1 lake would go. The link has 2.")
@@ -89,7 +91,7 @@ test "a link with no lake that can be followed leaves my game, and the surveyor 
 test "a link to the lakes that I have doesn't ask, and does once I've finished" {
   set_time_limit(120s)
   link = "/?river=shallow&lakes=4-6"
-  tab = open_tab(link)
+  tab = open_page(link)
   for _ in 0..2 {
     expect not is_asking(tab) and river(tab) == "CREEDASHALLOWLM" and note(tab)[0] == been_here
     tab.visit(link)
@@ -111,7 +113,7 @@ test "a link to the lakes that I have doesn't ask, and does once I've finished" 
 }
 
 test "a finished river stays finished when a link can't be followed" {
-  tab = open_tab("/?river=shallow&lakes=4-6,2-8,12-14")
+  tab = open_page("/?river=shallow&lakes=4-6,2-8,12-14")
   pinch_all(tab, ["SHOW"])
   tab.visit("/?river=shallow&lakes=x")
   expect note(tab)
@@ -120,8 +122,8 @@ test "a finished river stays finished when a link can't be followed" {
 
 test "another tab can play on while a link's question is open" {
   set_time_limit(120s)
-  other = open_tab("/?river=shallow&lakes=4-6")
-  tab = open_tab("/?river=shallow&lakes=12-14")
+  other = open_page("/?river=shallow&lakes=4-6")
+  tab = open_page("/?river=shallow&lakes=12-14")
   pinch_all(other, ["REED"])
   (answer, left) = each(("Keep mine", "MUD REED"), ("Use the link's", "ALL"))
   tab.click(answer)
@@ -129,7 +131,7 @@ test "another tab can play on while a link's question is open" {
 }
 
 test "the same lakes in another order are another game, since Undo would differ" {
-  tab = open_tab("/?river=shallow&lakes=4-6,12-14")
+  tab = open_page("/?river=shallow&lakes=4-6,12-14")
   tab.visit("/?river=shallow&lakes=12-14,4-6")
   expect is_asking(tab) and lakes(tab) == ["MUD", "ALL"]
 }
@@ -162,7 +164,10 @@ test "whatever my game and the link, my lakes change only once I've chosen the l
   }
 
   theirs = follow(sent, played.chart.letters).valley
-  tabs = [open_saved(progress, played.id), open_tab("/?river={played.id}&lakes={sent}")]
+  tabs = [
+    open_page("/?river={played.id}", saved: json.encode(progress)),
+    open_page("/?river={played.id}&lakes={sent}"),
+  ]
   must_ask = mine.lakes.size > 0 and theirs.lakes.size > 0 and theirs != mine
   expect is_asking(tabs[1]) == must_ask and tabs[1].address() == "/?river={played.id}"
   for tab in tabs {

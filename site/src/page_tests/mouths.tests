@@ -1,5 +1,6 @@
 // The count of mouths, the list of endings and the stamps.
-import test_tabs { BrowserTab, css, open_blank_tab, open_tab }
+import test_tabs { BrowserTab, css }
+import ../test_helpers/browsers { open_page, save_key }
 import ../test_helpers/playing { lakes, note, pinch_all, river, shown_list }
 
 with test_tabs
@@ -34,7 +35,7 @@ fn let_in(tab: BrowserTab, lake: Str) {
 
 test "a river with several mouths counts them from the start, and lists the missing as blanks" {
   set_time_limit(120s)
-  tab = open_tab("/?river=brook-0")
+  tab = open_page("/?river=brook-0")
   expect count(tab) == "0 of 3 mouths" and listed(tab) == ["---", "---", "---"]
   pinch_all(tab, to_cow)
   expect note(tab)[1] == "A new mouth. 20 letters drained to 3, leaving 4 lakes and no facilities."
@@ -47,7 +48,7 @@ test "a river with several mouths counts them from the start, and lists the miss
 
 test "Find another lets every lake in at once, and the same ending isn't new a second time" {
   set_time_limit(120s)
-  tab = open_tab("/?river=brook-0")
+  tab = open_page("/?river=brook-0")
   pinch_all(tab, to_cow)
   expect not tab.is_visible("Start over")
   tab.press_in("Find another", "enter")
@@ -63,7 +64,7 @@ test "Find another lets every lake in at once, and the same ending isn't new a s
 
 test "a backwater is announced and marked, and adds nothing to the count" {
   set_time_limit(120s)
-  tab = open_tab("/?river=brook-18")
+  tab = open_page("/?river=brook-18")
   pinch_all(tab, ["WOLF", "WAIT", "RIVER", "LUG"])
   expect note(tab)[1].starts_with("A new backwater. 20 letters")
   expect count(tab) == "0 of 3 mouths" and listed(tab) == ["PITS backwater", "---", "----", "----"]
@@ -73,7 +74,7 @@ test "a backwater is announced and marked, and adds nothing to the count" {
 }
 
 test "the list opens by keyboard, even with a lake chosen, and gives a missing mouth's length alone" {
-  tab = open_tab("/?river=brook-33")
+  tab = open_page("/?river=brook-33")
   pinch_all(tab, ["ROB"])
   tab.press_in("Lake Rob", "enter")
   tab.press_in("0 of 3 mouths", "enter")
@@ -87,7 +88,7 @@ test "the list opens by keyboard, even with a lake chosen, and gives a missing m
 
 test "a finish counts however it came about, and finding every mouth earns a second stamp" {
   set_time_limit(120s)
-  tab = open_tab("/?river=brook-0")
+  tab = open_page("/?river=brook-0")
   pinch_all(tab, to_cow)
   pinch_all(tab, ["COW"])
   expect river(tab) == "" and listed(tab) == ["COW", "---", "---"]
@@ -115,7 +116,7 @@ test "a finish counts however it came about, and finding every mouth earns a sec
 
 test "a river with one mouth has no count, but its report lists its endings" {
   set_time_limit(120s)
-  tab = open_tab("/")
+  tab = open_page("/")
   pinch_all(tab, ["MUD", "REED", "SHALL", "OWL"])
   expect count(tab) == "" and card(tab, "shallow") == ["Surveyed"]
   expect list_behind(tab, "Report") == ["CAM backwater", "----"]
@@ -142,9 +143,7 @@ const save_without_endings = """
 
 test "in a save that lists no endings, a finished game has its ending, and a stamp alone has none" {
   set_time_limit(120s)
-  tab = open_blank_tab()
-  tab.store(:local, "lake-all-progress", save_without_endings)
-  tab.visit("/")
+  tab = open_page("/", saved: save_without_endings)
   expect card(tab, "brook-0") == ["1 of 3 mouths", "Surveyed"]
   expect card(tab, "brook-33") == ["0 of 3 mouths", "Surveyed"]
   tab.visit("/?river=brook-0")
@@ -155,7 +154,7 @@ test "in a save that lists no endings, a finished game has its ending, and a sta
 
 test "two tabs keep each other's endings" {
   set_time_limit(120s)
-  (first, second) = (open_tab("/?river=brook-0"), open_tab("/?river=brook-0"))
+  (first, second) = (open_page("/?river=brook-0"), open_page("/?river=brook-0"))
   pinch_all(first, to_cow)
   second.click("Find another")
   pinch_all(second, ["CANOE", "COACH", "STAR", "COW"])
@@ -164,9 +163,9 @@ test "two tabs keep each other's endings" {
 
 test "a tab that hasn't yet heard of another's finish doesn't save over it" {
   set_time_limit(120s)
-  tab = open_tab("/?river=brook-0")
+  tab = open_page("/?river=brook-0")
   pinch_all(tab, ["CANOE", "COACH", "STAR"])
-  tab.store(:local, "lake-all-progress", save_without_endings, is_heard: false)
+  tab.store(:local, save_key, save_without_endings, is_heard: false)
   pinch_all(tab, ["OWN"])
   expect river(tab) == "CUT" and listed(tab) == ["COW", "CUT", "---"]
   expect note(tab)[1].starts_with("A new mouth.")
@@ -174,7 +173,7 @@ test "a tab that hasn't yet heard of another's finish doesn't save over it" {
 
 test "endings last for the visit when nothing can be saved" {
   set_time_limit(120s)
-  tab = open_tab("/?river=brook-0")
+  tab = open_page("/?river=brook-0")
   tab.set_storage_full(true)
   pinch_all(tab, to_cow)
   tab.press("ctrl+z")

@@ -1,17 +1,19 @@
 // What a finished river offers: its report, and the next river.
+import json
 import random
-import test_tabs { BrowserTab, css, open_tab, wait }
-import ../test_helpers/measuring { draws_all, is_inside, windows }
-import ../test_helpers/playing { RefusingCopier, open_saved, pinch, pinch_all, river, shown_list }
+import test_tabs { BrowserTab, css, wait }
 import ../rivers/atlas
 import ../rules/progress { Progress }
-import ../test_helpers/valleys { generated_river, wander_to_finish }
 import ../state/copier { Copier }
+import ../test_helpers/browsers { RefusingCopier, open_page }
+import ../test_helpers/measuring { draws_all, is_inside, windows }
+import ../test_helpers/playing { pinch, pinch_all, river, shown_list }
+import ../test_helpers/valleys { generated_river, wander_to_finish }
 
 with test_tabs
 
 test "the report lists the player's own lakes in order, and can be copied" {
-  tab = open_tab("/")
+  tab = open_page("/")
   for word in ["MUD", "SHALLOW", "REED"] { pinch(tab, word) }
   tab.click("Report")
   signs: List<Text> = [
@@ -29,7 +31,7 @@ test "the report lists the player's own lakes in order, and can be copied" {
 
 test "a copied report has the count, the signs, the verdict and a link, and says that it's copied" {
   set_time_limit(120s)
-  tab = open_tab("/?river=brook-0")
+  tab = open_page("/?river=brook-0")
   pinch_all(tab, ["CANOE", "COACH", "STAR", "NUT"])
   tab.click("Report")
   tab.click("Copy the report")
@@ -52,7 +54,7 @@ test "a copied report has the count, the signs, the verdict and a link, and says
 
 test "the report says when the browser won't copy it" with Copier = RefusingCopier {} {
   set_time_limit(120s)
-  tab = open_tab("/?river=brook-0")
+  tab = open_page("/?river=brook-0")
   pinch_all(tab, ["CANOE", "COACH", "STAR", "NUT"])
   tab.click("Report")
   tab.click("Copy the report")
@@ -62,7 +64,7 @@ test "the report says when the browser won't copy it" with Copier = RefusingCopi
 
 test "Next river passes over those that have been surveyed" {
   set_time_limit(120s)
-  tab = open_tab("/?river=elevenses")
+  tab = open_page("/?river=elevenses")
   for word in ["CAKE", "TEA", "POT"] { pinch(tab, word) }
   tab.visit("/?river=shallow")
   for word in ["MUD", "SHALLOW", "REED"] { pinch(tab, word) }
@@ -76,7 +78,7 @@ test "Next river goes round to the first after the last, and starts there after 
     ("estuary", "CRAB GULL TIDE WAVE BOAT SALT OAR PIER SAND NET"),
     ("brook-0", "CANOE COACH STAR NUT"),
   )
-  tab = open_tab("/?river={id}")
+  tab = open_page("/?river={id}")
   pinch_all(tab, pinched.split(' ').list())
   tab.click("Next river")
   expect tab.texts(css("header strong")) == ["The Shallow"] and tab.address() == "/?river=shallow"
@@ -102,13 +104,6 @@ fn report_after(tab: BrowserTab, pinched: [Str]) {
   wait(1s)
 }
 
-fn open_in_window(id: Str, width: Int, height: Int) -> BrowserTab {
-  tab = open_tab("/?river={id}")
-  tab.resize(width, height)
-  tab.set_frame_rate(5)
-  tab
-}
-
 fn expect_scrolling_to_reach(tab: BrowserTab, target: Str) {
   tab.scroll_by(css("dialog"), 0.0, 2000.0)
   wait(1s)
@@ -118,7 +113,7 @@ fn expect_scrolling_to_reach(tab: BrowserTab, target: Str) {
 
 test "the report is whole on a phone while a mouth is missing, and its mark closes it" {
   set_time_limit(120s)
-  tab = open_in_window("brook-0", 390, 800)
+  tab = open_page("/?river=brook-0", window: (390, 800))
   report_after(tab, ["CANOE", "COACH", "STAR", "NUT"])
   expect_whole(tab, ["Surveyed"])
   expect tab.texts(css("dialog h3")) == ["1 of 3 mouths"]
@@ -134,7 +129,7 @@ test "the report stays whole as the window changes" {
   set_time_limit(120s)
   sizes = [(320, 568), (768, 1024), (1200, 800), (1201, 800)]
   first = sizes[each(0..4)]
-  tab = open_in_window("brook-0", first.0, first.1)
+  tab = open_page("/?river=brook-0", window: first)
   report_after(tab, ["CANOE", "COACH", "STAR", "NUT"])
   expect_whole(tab, ["Surveyed"])
   for (width, height) in sizes {
@@ -145,7 +140,7 @@ test "the report stays whole as the window changes" {
 
 test "the report is whole after a backwater, and after the only mouth" {
   set_time_limit(120s)
-  tab = open_in_window("shallow", 390, 800)
+  tab = open_page("/?river=shallow", window: (390, 800))
   report_after(tab, ["MUD", "REED", "SHALL", "OWL"])
   expect_whole(tab, ["Surveyed"])
   expect shown_list(tab) == ["CAM backwater", "----"]
@@ -158,7 +153,7 @@ test "the report is whole after a backwater, and after the only mouth" {
 
 test "a delta's report is whole after a reload, and scrolls on a phone that's on its side" {
   set_time_limit(120s)
-  tab = open_in_window("delta-7", 844, 390)
+  tab = open_page("/?river=delta-7", window: (844, 390))
   pinch_all(tab, ["TAR", "TOUR", "ATE", "HAS", "HARM"])
   tab.reload()
   tab.click("Report")
@@ -170,7 +165,7 @@ test "a delta's report is whole after a reload, and scrolls on a phone that's on
 
 test "a report with 18 mouths is whole, and scrolling reaches them all" {
   set_time_limit(120s)
-  tab = open_in_window("2027-02-01", 390, 800)
+  tab = open_page("/?river=2027-02-01", window: (390, 800))
   report_after(tab, ["MOP", "HOPE", "WAS", "NET", "DROP", "ROB", "EAT"])
   expect_whole(tab, ["Surveyed"])
   expect tab.texts(css("dialog h3")) == ["1 of 18 mouths"]
@@ -180,7 +175,7 @@ test "a report with 18 mouths is whole, and scrolling reaches them all" {
 
 test "the report has one stamp until the last mouth is found, and then both" {
   set_time_limit(120s)
-  tab = open_in_window("brook-0", 390, 800)
+  tab = open_page("/?river=brook-0", window: (390, 800))
   pinch_all(tab, ["CANOE", "COACH", "STAR", "NUT"])
   tab.click("Find another")
   report_after(tab, ["CANOE", "COACH", "STAR", "COW"])
@@ -208,7 +203,7 @@ test "the report is whole on any river, with one ending or every mouth, in any w
     if not finds_all or played.tally(progress).missing().is_empty() { break }
   }
 
-  tab = open_saved(progress, played.id)
+  tab = open_page("/?river={played.id}", saved: json.encode(progress))
   tab.click("Report")
   wait(1s)
   is_exhausted = finds_all and played.mouths().size > 1
@@ -220,7 +215,7 @@ test "the report is whole on any river, with one ending or every mouth, in any w
 
 test "the mark that closes the report is still there at its foot" {
   set_time_limit(120s)
-  tab = open_in_window("shallow", 844, 390)
+  tab = open_page("/?river=shallow", window: (844, 390))
   report_after(tab, ["MUD", "REED", "ALL", "SHOW"])
   expect_scrolling_to_reach(tab, "Copy the report")
   expect is_inside(tab.bounding_box("Close"), tab.bounding_box(css("dialog")))

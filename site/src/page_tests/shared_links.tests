@@ -1,11 +1,13 @@
 // Sending a friend the river with its lakes, and opening such a link.
+import json
 import random
-import test_tabs { BrowserTab, css, open_blank_tab, open_tab }
-import ../test_helpers/playing { RefusingCopier, lakes, note, open_saved, pinch_all, river, tile }
+import test_tabs { BrowserTab, css }
 import ../rules/progress { Progress }
 import ../rules/valley { Valley }
-import ../test_helpers/valleys { generated_river, wander }
 import ../state/copier { Copier }
+import ../test_helpers/browsers { RefusingCopier, open_page, save_key }
+import ../test_helpers/playing { lakes, note, pinch_all, river, tile }
+import ../test_helpers/valleys { generated_river, wander }
 
 with test_tabs
 
@@ -23,7 +25,7 @@ fn stamps(tab: BrowserTab) -> List<Text> {
 
 test "a link opens with its lakes, at the river's usual address, and can be finished" {
   set_time_limit(120s)
-  tab = open_tab(each(three_lakes, "/?lakes=4-6%2C2-8%2C12-14&river=shallow"))
+  tab = open_page(each(three_lakes, "/?lakes=4-6%2C2-8%2C12-14&river=shallow"))
   expect river(tab) == "CASHOWLM" and lakes(tab) == ["MUD", "REED", "ALL"]
   expect note(tab) == [been_here, "8 letters left in the river."]
   expect tab.address() == "/?river=shallow" and stamps(tab).is_empty()
@@ -35,7 +37,7 @@ test "a link opens with its lakes, at the river's usual address, and can be fini
 
 test "a link's game is kept like any other, from the moment that it opens" {
   set_time_limit(120s)
-  tab = open_tab(three_lakes)
+  tab = open_page(three_lakes)
   if each(false, true) {
     tab.reload()
     expect lakes(tab) == ["MUD", "REED", "ALL"] and note(tab)[0] != been_here
@@ -49,7 +51,7 @@ test "a link's game is kept like any other, from the moment that it opens" {
 
 test "going back to a link doesn't make its lakes again" {
   set_time_limit(120s)
-  tab = open_tab(three_lakes)
+  tab = open_page(three_lakes)
   tab.click("Undo")
   tab.click("Atlas")
   tab.click(css("a", showing: "The Muck"))
@@ -72,22 +74,22 @@ test "a mangled link opens as far as it can be followed, and the surveyor says s
     "9223372036854775807-8",
     "2-99999999999999999999",
   )
-  tab = open_tab("/?river=shallow&lakes=4-6,{rest}")
+  tab = open_page("/?river=shallow&lakes=4-6,{rest}")
   expect river(tab) == "CREEDASHALLOWLM" and lakes(tab) == ["MUD"]
   expect note(tab)[0] == not_all_followed and tab.address() == "/?river=shallow"
 }
 
 test "a link doesn't hand out a finish" {
-  tab = open_tab("{three_lakes},10-16")
+  tab = open_page("{three_lakes},10-16")
   expect river(tab) == "CASHOWLM" and lakes(tab) == ["MUD", "REED", "ALL"]
   expect note(tab)[0] == not_all_followed and stamps(tab).is_empty()
-  expect tab.stored(:local, "lake-all-progress") is some(text) and text.contains(`"endings":[]`)
+  expect tab.stored(:local, save_key) is some(text) and text.contains(`"endings":[]`)
 }
 
 test "empty lakes are ignored, and so are those of a link that names no river" {
   set_time_limit(120s)
   link: Text = each("/?river=shallow&lakes=", "/?river=nowhere&lakes=4-6", "/?lakes=4-6")
-  tab = open_tab(link)
+  tab = open_page(link)
   for _ in 0..2 {
     expect river(tab) == "CREMUDEDASHALLOWLM" and tab.address() == "/?river=shallow"
     expect note(tab)[0] == "Pinch out words until one short word is left."
@@ -101,13 +103,13 @@ test "empty lakes are ignored, and so are those of a link that names no river" {
 
 test "once they're chosen, a link's lakes replace the game in every tab, and nothing else is lost" {
   set_time_limit(120s)
-  first = open_tab("/?river=muck")
+  first = open_page("/?river=muck")
   pinch_all(first, ["MUD"])
   first.visit("/?river=brook-0")
   pinch_all(first, ["CANOE", "COACH", "STAR", "NUT"])
 
   (sent, opened) = each(("16-19", "STAR"), ("x", "CANOE COACH STAR NUT"))
-  second = open_tab("/?river=brook-0&lakes={sent}")
+  second = open_page("/?river=brook-0&lakes={sent}")
   if sent != "x" { second.click("Use the link's") }
   for tab in [first, second] {
     expect lakes(tab).join(" ") == opened
@@ -119,20 +121,16 @@ test "once they're chosen, a link's lakes replace the game in every tab, and not
 }
 
 test "a link opens when nothing can be saved" {
-  tab = open_blank_tab()
-  tab.set_storage_full(true)
-  tab.visit(three_lakes)
+  tab = open_page(three_lakes, is_storage_full: true)
   expect lakes(tab) == ["MUD", "REED", "ALL"] and note(tab)[0] == been_here
 }
 
 test "a link's note doesn't hide that the save couldn't be read" {
   (rest, heading) = each(("", been_here), (",x", not_all_followed))
-  tab = open_blank_tab()
-  tab.store(:local, "lake-all-progress", "spoiled")
-  tab.visit("{three_lakes}{rest}")
+  tab = open_page("{three_lakes}{rest}", saved: "spoiled")
   expect note(tab)
     == [heading, "My earlier notes could not be read. Every other river starts afresh."]
-  expect river(tab) == "CASHOWLM" and tab.stored(:local, "lake-all-progress.unread") == "spoiled"
+  expect river(tab) == "CASHOWLM" and tab.stored(:local, "{save_key}.unread") == "spoiled"
 }
 
 // Presses "Share", and returns the link from its query on.
@@ -144,17 +142,17 @@ fn share(tab: BrowserTab) -> Text {
   "?{query else ""}"
 }
 
-fn open_as_friend(link: Str) -> BrowserTab { open_tab("/{link}", browser: "friend") }
+fn open_as_friend(link: Str) -> BrowserTab { open_page("/{link}", browser: "friend") }
 
 test "Share is offered from the first lake until the finish, and leaves the game as it is" {
   set_time_limit(120s)
-  tab = open_tab("/")
+  tab = open_page("/")
   expect not tab.is_visible("Share")
   pinch_all(tab, ["MUD", "REED", "ALL"])
-  saved = tab.stored(:local, "lake-all-progress")
+  saved = tab.stored(:local, save_key)
   expect share(tab) == "?river=shallow&lakes=4-6,2-8,12-14"
   expect river(tab) == "CASHOWLM" and lakes(tab) == ["MUD", "REED", "ALL"]
-  expect tab.address() == "/?river=shallow" and tab.stored(:local, "lake-all-progress") == saved
+  expect tab.address() == "/?river=shallow" and tab.stored(:local, save_key) == saved
 
   pinch_all(tab, ["SHOW"])
   expect not tab.is_visible("Share")
@@ -165,7 +163,7 @@ test "Share is offered from the first lake until the finish, and leaves the game
 
 test "a lake that was let in isn't sent, and the others nest as they did" {
   set_time_limit(120s)
-  tab = open_tab("/?river=jumble")
+  tab = open_page("/?river=jumble")
   pinch_all(tab, ["HATE", "COIN", "BOOK", "RUG"])
   tab.press_in("Lake Hate", "enter")
   tab.click("Let it back in")
@@ -182,9 +180,7 @@ test "a lake that was let in isn't sent, and the others nest as they did" {
 
 test "a link from a small phone carries no endings or stamps" {
   set_time_limit(120s)
-  tab = open_tab("/?river=delta-7")
-  tab.resize(320, 568)
-  tab.set_frame_rate(5)
+  tab = open_page("/?river=delta-7", window: (320, 568))
   pinch_all(tab, ["TAR", "TOUR", "ATE", "HAS", "HARM"])
   expect river(tab) == "ACID"
   tab.click("Find another")
@@ -199,7 +195,7 @@ test "a link from a small phone carries no endings or stamps" {
 
 test "Share answers while a tile is held, a hint shows or a lake is chosen, and keeps the focus" {
   set_time_limit(120s)
-  tab = open_tab("/?river=shallow&lakes=4-6")
+  tab = open_page("/?river=shallow&lakes=4-6")
   match each("tile", "hint", "lake") {
     "tile" => tab.press_in(tile(0), "enter")
     "hint" => tab.click("Hint")
@@ -219,14 +215,14 @@ test "on any kind of river, a friend gets just the lakes that were sent" {
   while valley.lakes.is_empty() or valley.is_finished() { wander(edit valley, edit rng) }
   progress.record(played.id, valley)
 
-  tab = open_saved(progress, played.id)
+  tab = open_page("/?river={played.id}", saved: json.encode(progress))
   friend = open_as_friend(share(tab))
   expect river(friend) == river(tab) and lakes(friend) == lakes(tab)
   expect note(friend)[0] == been_here and share(friend) == share(tab)
 }
 
 test "the surveyor says when the browser won't copy the link" with Copier = RefusingCopier {} {
-  tab = open_tab(three_lakes)
+  tab = open_page(three_lakes)
   tab.click("Share")
   expect note(tab)[0] == "This browser wouldn't copy it." and river(tab) == "CASHOWLM"
 }

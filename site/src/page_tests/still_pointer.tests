@@ -1,5 +1,6 @@
 // Under a still pointer, the page comes to rest.
-import test_tabs { BrowserTab, css, open_tab, wait }
+import test_tabs { BrowserTab, css, wait }
+import ../test_helpers/browsers { open_page }
 import ../test_helpers/playing { lakes, pinch }
 
 with test_tabs
@@ -15,8 +16,7 @@ fn expect_to_rest(tab: BrowserTab) {
 
 test "the page rests when a pinch leaves the mouse on a tile's lower edge" {
   set_time_limit(120s)
-  tab = open_tab("/?river=elevenses")
-  tab.resize(390, 800)
+  tab = open_page("/?river=elevenses", window: (390, 800))
   for word in ["CAKE", "LAP"] { pinch(tab, word) }
   expect lakes(tab) == ["CAKE", "LAP"]
   tab.set_frame_rate(60)
@@ -34,9 +34,7 @@ test "the page rests with the mouse at any edge of anything that answers to it" 
     "Undo",
     css(".fresh a"),
   )
-  tab = open_tab("/?river=shallow&lakes=4-6")
-  tab.resize(600, 500)
-  tab.set_frame_rate(5)
+  tab = open_page("/?river=shallow&lakes=4-6", window: (600, 500))
   wait(3s)
   is_card = target == css(".fresh a")
   if is_card { tab.click("Atlas") }

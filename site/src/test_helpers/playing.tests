@@ -1,8 +1,5 @@
-// Steps and questions that the page tests share.
-import json
-import test_tabs { BrowserTab, css, open_blank_tab, wait }
-import ../rules/progress { Progress }
-import ../state/copier { Copier }
+// Playing on the page, and reading back what it shows.
+import test_tabs { BrowserTab, css, wait }
 
 pub fn river(tab: BrowserTab) -> Text { tab.texts(css(".river-tiles .tile")).join("") }
 pub fn held(tab: BrowserTab) -> Text { tab.texts(css(".river-tiles [aria-pressed=true]")).join("") }
@@ -14,7 +11,6 @@ pub fn tile(index: Int) -> Text { css(".river-tiles > :nth-child({index + 1})") 
 // Taps each end of the letters, where they first show, and lets the water settle.
 pub fn pinch(tab: BrowserTab, letters: Str) {
   from = river(tab).find_bytes(letters) else panic("those letters aren't in the river")
-  tab.set_frame_rate(5)
   tab.click(tile(from))
   tab.click(tile(from + letters.size - 1))
   wait(2.5s)
@@ -54,29 +50,4 @@ pub fn shown_list(tab: BrowserTab) -> List<Text> {
     word = tab.texts(css("{row} .word span")).map(tile => if tile == "" { "-" } else { tile })
     ([word.join("")] + tab.texts(css("{row} small"))).join(" ")
   })
-}
-
-// Opens a river in a browser that has this progress saved.
-pub fn open_saved(progress: Progress, id: Str, has_touch: Bool = false) -> BrowserTab {
-  tab = open_blank_tab()
-  if has_touch { tab.add_touch_screen() }
-  tab.store(:local, "lake-all-progress", json.encode(progress))
-  tab.visit("/?river={id}")
-  tab.set_frame_rate(5)
-  tab
-}
-
-pub fn open_on(has_touch: Bool, address: Str) -> BrowserTab {
-  tab = open_blank_tab()
-  if has_touch { tab.add_touch_screen() }
-  tab.visit(address)
-  tab.set_frame_rate(5)
-  tab
-}
-
-// Plays a browser that won't copy.
-pub data RefusingCopier {}
-
-pub RefusingCopier is Copier {
-  fn write(self, _text: Str) -> Copier.write { :refused }
 }

@@ -1,12 +1,13 @@
 // Every button can be seen, and every dialog shows a way out, in any window and at any point in a
 // game.
+import json
 import random
-import test_tabs { BoundingBox, BrowserTab, becomes_true, css, open_tab, wait }
-import ../../test_helpers/measuring { draws_all, is_inside, windows }
-import ../../test_helpers/playing { open_on, open_saved }
+import test_tabs { BoundingBox, BrowserTab, becomes_true, css, wait }
 import ../../rivers/atlas { Kind, River }
 import ../../rules/progress { Progress }
 import ../../rules/valley { Valley }
+import ../../test_helpers/browsers { open_page }
+import ../../test_helpers/measuring { draws_all, is_inside, windows }
 import ../../test_helpers/valleys { wander, wander_to_finish }
 
 with test_tabs
@@ -54,7 +55,7 @@ fn open_delta_at(stage: Stage, edit rng: random.Rng) -> BrowserTab {
     }
   }
 
-  tab = open_saved(progress, delta.id, has_touch: each(false, true))
+  tab = open_page("/?river={delta.id}", saved: json.encode(progress), has_touch: each(false, true))
   if stage == :lake_chosen { tab.press_in(css(".lake"), "enter") }
   tab
 }
@@ -94,8 +95,7 @@ fn one_of_each_name() -> River {
 
 test "every button can be seen beside any river's name" {
   set_time_limit(240s)
-  tab = open_tab("/?river={one_of_each_name().id}")
-  tab.set_frame_rate(5)
+  tab = open_page("/?river={one_of_each_name().id}")
   for width in [200, 280, 319, 320, 360, 561, 761] {
     tab.resize(width, 640)
     expect_buttons_to_show(tab)
@@ -104,8 +104,7 @@ test "every button can be seen beside any river's name" {
 
 test "in a window that's too short for the page, scrolling reaches the buttons at its foot" {
   (width, height) = each((240, 320), (480, 320), (1201, 256))
-  tab = open_tab("/?river=2027-02-01")
-  tab.set_frame_rate(5)
+  tab = open_page("/?river=2027-02-01")
   tab.resize(width, height)
   tab.scroll_by(css("header"), 0.0, 1000.0)
   window = whole_window(width, height)
@@ -138,7 +137,7 @@ test "every dialog draws all that it has and shows a way out, in any window, how
 test "a link's question shows a way out too" {
   set_time_limit(240s)
   var rng = random.new(0)
-  tab = open_on(each(false, true), "/?river=shallow&lakes=4-6,2-8")
+  tab = open_page("/?river=shallow&lakes=4-6,2-8", has_touch: each(false, true))
   tab.visit("/?river=shallow&lakes=12-14")
   expect_dialog_to_fit(tab, "Keep mine", edit rng)
 }
@@ -165,7 +164,7 @@ test "no river's name crowds the way out of its report" {
   river = one_of_each_name()
   var progress = Progress {}
   progress.record(river.id, river.chart.played_out())
-  tab = open_saved(progress, river.id)
+  tab = open_page("/?river={river.id}", saved: json.encode(progress))
   tab.click("Report")
   for width in [200, 320] {
     tab.resize(width, 400)

@@ -1,4 +1,5 @@
-import test_tabs { BrowserTab, css, open_blank_tab, open_tab, wait }
+import test_tabs { BrowserTab, css, wait }
+import ../../test_helpers/browsers { open_page }
 import ../../test_helpers/measuring { is_inside, is_note_whole }
 import ../../test_helpers/playing { note, pinch, pinch_all }
 
@@ -14,7 +15,7 @@ fn expect_to_fit(tab: BrowserTab) {
 test "the longest notes fit, on a phone either way up and on a tablet" {
   set_time_limit(120s)
   (width, height) = each((360, 640), (740, 360), (768, 1024))
-  tab = open_tab("/")
+  tab = open_page("/")
   tab.resize(width, height)
   for word in ["EMU", "ALLOW", "DASH", "ELM"] { pinch(tab, word) }
   expect_to_fit(tab)
@@ -28,7 +29,7 @@ test "the longest notes fit, on a phone either way up and on a tablet" {
 
 test "a long note fits in a window of any shape" {
   set_time_limit(120s)
-  tab = open_tab("/")
+  tab = open_page("/")
   for word in ["EMU", "ALLOW", "DASH", "ELM"] { pinch(tab, word) }
   tab.click("Hint")
   for width in 320..=800 by 40 {
@@ -40,7 +41,7 @@ test "a long note fits in a window of any shape" {
 }
 
 test "a long remark stays on its sign" {
-  tab = open_tab("/?river=allotment")
+  tab = open_page("/?river=allotment")
   pinch(tab, "PEA")
   plate = tab.bounding_box(css(".plate"))
   expect tab.count(css(".sign text")) == 3
@@ -50,7 +51,7 @@ test "a long remark stays on its sign" {
 test "in an upright window a sign has only its lake's name, and the note still has the remark" {
   (width, height, sign) =
     each((600, 720, "Lake Mud.|As advertised."), (600, 721, "Lake|Mud"), (390, 800, "Lake|Mud"))
-  tab = open_tab("/")
+  tab = open_page("/")
   tab.resize(width, height)
   pinch(tab, "MUD")
   expect tab.texts(css(".sign text")).join("|") == sign
@@ -58,7 +59,7 @@ test "in an upright window a sign has only its lake's name, and the note still h
 }
 
 test "a lake reads from left to right, clear of its sign and the river" {
-  tab = open_tab("/")
+  tab = open_page("/")
   pinch(tab, each("MUD", "SHALLOW"))
   tiles = tab.bounding_boxes(css(".lake .face"))
   others = tab.bounding_boxes(css(".plate, .river-tiles .face"))
@@ -69,7 +70,7 @@ test "a lake reads from left to right, clear of its sign and the river" {
 }
 
 test "all of a long list of mouths shows at once on a phone" {
-  tab = open_tab("/?river=2027-02-01")
+  tab = open_page("/?river=2027-02-01")
   tab.resize(390, 800)
   tab.click("0 of 18 mouths")
   rows = tab.bounding_boxes(css(".endings .word"))
@@ -82,7 +83,7 @@ test "all of a long list of mouths shows at once on a phone" {
 
 test "the count fits in a window of any width" {
   set_time_limit(120s)
-  tab = open_tab("/?river=2027-02-01")
+  tab = open_page("/?river=2027-02-01")
   for width in 320..=800 by 20 {
     tab.resize(width, 568)
     expect_to_fit(tab)
@@ -103,10 +104,9 @@ fn expect_to_fit_any_window(tab: BrowserTab) {
 
 test "the four buttons of a finished river fit with its note, on a phone either way up" {
   set_time_limit(120s)
-  tab = open_tab("/?river=brook-0")
+  tab = open_page("/?river=brook-0")
   pinch_all(tab, ["CANOE", "COACH", "STAR", "NUT", "COW"])
   tab.press("ctrl+z")
-  tab.set_frame_rate(5)
   wait(3s)
   expect tab.count(css(".actions button")) == 4
   expect_to_fit_any_window(tab)
@@ -114,12 +114,11 @@ test "the four buttons of a finished river fit with its note, on a phone either 
 
 test "the longest hint toward a mouth fits" {
   set_time_limit(120s)
-  tab = open_tab("/?river=brook-33")
+  tab = open_page("/?river=brook-33")
   pinch_all(tab, ["ROB", "HORSE", "KEEN", "LOAD"])
   tab.click("Find another")
   pinch_all(tab, ["HORSE", "BOWL", "OAK"])
   tab.click("Hint")
-  tab.set_frame_rate(5)
   wait(3s)
   expect tab.is_visible("There is another mouth this way, but it needs a rarer word.")
   expect_to_fit_any_window(tab)
@@ -127,10 +126,7 @@ test "the longest hint toward a mouth fits" {
 
 test "the notes about links fit, and so do those about a chosen lake, beside Share" {
   set_time_limit(240s)
-  tab = open_blank_tab()
-  tab.store(:local, "lake-all-progress", "spoiled")
-  tab.visit("/?river=jumble&lakes=7-10,12-15,6-16,5-17,x")
-  tab.set_frame_rate(5)
+  tab = open_page("/?river=jumble&lakes=7-10,12-15,6-16,5-17,x", saved: "spoiled")
   expect_to_fit_any_window(tab)
   tab.click("Share")
   expect_to_fit_any_window(tab)
@@ -147,14 +143,14 @@ test "the notes about links fit, and so do those about a chosen lake, beside Sha
 
 test "Next river fits on the narrowest phones, once no mouth is missing" {
   set_time_limit(120s)
-  tab = open_tab("/")
+  tab = open_page("/")
   pinch_all(tab, ["MUD", "REED", "ALL", "SHOW"])
   tab.resize(each(320, 280), 568)
   expect is_inside(tab.bounding_box("Next river"), tab.bounding_box(css("footer")))
 }
 
 test "the tools fit on the narrowest phones, beside a long name" {
-  tab = open_tab("/?river=allotment")
+  tab = open_page("/?river=allotment")
   tab.resize(each(320, 280), 568)
   expect is_inside(tab.bounding_box("How to play"), tab.bounding_box(css("header")))
 }

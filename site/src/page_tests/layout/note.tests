@@ -1,14 +1,15 @@
 // All of every note can be read, with a touch screen or without.
 import random
 import test_tabs { BrowserTab, css, wait }
+import ../../test_helpers/browsers { open_page }
 import ../../test_helpers/measuring { is_inside, is_note_whole, windows }
-import ../../test_helpers/playing { note, open_on, pinch_all, tile }
+import ../../test_helpers/playing { note, pinch_all, tile }
 
 with test_tabs
 
 test "a finish, a warning and a hint are whole on a touch phone" {
   set_time_limit(120s)
-  tab = open_on(true, "/?river=shallow")
+  tab = open_page("/?river=shallow", has_touch: true)
   match each("finish", "warning", "hint") {
     "finish" => {
       pinch_all(tab, ["MUD", "REED", "ALL", "SHOW"])
@@ -34,7 +35,7 @@ test "a finish, a warning and a hint are whole on a touch phone" {
 
 test "the report doesn't scroll sideways on the narrowest touch screen" {
   set_time_limit(120s)
-  tab = open_on(true, "/?river=delta-7")
+  tab = open_page("/?river=delta-7", has_touch: true)
   tab.resize(200, 400)
   pinch_all(tab, ["TAR", "TOUR", "ATE", "HAS", "HARM"])
   tab.press_in("Report", "enter")
@@ -51,7 +52,7 @@ table LongNote | link: Str                                      | opening: Str {
 }
 
 fn open_at(long_note: LongNote, has_touch: Bool) -> BrowserTab {
-  tab = open_on(has_touch, "/?river={long_note.link}")
+  tab = open_page("/?river={long_note.link}", has_touch: has_touch)
   match long_note {
     :playing => {
       tab.press_in("Lake Stare", "enter")
