@@ -1,13 +1,14 @@
 // The page as a whole. Each of its subjects has a file in page_tests/.
 import test_tabs { css }
 import ./test_helpers/browsers { open_page }
-import ./test_helpers/playing { lakes, note, pinch, pinch_all }
+import ./test_helpers/examples { to_cow }
+import ./test_helpers/playing { lakes, note, pinch_by_keys, pinch_by_mouse }
 
 with test_tabs
 
 test "the shortcuts do what the help says, but not from behind it" {
   tab = open_page("/")
-  pinch(tab, "MUD")
+  pinch_by_mouse(tab, ["MUD"])
   tab.click("How to play")
   expect tab.is_visible("Let the last lake back in")
   tab.press("ctrl+z")
@@ -35,13 +36,13 @@ test "the help mentions Share" {
 test "the page survives a visitor who presses things at random" {
   set_time_limit(240s)
   tab = open_page("/")
-  for word in ["ALL", "SHOW", "MUD"] { pinch(tab, word) }
+  pinch_by_mouse(tab, ["ALL", "SHOW", "MUD"])
   tab.run_random_steps(60)
 }
 
 test "the page survives random presses while mouths are being hunted" {
   set_time_limit(240s)
   tab = open_page("/?river=brook-0", frame_rate: 60)
-  pinch_all(tab, ["CANOE", "COACH", "STAR", "NUT"])
+  pinch_by_keys(tab, to_cow)
   tab.run_random_steps(60)
 }

@@ -6,7 +6,7 @@ import ../rivers/atlas
 import ../rules/progress { Progress }
 import ../rules/valley { Valley }
 import ../test_helpers/browsers { open_page }
-import ../test_helpers/playing { held, lakes, pinch, river, tile }
+import ../test_helpers/playing { held, lakes, pinch_by_mouse, river, tile }
 import ../test_helpers/valleys { generated_river, wander }
 
 with test_tabs
@@ -14,9 +14,9 @@ with test_tabs
 test "the atlas says how each river stands, and keeps a stamp after starting over" {
   set_time_limit(120s)
   tab = open_page("/?river=elevenses")
-  for word in ["CAKE", "TEA", "POT"] { pinch(tab, word) }
+  pinch_by_mouse(tab, ["CAKE", "TEA", "POT"])
   tab.visit("/?river=shallow")
-  pinch(tab, "ALL")
+  pinch_by_mouse(tab, ["ALL"])
   tab.click("Atlas")
   expect tab.texts(css(".named .standing"))[..3]
     == ["15 of 18 letters left", "Drained to FLAT", "19 letters"]
@@ -30,7 +30,7 @@ test "the atlas says how each river stands, and keeps a stamp after starting ove
 
 test "Back returns to the last river, even in the middle of a pinch" {
   tab = open_page("/")
-  pinch(tab, "ALL")
+  pinch_by_mouse(tab, ["ALL"])
   tab.click("Atlas")
   tab.click("New meander")
   expect river(tab).size >= 36 and lakes(tab).is_empty()
@@ -60,7 +60,7 @@ test "the day's river goes by the player's own date" {
 test "a game on an uncharted river can be found again after opening another" {
   set_time_limit(120s)
   tab = open_page("/?river=brook-7")
-  pinch(tab, "WARM")
+  pinch_by_mouse(tab, ["WARM"])
   tab.visit("/?river=muck")
   tab.click("Atlas")
   tab.click(css("a", showing: "Brook No. 7"))

@@ -5,7 +5,8 @@ import test_tabs { css, wait }
 import ../rivers/atlas
 import ../rules/progress { Progress }
 import ../test_helpers/browsers { open_page }
-import ../test_helpers/playing { lakes, note, pinch_all, river }
+import ../test_helpers/examples { dry_delta, to_cow }
+import ../test_helpers/playing { lakes, note, pinch_by_keys, river }
 import ../test_helpers/valleys { wander_to_finish }
 
 with test_tabs
@@ -13,7 +14,7 @@ with test_tabs
 test "a second tap at the left edge of Undo doesn't wipe a dry river" {
   set_time_limit(120s)
   tab = open_page("/?river=delta-7", has_touch: true, window: (390, 844))
-  pinch_all(tab, ["TAR", "TOUR", "ATE", "HAS", "HARM", "ACID"])
+  pinch_by_keys(tab, ["TAR", "TOUR", "ATE", "HAS", "HARM", "ACID"])
   undo = tab.bounding_box("Undo")
   for _ in 0..2 {
     tab.finger_down(css("html"), undo.x + 5.0, undo.y + undo.height / 2.0)
@@ -25,7 +26,7 @@ test "a second tap at the left edge of Undo doesn't wipe a dry river" {
 
 test "Find another asks after Undo, but not straight after a finishing pinch" {
   set_time_limit(120s)
-  tab = open_page("/?river=delta-7&lakes=3-5,6-9,1-10,13-15,16-19,11-21")
+  tab = open_page(dry_delta)
   tab.click("Undo")
   tab.click("Find another")
   tab.click("Cancel")
@@ -35,7 +36,7 @@ test "Find another asks after Undo, but not straight after a finishing pinch" {
     tab.click("Let them in")
   } else {
     tab.press("ctrl+z")
-    pinch_all(tab, ["HARM"])
+    pinch_by_keys(tab, ["HARM"])
     tab.click("Find another")
   }
 
@@ -45,10 +46,10 @@ test "Find another asks after Undo, but not straight after a finishing pinch" {
 test "Find another asks after a lake has been left alone, but not after a refusal or a reload" {
   set_time_limit(120s)
   tab = open_page("/?river=brook-0")
-  pinch_all(tab, ["CANOE", "COACH", "STAR", "NUT"])
+  pinch_by_keys(tab, to_cow)
   detour = each("refusal", "lake", "lake and reload")
   if detour == "refusal" {
-    pinch_all(tab, ["CO"])
+    pinch_by_keys(tab, ["CO"])
     expect note(tab)[0] == "CO is not a lake."
   } else {
     for button in ["Hint", "Leave it"] { tab.click(button) }

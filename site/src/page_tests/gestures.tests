@@ -2,7 +2,7 @@
 // ask for all the frames that a player would get.
 import test_tabs { BrowserTab, css, wait }
 import ../test_helpers/browsers { open_page }
-import ../test_helpers/playing { held, lakes, note, pinch, position, river, tile }
+import ../test_helpers/playing { held, lakes, note, pinch_by_mouse, position, river, tile }
 
 with test_tabs
 
@@ -62,7 +62,7 @@ test "letters that aren't a word stay in the river, and the surveyor says why" {
     ("DASHALLOW", "Anything over 8 letters is a sea, and another department."),
   )
   tab = open_page("/")
-  pinch(tab, letters)
+  pinch_by_mouse(tab, [letters])
   expect river(tab) == whole and note(tab) == ["{letters} is not a lake.", why]
   expect tab.texts(css(".refused .tile")).join("") == letters
 }
@@ -211,10 +211,10 @@ test "two fingers take the word between them, even after a stray tap" {
 test "a slur is refused like any other letters, and a word inside it is accepted" {
   set_time_limit(120s)
   tab = open_page("/?river=2027-04-26")
-  for letters in ["LOT", "CHINK"] { pinch(tab, letters) }
+  pinch_by_mouse(tab, ["LOT", "CHINK"])
   expect river(tab) == "CHINKHHATSHIFTEAROWLCKORK"
   expect note(tab)[1] == "It isn't in my vocabulary. Words read downstream."
-  pinch(tab, "INK")
+  pinch_by_mouse(tab, ["INK"])
   expect river(tab) == "CHHHATSHIFTEAROWLCKORK"
 }
 

@@ -2,7 +2,7 @@
 import test_tabs { BrowserTab, css }
 import ../rivers/atlas
 import ../test_helpers/browsers { open_page, save_key }
-import ../test_helpers/playing { lakes, note, pinch, pinch_all, river, tile }
+import ../test_helpers/playing { lakes, note, pinch_by_keys, pinch_by_mouse, river, tile }
 
 with test_tabs
 
@@ -11,9 +11,9 @@ fn flagged(tab: BrowserTab) -> List<Text> { tab.texts(css(".flagged .tile")) }
 test "a new player is shown ALL and then SHOW, and is then left alone" {
   tab = open_page("/")
   expect flagged(tab) == ["A", "L"]
-  pinch(tab, "ALL")
+  pinch_by_mouse(tab, ["ALL"])
   expect flagged(tab) == ["S", "W"]
-  pinch(tab, "SHOW")
+  pinch_by_mouse(tab, ["SHOW"])
   expect flagged(tab).is_empty()
   expect note(tab) == ["Lake Show. Nothing to see.", "11 letters left in the river."]
 }
@@ -27,18 +27,18 @@ test "the flags stay up while tiles are held" {
 
 test "a hint flags a word's first letter, and a second hint names the word" {
   tab = open_page("/?river=elevenses")
-  pinch(tab, "CAKE")
+  pinch_by_mouse(tab, ["CAKE"])
   tab.click("Hint")
   expect flagged(tab) == ["T"] and note(tab)[0] == "It can be finished from here."
   tab.click("Hint")
   expect flagged(tab) == ["T", "A"] and note(tab)[1] == "The word is TEA. I assumed you knew."
-  pinch(tab, "TEA")
+  pinch_by_mouse(tab, ["TEA"])
   expect flagged(tab).is_empty()
 }
 
 test "in a ruined river, a hint offers to let in the lake that's to blame" {
   tab = open_page("/")
-  for word in ["EMU", "ALL"] { pinch(tab, word) }
+  pinch_by_mouse(tab, ["EMU", "ALL"])
   tab.click("Hint")
   expect note(tab)[0] == "It can't be finished from here. I would let in Lake Emu."
   tab.click("Let it back in")
@@ -47,7 +47,7 @@ test "in a ruined river, a hint offers to let in the lake that's to blame" {
 
 test "a hint warns when only rarer words can finish the river" {
   tab = open_page("/")
-  pinch(tab, "LOW")
+  pinch_by_mouse(tab, ["LOW"])
   tab.click("Hint")
   expect note(tab)[0] == "It can be finished, but now needs a rarer word."
 }
@@ -62,7 +62,7 @@ fn pinch_named_word(tab: BrowserTab) {
 test "a player who does only what the hints say finishes a daily river that they had ruined" {
   set_time_limit(120s)
   tab = open_page("/?river=2027-03-01")
-  for word in ["CANE", "HERO"] { pinch(tab, word) }
+  pinch_by_mouse(tab, ["CANE", "HERO"])
   tab.click("Hint")
   expect note(tab)[0] == "It can't be finished from here. I would let in Lake Hero."
   tab.click("Let it back in")
@@ -85,9 +85,9 @@ fn hint(tab: BrowserTab) -> Text {
 test "once a river has an ending, hints aim only at its missing mouths" {
   set_time_limit(120s)
   tab = open_page("/?river=brook-33")
-  pinch_all(tab, ["ROB", "HORSE"])
+  pinch_by_keys(tab, ["ROB", "HORSE"])
   expect hint(tab) == "It can be finished from here."
-  pinch_all(tab, ["KEEN", "LOAD"])
+  pinch_by_keys(tab, ["KEEN", "LOAD"])
   expect river(tab) == "LOW"
   expect tab.texts(css(".actions button")) == ["Hint", "Find another", "Report", "Next river"]
   expect hint(tab) == "Nothing new lies this way. I would let in Lake Load."
@@ -95,16 +95,16 @@ test "once a river has an ending, hints aim only at its missing mouths" {
   expect hint(tab) == "There is another mouth this way." and flagged(tab).size == 1
   tab.click("Hint")
   word = ["LOW", "OWL"].first_where(one => note(tab)[1] == "The word is {one}. I assumed you knew.")
-  pinch_all(tab, [word else panic("the hint names another word")])
+  pinch_by_keys(tab, [word else panic("the hint names another word")])
   expect river(tab) == "LOAD" and tab.is_visible("2 of 3 mouths")
 
   tab.click("Find another")
-  pinch_all(tab, ["ROB", "HORSE"])
+  pinch_by_keys(tab, ["ROB", "HORSE"])
   expect hint(tab) == "Nothing new lies this way. I would let in Lake Rob."
   tab.click("Let it back in")
-  pinch_all(tab, ["BOWL"])
+  pinch_by_keys(tab, ["BOWL"])
   expect hint(tab) == "There is another mouth this way, but it needs a rarer word."
-  pinch_all(tab, ["OAK", "ROE"])
+  pinch_by_keys(tab, ["OAK", "ROE"])
   expect river(tab) == "LEND" and tab.is_visible("3 of 3 mouths")
   expect note(tab)[1].starts_with("A new mouth.") and not tab.is_visible("Hint")
 
@@ -115,7 +115,7 @@ test "once a river has an ending, hints aim only at its missing mouths" {
 test "after a backwater, hints aim at a river's only mouth" {
   set_time_limit(120s)
   tab = open_page("/")
-  pinch_all(tab, ["MUD", "REED", "SHALL", "OWL"])
+  pinch_by_keys(tab, ["MUD", "REED", "SHALL", "OWL"])
 
   // No one lake's return is enough, so he starts with the newest.
   for lake in ["Owl", "Shall"] {

@@ -1,7 +1,8 @@
 // Playing by keyboard: the arrows, the focus, and keys that are held down.
 import test_tabs { BrowserTab, css }
 import ../test_helpers/browsers { open_page }
-import ../test_helpers/playing { lakes, note, pinch, river, tile }
+import ../test_helpers/examples { dry_delta, three_lakes }
+import ../test_helpers/playing { lakes, note, pinch_by_mouse, river, tile }
 
 with test_tabs
 
@@ -37,7 +38,7 @@ test "the note quotes up to twelve letters whole, and only the ends of more" {
 test "leaning on the Undo key takes back one pinch and no more" {
   set_time_limit(120s)
   tab = open_page("/")
-  for word in ["ALL", "SHOW", "MUD"] { pinch(tab, word) }
+  pinch_by_mouse(tab, ["ALL", "SHOW", "MUD"])
   for key in ["ctrl", "z"] { tab.key_down(key) }
   for _ in 0..2 { tab.key_repeat("z") }
   expect lakes(tab) == ["ALL", "SHOW"]
@@ -66,7 +67,7 @@ test "a key that makes a move does no more when it's held than when it's pressed
 }
 
 test "holding Space on a lake only chooses it, and a fresh press lets it in" {
-  tab = open_page("/?river=shallow&lakes=4-6,2-8,12-14")
+  tab = open_page(three_lakes)
   tab.focus("Lake Mud")
   tab.key_down("space")
   tab.key_repeat("space")
@@ -106,34 +107,32 @@ fn expect_one_tab_stop(tab: BrowserTab) {
   expect tab.count(stop) == 1 and tab.is_focused(stop)
 }
 
-const nested = "/?river=shallow&lakes=4-6,2-8,12-14"
 const ruined = "/?river=shallow&lakes=3-5,12-16,8-11,7-18"
-const dry = "/?river=delta-7&lakes=3-5,6-9,1-10,13-15,16-19,11-21"
 const muck_card = css("a", showing: "The Muck")
 
 // Each game's link, and then the controls to press in turn. The last of them is the one that's
 // held.
 const ways_to_controls: List<List<Text>> = [
-  [nested, "S, letter 3"],
-  [nested, "S, letter 3", "W, letter 6"],
-  [nested, "Lake Mud"],
-  [nested, "Lake Mud", "Leave it"],
-  [nested, "Lake Mud", "Let it back in"],
-  [nested, "Share"],
-  [nested, "Undo"],
-  [nested, "Start over"],
-  [nested, "Start over", "Cancel"],
-  [nested, "Sound"],
-  [nested, "How to play"],
-  [nested, "Atlas", "Close"],
-  [nested, "Atlas", muck_card],
+  [three_lakes, "S, letter 3"],
+  [three_lakes, "S, letter 3", "W, letter 6"],
+  [three_lakes, "Lake Mud"],
+  [three_lakes, "Lake Mud", "Leave it"],
+  [three_lakes, "Lake Mud", "Let it back in"],
+  [three_lakes, "Share"],
+  [three_lakes, "Undo"],
+  [three_lakes, "Start over"],
+  [three_lakes, "Start over", "Cancel"],
+  [three_lakes, "Sound"],
+  [three_lakes, "How to play"],
+  [three_lakes, "Atlas", "Close"],
+  [three_lakes, "Atlas", muck_card],
   [ruined, "Hint"],
-  [dry, "Lake Tar"],
-  [dry, "Undo"],
-  [dry, "Undo", "Hint"],
-  [dry, "Undo", "Find another"],
-  [dry, "Undo", "Report"],
-  [dry, "Undo", "Next river"],
+  [dry_delta, "Lake Tar"],
+  [dry_delta, "Undo"],
+  [dry_delta, "Undo", "Hint"],
+  [dry_delta, "Undo", "Find another"],
+  [dry_delta, "Undo", "Report"],
+  [dry_delta, "Undo", "Next river"],
 ]
 
 // What shows after a key has gone down on the last control, repeated, and come up again.

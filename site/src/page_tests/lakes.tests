@@ -1,20 +1,20 @@
 // Making lakes and letting them back in.
 import test_tabs { BrowserTab, css, wait }
 import ../test_helpers/browsers { open_page }
-import ../test_helpers/playing { held, lakes, note, pinch, position, river, tile }
+import ../test_helpers/playing { held, lakes, note, pinch_by_mouse, position, river, tile }
 
 with test_tabs
 
 test "each pinch leaves a lake with a sign, until the river is one word" {
   set_time_limit(120s)
   tab = open_page("/")
-  pinch(tab, "ALL")
+  pinch_by_mouse(tab, ["ALL"])
   expect note(tab) == [
     "Lake All. Smaller than expected.",
     "The banks have closed up and spelled SHOW. They do that.",
   ]
   expect tab.texts(css(".sign text")) == ["Lake All.", "Smaller than expected."]
-  for word in ["SHOW", "MUD", "REED"] { pinch(tab, word) }
+  pinch_by_mouse(tab, ["SHOW", "MUD", "REED"])
   expect river(tab) == "CALM" and lakes(tab) == ["ALL", "SHOW", "MUD", "REED"]
   expect tab.texts(css(".sign .name")) == ["Lake All.", "Lake Show.", "Lake Mud.", "Lake Reed."]
   expect note(tab) == [
@@ -26,7 +26,7 @@ test "each pinch leaves a lake with a sign, until the river is one word" {
 test "ruinous words are accepted, and the surveyor says when no word is left" {
   set_time_limit(120s)
   tab = open_page("/")
-  for word in ["EMU", "ALLOW", "DASH", "ELM"] { pinch(tab, word) }
+  pinch_by_mouse(tab, ["EMU", "ALLOW", "DASH", "ELM"])
   expect river(tab) == "CRD"
   expect note(tab)[1] == "3 letters stranded, and no word among them. Choose a lake to let back in."
 }
@@ -36,7 +36,7 @@ fn choose_lake(tab: BrowserTab, name: Str) { tab.click(css(".sign .name", text: 
 test "the first lake can be let back in while later ones stay" {
   set_time_limit(120s)
   tab = open_page("/")
-  for word in ["MUD", "ALL", "SHOW"] { pinch(tab, word) }
+  pinch_by_mouse(tab, ["MUD", "ALL", "SHOW"])
   choose_lake(tab, "Mud")
   expect note(tab) == ["Lake Mud. As advertised.", "It can go back where it came from."]
   tab.click("Let it back in")
@@ -46,7 +46,7 @@ test "the first lake can be let back in while later ones stay" {
 test "the surveyor says which lakes would go too, and then just those go" {
   set_time_limit(120s)
   tab = open_page("/")
-  for word in ["ALL", "MUD", "SHOW"] { pinch(tab, word) }
+  pinch_by_mouse(tab, ["ALL", "MUD", "SHOW"])
   tab.press_in("Lake All", "enter")
   expect note(tab)[1] == "Its way back is through Lake Show, which would go too."
   expect tab.texts(css(".chosen .name")) == ["Lake All.", "Lake Show."]
@@ -58,7 +58,7 @@ test "the surveyor says which lakes would go too, and then just those go" {
 test "three or more lakes that would go too are counted in the note, and marked on the map" {
   set_time_limit(120s)
   tab = open_page("/?river=allotment")
-  for word in ["SHED", "SLUG", "PEA", "ROSE", "RAKE"] { pinch(tab, word) }
+  pinch_by_mouse(tab, ["SHED", "SLUG", "PEA", "ROSE", "RAKE"])
   tab.press_in("Lake Shed", "enter")
   expect note(tab)[1] == "Its way back is through 3 lakes, which would go too."
   expect tab.texts(css(".chosen .name")) == ["Lake Shed.", "Lake Slug.", "Lake Rose.", "Lake Rake."]
@@ -68,7 +68,7 @@ test "three or more lakes that would go too are counted in the note, and marked 
 
 test "a lake that's chosen can be left alone" {
   tab = open_page("/")
-  pinch(tab, "ALL")
+  pinch_by_mouse(tab, ["ALL"])
   choose_lake(tab, "All")
   tab.click("Leave it")
   expect lakes(tab) == ["ALL"] and tab.count(css(".chosen")) == 0
@@ -77,7 +77,7 @@ test "a lake that's chosen can be left alone" {
 test "Undo lets in the last lake, and drops a pinch that was half made" {
   tab = open_page("/")
   expect tab.is_disabled("Undo")
-  for word in ["ALL", "MUD"] { pinch(tab, word) }
+  pinch_by_mouse(tab, ["ALL", "MUD"])
   tab.click(tile(6))
   tab.click("Undo")
   expect river(tab) == "CREMUDEDASHOWLM" and held(tab) == ""
@@ -85,7 +85,7 @@ test "Undo lets in the last lake, and drops a pinch that was half made" {
 
 test "Undo takes nested lakes one at a time" {
   tab = open_page("/")
-  for word in ["ALL", "SHOW"] { pinch(tab, word) }
+  pinch_by_mouse(tab, ["ALL", "SHOW"])
   tab.click("Undo")
   expect river(tab) == "CREMUDEDASHOWLM" and lakes(tab) == ["ALL"]
   expect note(tab)[0] == "Lake Show let back in. I will keep the paperwork."
@@ -93,7 +93,7 @@ test "Undo takes nested lakes one at a time" {
 
 test "starting over asks first" {
   tab = open_page("/")
-  for word in ["ALL", "MUD"] { pinch(tab, word) }
+  pinch_by_mouse(tab, ["ALL", "MUD"])
   tab.click("Start over")
   tab.click("Cancel")
   expect lakes(tab) == ["ALL", "MUD"]
@@ -119,7 +119,7 @@ test "the river ends up straight, however fast the pinches come" {
 
 test "a lake glazes the ground only while it's there" {
   tab = open_page("/")
-  pinch(tab, "ALL")
+  pinch_by_mouse(tab, ["ALL"])
   expect tab.count(css(".lake.glaze-3")) == 1 and tab.count(css(".band.glaze-3")) == 2
   tab.click("Undo")
   expect tab.count(css(".band")) == 0
@@ -128,7 +128,7 @@ test "a lake glazes the ground only while it's there" {
 test "even the last word can be pinched off, and let back in" {
   set_time_limit(120s)
   tab = open_page("/")
-  for word in ["MUD", "SHALLOW", "REED", "CALM"] { pinch(tab, word) }
+  pinch_by_mouse(tab, ["MUD", "SHALLOW", "REED", "CALM"])
   expect note(tab) == ["Lake Calm. So am I.", "There is now no river. Please let a lake back in."]
   choose_lake(tab, "Mud")
   expect note(tab)[1] == "Its way back is through Lakes Reed and Calm, which would go too."

@@ -6,21 +6,20 @@ import ../rules/progress { Progress }
 import ../rules/sharing { follow, write_lakes }
 import ../rules/valley { Valley }
 import ../test_helpers/browsers { open_page }
-import ../test_helpers/playing { lakes, note, pinch_all, river, shown_list }
+import ../test_helpers/examples { been_here, not_all_followed, three_lakes }
+import ../test_helpers/playing { lakes, note, pinch_by_keys, river, shown_list }
 import ../test_helpers/valleys { generated_river, wander, wander_to_finish }
 
 with test_tabs
 
 const six_lakes: List<Text> = ["CRAB", "GULL", "TIDE", "WAVE", "BOAT", "SALT"]
 const crab_link = "/?river=estuary&lakes=18-21"
-const been_here = "Somebody has been here first."
-const not_all_followed = "The link couldn't all be followed."
 
 fn is_asking(tab: BrowserTab) -> Bool { tab.count(css("dialog")) > 0 }
 
 fn open_with_six_lakes() -> BrowserTab {
   tab = open_page("/?river=estuary")
-  pinch_all(tab, six_lakes)
+  pinch_by_keys(tab, six_lakes)
   tab
 }
 
@@ -66,7 +65,7 @@ test "choosing a link's lakes leaves just those, also after a reload" {
 test "if I keep mine, the surveyor says nothing of the link, and its other parameters are dropped" {
   set_time_limit(120s)
   tab = open_page("/?river=elevenses")
-  pinch_all(tab, ["CAKE"])
+  pinch_by_keys(tab, ["CAKE"])
   tab.visit("/?river=elevenses&lakes=5-7,9-12&from=friend")
   expect tab.is_visible("Your 1 lake would go. The link has 2.")
   tab.click("Keep mine")
@@ -97,7 +96,7 @@ test "a link to the lakes that I have doesn't ask, and does once I've finished" 
     tab.visit(link)
   }
 
-  pinch_all(tab, ["REED", "ALL", "SHOW"])
+  pinch_by_keys(tab, ["REED", "ALL", "SHOW"])
   tab.visit(link)
   tab.click("Keep mine")
   expect river(tab) == "CALM" and lakes(tab) == ["MUD", "REED", "ALL", "SHOW"]
@@ -107,14 +106,14 @@ test "a link to the lakes that I have doesn't ask, and does once I've finished" 
   tab.click("Atlas")
   expect tab.texts(css("a[aria-current=page] .stamp")) == ["Surveyed"]
   tab.click("Close")
-  pinch_all(tab, ["REED", "SHALL", "OWL"])
+  pinch_by_keys(tab, ["REED", "SHALL", "OWL"])
   tab.click("Report")
   expect shown_list(tab) == ["CALM", "CAM backwater"]
 }
 
 test "a finished river stays finished when a link can't be followed" {
-  tab = open_page("/?river=shallow&lakes=4-6,2-8,12-14")
-  pinch_all(tab, ["SHOW"])
+  tab = open_page(three_lakes)
+  pinch_by_keys(tab, ["SHOW"])
   tab.visit("/?river=shallow&lakes=x")
   expect note(tab)
     == [not_all_followed, "18 letters drained to 4, leaving 4 lakes and no facilities."]
@@ -124,7 +123,7 @@ test "another tab can play on while a link's question is open" {
   set_time_limit(120s)
   other = open_page("/?river=shallow&lakes=4-6")
   tab = open_page("/?river=shallow&lakes=12-14")
-  pinch_all(other, ["REED"])
+  pinch_by_keys(other, ["REED"])
   (answer, left) = each(("Keep mine", "MUD REED"), ("Use the link's", "ALL"))
   tab.click(answer)
   for open in [tab, other] { expect lakes(open).join(" ") == left }

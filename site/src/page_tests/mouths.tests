@@ -1,11 +1,10 @@
 // The count of mouths, the list of endings and the stamps.
 import test_tabs { BrowserTab, css }
 import ../test_helpers/browsers { open_page, save_key }
-import ../test_helpers/playing { lakes, note, pinch_all, river, shown_list }
+import ../test_helpers/examples { to_cow }
+import ../test_helpers/playing { lakes, note, pinch_by_keys, river, shown_list }
 
 with test_tabs
-
-const to_cow: [Str] = ["CANOE", "COACH", "STAR", "NUT"]
 
 fn count(tab: BrowserTab) -> Text { tab.texts(css("header .count")).join("") }
 
@@ -37,7 +36,7 @@ test "a river with several mouths counts them from the start, and lists the miss
   set_time_limit(120s)
   tab = open_page("/?river=brook-0")
   expect count(tab) == "0 of 3 mouths" and listed(tab) == ["---", "---", "---"]
-  pinch_all(tab, to_cow)
+  pinch_by_keys(tab, to_cow)
   expect note(tab)[1] == "A new mouth. 20 letters drained to 3, leaving 4 lakes and no facilities."
   expect count(tab) == "1 of 3 mouths" and listed(tab) == ["COW", "---", "---"]
   expect card(tab, "brook-0") == ["1 of 3 mouths", "Surveyed"]
@@ -49,12 +48,12 @@ test "a river with several mouths counts them from the start, and lists the miss
 test "Find another lets every lake in at once, and the same ending isn't new a second time" {
   set_time_limit(120s)
   tab = open_page("/?river=brook-0")
-  pinch_all(tab, to_cow)
+  pinch_by_keys(tab, to_cow)
   expect not tab.is_visible("Start over")
   tab.press_in("Find another", "enter")
   expect river(tab) == "CCOACANOECHOWNUSTART" and lakes(tab).is_empty()
   expect tab.is_focused(css(".river-tiles [tabindex='0']")) and tab.is_visible("Start over")
-  pinch_all(tab, ["STAR", "CANOE", "COACH", "NUT"])
+  pinch_by_keys(tab, ["STAR", "CANOE", "COACH", "NUT"])
   for _ in 0..2 {
     expect note(tab)[1].starts_with("I have that one already. 20 letters")
     expect count(tab) == "1 of 3 mouths" and listed(tab) == ["COW", "---", "---"]
@@ -65,17 +64,17 @@ test "Find another lets every lake in at once, and the same ending isn't new a s
 test "a backwater is announced and marked, and adds nothing to the count" {
   set_time_limit(120s)
   tab = open_page("/?river=brook-18")
-  pinch_all(tab, ["WOLF", "WAIT", "RIVER", "LUG"])
+  pinch_by_keys(tab, ["WOLF", "WAIT", "RIVER", "LUG"])
   expect note(tab)[1].starts_with("A new backwater. 20 letters")
   expect count(tab) == "0 of 3 mouths" and listed(tab) == ["PITS backwater", "---", "----", "----"]
   tab.press("ctrl+z")
-  pinch_all(tab, ["LUG"])
+  pinch_by_keys(tab, ["LUG"])
   expect note(tab)[1].starts_with("I have that one already.")
 }
 
 test "the list opens by keyboard, even with a lake chosen, and gives a missing mouth's length alone" {
   tab = open_page("/?river=brook-33")
-  pinch_all(tab, ["ROB"])
+  pinch_by_keys(tab, ["ROB"])
   tab.press_in("Lake Rob", "enter")
   tab.press_in("0 of 3 mouths", "enter")
   expect shown_list(tab) == ["---", "----", "----"]
@@ -89,8 +88,8 @@ test "the list opens by keyboard, even with a lake chosen, and gives a missing m
 test "a finish counts however it came about, and finding every mouth earns a second stamp" {
   set_time_limit(120s)
   tab = open_page("/?river=brook-0")
-  pinch_all(tab, to_cow)
-  pinch_all(tab, ["COW"])
+  pinch_by_keys(tab, to_cow)
+  pinch_by_keys(tab, ["COW"])
   expect river(tab) == "" and listed(tab) == ["COW", "---", "---"]
   let_in(tab, "Lake Nut")
   expect river(tab) == "NUT" and count(tab) == "2 of 3 mouths"
@@ -100,7 +99,7 @@ test "a finish counts however it came about, and finding every mouth earns a sec
   ]
   expect card(tab, "brook-0") == ["2 of 3 mouths", "Surveyed"]
   let_in(tab, "Lake Cow")
-  pinch_all(tab, ["OWN"])
+  pinch_by_keys(tab, ["OWN"])
   expect listed(tab) == ["COW", "NUT", "CUT"]
   expect card(tab, "brook-0") == ["3 of 3 mouths", "Surveyed", "Exhausted"]
   expect tab.texts(css(".actions button")) == ["Start over", "Report", "Next river"]
@@ -117,12 +116,12 @@ test "a finish counts however it came about, and finding every mouth earns a sec
 test "a river with one mouth has no count, but its report lists its endings" {
   set_time_limit(120s)
   tab = open_page("/")
-  pinch_all(tab, ["MUD", "REED", "SHALL", "OWL"])
+  pinch_by_keys(tab, ["MUD", "REED", "SHALL", "OWL"])
   expect count(tab) == "" and card(tab, "shallow") == ["Surveyed"]
   expect list_behind(tab, "Report") == ["CAM backwater", "----"]
   expect note(tab)[1] == "18 letters drained to 3, leaving 4 lakes and no facilities."
   tab.click("Find another")
-  pinch_all(tab, ["MUD", "REED", "ALL", "SHOW"])
+  pinch_by_keys(tab, ["MUD", "REED", "ALL", "SHOW"])
   expect card(tab, "shallow") == ["Surveyed"]
   tab.click("Report")
   expect shown_list(tab) == ["CAM backwater", "CALM"] and tab.texts(css(".stamp")) == ["Surveyed"]
@@ -155,18 +154,18 @@ test "in a save that lists no endings, a finished game has its ending, and a sta
 test "two tabs keep each other's endings" {
   set_time_limit(120s)
   (first, second) = (open_page("/?river=brook-0"), open_page("/?river=brook-0"))
-  pinch_all(first, to_cow)
+  pinch_by_keys(first, to_cow)
   second.click("Find another")
-  pinch_all(second, ["CANOE", "COACH", "STAR", "COW"])
+  pinch_by_keys(second, ["CANOE", "COACH", "STAR", "COW"])
   for tab in [first, second] { expect listed(tab) == ["COW", "NUT", "---"] }
 }
 
 test "a tab that hasn't yet heard of another's finish doesn't save over it" {
   set_time_limit(120s)
   tab = open_page("/?river=brook-0")
-  pinch_all(tab, ["CANOE", "COACH", "STAR"])
+  pinch_by_keys(tab, ["CANOE", "COACH", "STAR"])
   tab.store(:local, save_key, save_without_endings, is_heard: false)
-  pinch_all(tab, ["OWN"])
+  pinch_by_keys(tab, ["OWN"])
   expect river(tab) == "CUT" and listed(tab) == ["COW", "CUT", "---"]
   expect note(tab)[1].starts_with("A new mouth.")
 }
@@ -175,8 +174,8 @@ test "endings last for the visit when nothing can be saved" {
   set_time_limit(120s)
   tab = open_page("/?river=brook-0")
   tab.set_storage_full(true)
-  pinch_all(tab, to_cow)
+  pinch_by_keys(tab, to_cow)
   tab.press("ctrl+z")
-  pinch_all(tab, ["COW"])
+  pinch_by_keys(tab, ["COW"])
   expect listed(tab) == ["COW", "NUT", "---"]
 }

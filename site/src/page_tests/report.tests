@@ -6,15 +6,16 @@ import ../rivers/atlas
 import ../rules/progress { Progress }
 import ../state/copier { Copier }
 import ../test_helpers/browsers { RefusingCopier, open_page }
+import ../test_helpers/examples { to_acid, to_cow }
 import ../test_helpers/measuring { draws_all, is_inside, windows }
-import ../test_helpers/playing { pinch, pinch_all, river, shown_list }
+import ../test_helpers/playing { pinch_by_keys, pinch_by_mouse, river, shown_list }
 import ../test_helpers/valleys { generated_river, wander_to_finish }
 
 with test_tabs
 
 test "the report lists the player's own lakes in order, and can be copied" {
   tab = open_page("/")
-  for word in ["MUD", "SHALLOW", "REED"] { pinch(tab, word) }
+  pinch_by_mouse(tab, ["MUD", "SHALLOW", "REED"])
   tab.click("Report")
   signs: List<Text> = [
     "Lake Mud. As advertised.",
@@ -32,7 +33,7 @@ test "the report lists the player's own lakes in order, and can be copied" {
 test "a copied report has the count, the signs, the verdict and a link, and says that it's copied" {
   set_time_limit(120s)
   tab = open_page("/?river=brook-0")
-  pinch_all(tab, ["CANOE", "COACH", "STAR", "NUT"])
+  pinch_by_keys(tab, to_cow)
   tab.click("Report")
   tab.click("Copy the report")
   expect tab.texts(css("dialog [role=status]")) == ["Copied, with a link to this river."]
@@ -55,7 +56,7 @@ test "a copied report has the count, the signs, the verdict and a link, and says
 test "the report says when the browser won't copy it" with Copier = RefusingCopier {} {
   set_time_limit(120s)
   tab = open_page("/?river=brook-0")
-  pinch_all(tab, ["CANOE", "COACH", "STAR", "NUT"])
+  pinch_by_keys(tab, to_cow)
   tab.click("Report")
   tab.click("Copy the report")
   expect tab.texts(css("dialog [role=status]")) == ["This browser wouldn't copy it."]
@@ -65,9 +66,9 @@ test "the report says when the browser won't copy it" with Copier = RefusingCopi
 test "Next river passes over those that have been surveyed" {
   set_time_limit(120s)
   tab = open_page("/?river=elevenses")
-  for word in ["CAKE", "TEA", "POT"] { pinch(tab, word) }
+  pinch_by_mouse(tab, ["CAKE", "TEA", "POT"])
   tab.visit("/?river=shallow")
-  for word in ["MUD", "SHALLOW", "REED"] { pinch(tab, word) }
+  pinch_by_mouse(tab, ["MUD", "SHALLOW", "REED"])
   tab.click("Next river")
   expect tab.texts(css("header strong")) == ["The Drizzle"] and river(tab) == "DACHMISTARAINTOATMP"
 }
@@ -79,7 +80,7 @@ test "Next river goes round to the first after the last, and starts there after 
     ("brook-0", "CANOE COACH STAR NUT"),
   )
   tab = open_page("/?river={id}")
-  pinch_all(tab, pinched.split(' ').list())
+  pinch_by_keys(tab, pinched.split(' ').list())
   tab.click("Next river")
   expect tab.texts(css("header strong")) == ["The Shallow"] and tab.address() == "/?river=shallow"
 }
@@ -99,7 +100,7 @@ fn expect_whole(tab: BrowserTab, stamps: List<Text>) {
 
 // Finishes the open river with these pinches, and opens its report.
 fn report_after(tab: BrowserTab, pinched: [Str]) {
-  pinch_all(tab, pinched)
+  pinch_by_keys(tab, pinched)
   tab.click("Report")
   wait(1s)
 }
@@ -114,7 +115,7 @@ fn expect_scrolling_to_reach(tab: BrowserTab, target: Str) {
 test "the report is whole on a phone while a mouth is missing, and its mark closes it" {
   set_time_limit(120s)
   tab = open_page("/?river=brook-0", window: (390, 800))
-  report_after(tab, ["CANOE", "COACH", "STAR", "NUT"])
+  report_after(tab, to_cow)
   expect_whole(tab, ["Surveyed"])
   expect tab.texts(css("dialog h3")) == ["1 of 3 mouths"]
     and shown_list(tab) == ["COW", "---", "---"]
@@ -130,7 +131,7 @@ test "the report stays whole as the window changes" {
   sizes = [(320, 568), (768, 1024), (1200, 800), (1201, 800)]
   first = sizes[each(0..4)]
   tab = open_page("/?river=brook-0", window: first)
-  report_after(tab, ["CANOE", "COACH", "STAR", "NUT"])
+  report_after(tab, to_cow)
   expect_whole(tab, ["Surveyed"])
   for (width, height) in sizes {
     tab.resize(width, height)
@@ -154,7 +155,7 @@ test "the report is whole after a backwater, and after the only mouth" {
 test "a delta's report is whole after a reload, and scrolls on a phone that's on its side" {
   set_time_limit(120s)
   tab = open_page("/?river=delta-7", window: (844, 390))
-  pinch_all(tab, ["TAR", "TOUR", "ATE", "HAS", "HARM"])
+  pinch_by_keys(tab, to_acid)
   tab.reload()
   tab.click("Report")
   wait(1s)
@@ -176,7 +177,7 @@ test "a report with 18 mouths is whole, and scrolling reaches them all" {
 test "the report has one stamp until the last mouth is found, and then both" {
   set_time_limit(120s)
   tab = open_page("/?river=brook-0", window: (390, 800))
-  pinch_all(tab, ["CANOE", "COACH", "STAR", "NUT"])
+  pinch_by_keys(tab, to_cow)
   tab.click("Find another")
   report_after(tab, ["CANOE", "COACH", "STAR", "COW"])
   expect_whole(tab, ["Surveyed"])

@@ -1,13 +1,13 @@
 // What a later visit or another tab finds, and saves that can't be read.
 import test_tabs { css }
 import ../test_helpers/browsers { open_page, save_key }
-import ../test_helpers/playing { held, lakes, note, pinch, river, tile }
+import ../test_helpers/playing { held, lakes, note, pinch_by_mouse, river, tile }
 
 with test_tabs
 
 test "the next visit picks up the last river where it was left" {
   tab = open_page("/?river=elevenses")
-  pinch(tab, "CAKE")
+  pinch_by_mouse(tab, ["CAKE"])
   tab.visit("/")
   expect river(tab) == "FLAPTEAOTT" and lakes(tab) == ["CAKE"]
   tab.click("Undo")
@@ -18,14 +18,14 @@ test "the next visit picks up the last river where it was left" {
 test "a second tab follows the first, and drops what it was holding" {
   (first, second) = (open_page("/"), open_page("/"))
   second.press_in(tile(17), "enter")
-  pinch(first, "SHALLOW")
+  pinch_by_mouse(first, ["SHALLOW"])
   expect river(second) == "CREMUDEDALM" and held(second) == ""
 }
 
 test "the game goes on when nothing can be saved" {
   tab = open_page("/")
   tab.set_storage_full(true)
-  for word in ["ALL", "SHOW"] { pinch(tab, word) }
+  pinch_by_mouse(tab, ["ALL", "SHOW"])
   expect lakes(tab) == ["ALL", "SHOW"]
 }
 
@@ -107,7 +107,7 @@ test "the surveyor says that a save couldn't be read, on that visit alone, and i
   set_time_limit(120s)
   tab = open_page("/?river=shallow", saved: spoiled_save)
   expect river(tab) == "CREMUDEDASHALLOWLM" and note(tab) == unread_note
-  pinch(tab, "ALL")
+  pinch_by_mouse(tab, ["ALL"])
   expect note(tab)[0] == "Lake All. Smaller than expected."
   tab.reload()
   expect lakes(tab) == ["ALL"] and note(tab)[0] == "Lake All. Smaller than expected."
@@ -137,7 +137,7 @@ test "if the save is spoiled during a visit, the next move puts back what it hel
   set_time_limit(120s)
   tab = open_page("/?river=muck", saved: good_save)
   tab.store(:local, save_key, spoiled_save, is_heard: each(true, false))
-  pinch(tab, "MUD")
+  pinch_by_mouse(tab, ["MUD"])
   tab.visit("/?river=shallow")
   expect lakes(tab) == ["ALL"] and note(tab)[0] == "Drain the river down to one short word."
 }

@@ -6,14 +6,11 @@ import ../rules/progress { Progress }
 import ../rules/valley { Valley }
 import ../state/copier { Copier }
 import ../test_helpers/browsers { RefusingCopier, open_page, save_key }
-import ../test_helpers/playing { lakes, note, pinch_all, river, tile }
+import ../test_helpers/examples { been_here, not_all_followed, three_lakes, to_acid, to_cow }
+import ../test_helpers/playing { lakes, note, pinch_by_keys, river, tile }
 import ../test_helpers/valleys { generated_river, wander }
 
 with test_tabs
-
-const three_lakes = "/?river=shallow&lakes=4-6,2-8,12-14"
-const been_here = "Somebody has been here first."
-const not_all_followed = "The link couldn't all be followed."
 
 // The stamps on the open river's card in the Atlas.
 fn stamps(tab: BrowserTab) -> List<Text> {
@@ -31,7 +28,7 @@ test "a link opens with its lakes, at the river's usual address, and can be fini
   expect tab.address() == "/?river=shallow" and stamps(tab).is_empty()
   tab.click("Hint")
   expect note(tab)[0] == "It can be finished from here."
-  pinch_all(tab, ["SHOW"])
+  pinch_by_keys(tab, ["SHOW"])
   expect river(tab) == "CALM" and stamps(tab) == ["Surveyed"]
 }
 
@@ -96,7 +93,7 @@ test "empty lakes are ignored, and so are those of a link that names no river" {
     tab.reload()
   }
 
-  pinch_all(tab, ["ALL"])
+  pinch_by_keys(tab, ["ALL"])
   tab.visit(link)
   expect lakes(tab) == ["ALL"]
 }
@@ -104,9 +101,9 @@ test "empty lakes are ignored, and so are those of a link that names no river" {
 test "once they're chosen, a link's lakes replace the game in every tab, and nothing else is lost" {
   set_time_limit(120s)
   first = open_page("/?river=muck")
-  pinch_all(first, ["MUD"])
+  pinch_by_keys(first, ["MUD"])
   first.visit("/?river=brook-0")
-  pinch_all(first, ["CANOE", "COACH", "STAR", "NUT"])
+  pinch_by_keys(first, to_cow)
 
   (sent, opened) = each(("16-19", "STAR"), ("x", "CANOE COACH STAR NUT"))
   second = open_page("/?river=brook-0&lakes={sent}")
@@ -148,13 +145,13 @@ test "Share is offered from the first lake until the finish, and leaves the game
   set_time_limit(120s)
   tab = open_page("/")
   expect not tab.is_visible("Share")
-  pinch_all(tab, ["MUD", "REED", "ALL"])
+  pinch_by_keys(tab, ["MUD", "REED", "ALL"])
   saved = tab.stored(:local, save_key)
   expect share(tab) == "?river=shallow&lakes=4-6,2-8,12-14"
   expect river(tab) == "CASHOWLM" and lakes(tab) == ["MUD", "REED", "ALL"]
   expect tab.address() == "/?river=shallow" and tab.stored(:local, save_key) == saved
 
-  pinch_all(tab, ["SHOW"])
+  pinch_by_keys(tab, ["SHOW"])
   expect not tab.is_visible("Share")
   tab.click("Report")
   tab.click("Copy the report")
@@ -164,7 +161,7 @@ test "Share is offered from the first lake until the finish, and leaves the game
 test "a lake that was let in isn't sent, and the others nest as they did" {
   set_time_limit(120s)
   tab = open_page("/?river=jumble")
-  pinch_all(tab, ["HATE", "COIN", "BOOK", "RUG"])
+  pinch_by_keys(tab, ["HATE", "COIN", "BOOK", "RUG"])
   tab.press_in("Lake Hate", "enter")
   tab.click("Let it back in")
   link = share(tab)
@@ -181,10 +178,10 @@ test "a lake that was let in isn't sent, and the others nest as they did" {
 test "a link from a small phone carries no endings or stamps" {
   set_time_limit(120s)
   tab = open_page("/?river=delta-7", window: (320, 568))
-  pinch_all(tab, ["TAR", "TOUR", "ATE", "HAS", "HARM"])
+  pinch_by_keys(tab, to_acid)
   expect river(tab) == "ACID"
   tab.click("Find another")
-  pinch_all(tab, ["TAR", "TOUR"])
+  pinch_by_keys(tab, ["TAR", "TOUR"])
   link = share(tab)
   expect link == "?river=delta-7&lakes=3-5,6-9" and tab.is_visible("1 of 3 mouths")
 

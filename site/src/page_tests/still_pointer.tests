@@ -1,7 +1,7 @@
 // Under a still pointer, the page comes to rest.
 import test_tabs { BrowserTab, css, wait }
 import ../test_helpers/browsers { open_page }
-import ../test_helpers/playing { lakes, pinch }
+import ../test_helpers/playing { lakes, pinch_by_mouse }
 
 with test_tabs
 
@@ -17,7 +17,7 @@ fn expect_to_rest(tab: BrowserTab) {
 test "the page rests when a pinch leaves the mouse on a tile's lower edge" {
   set_time_limit(120s)
   tab = open_page("/?river=elevenses", window: (390, 800))
-  for word in ["CAKE", "LAP"] { pinch(tab, word) }
+  pinch_by_mouse(tab, ["CAKE", "LAP"])
   expect lakes(tab) == ["CAKE", "LAP"]
   tab.set_frame_rate(60)
   expect_to_rest(tab)

@@ -8,20 +8,25 @@ pub fn note(tab: BrowserTab) -> List<Text> { tab.texts(css(".note p")) }
 // A tile of the river as it is now, counting from 0.
 pub fn tile(index: Int) -> Text { css(".river-tiles > :nth-child({index + 1})") }
 
-// Taps each end of the letters, where they first show, and lets the water settle.
-pub fn pinch(tab: BrowserTab, letters: Str) {
-  from = river(tab).find_bytes(letters) else panic("those letters aren't in the river")
-  tab.click(tile(from))
-  tab.click(tile(from + letters.size - 1))
-  wait(2.5s)
+// Clicks each end of each word in turn, and lets the water settle after each word.
+pub fn pinch_by_mouse(tab: BrowserTab, pinched: [Str]) {
+  for word in pinched {
+    for end in ends_of(tab, word) { tab.click(tile(end)) }
+    wait(2.5s)
+  }
 }
 
-// Pinches each word in turn, where it first shows, by keyboard and without waiting for the water.
-pub fn pinch_all(tab: BrowserTab, pinched: [Str]) {
+// Presses Enter on each end of each word in turn. Keys needn't wait for the water.
+pub fn pinch_by_keys(tab: BrowserTab, pinched: [Str]) {
   for word in pinched {
-    from = river(tab).find_bytes(word) else panic("those letters aren't in the river")
-    for end in [from, from + word.size - 1] { tab.press_in(tile(end), "enter") }
+    for end in ends_of(tab, word) { tab.press_in(tile(end), "enter") }
   }
+}
+
+// The first and last tiles of these letters, where they first show.
+fn ends_of(tab: BrowserTab, letters: Str) -> List<Int> {
+  first = river(tab).find_bytes(letters) else panic("those letters aren't in the river")
+  [first, first + letters.size - 1]
 }
 
 // Where a tile of the river is drawn, in the map's coordinates.

@@ -38,8 +38,7 @@ table Stage     | buttons: Str {
   untouched     | "Hint, Undo, Start over"
 }
 
-// A test that calls this runs both with a touch screen and without.
-fn open_delta_at(stage: Stage, edit rng: random.Rng) -> BrowserTab {
+fn open_delta_at(stage: Stage, has_touch: Bool, edit rng: random.Rng) -> BrowserTab {
   delta = atlas.uncharted(:delta, rng.below(atlas.serial_count))
   var progress = Progress {}, valley = Valley(delta.chart.letters)
   match stage {
@@ -55,7 +54,7 @@ fn open_delta_at(stage: Stage, edit rng: random.Rng) -> BrowserTab {
     }
   }
 
-  tab = open_page("/?river={delta.id}", saved: json.encode(progress), has_touch: each(false, true))
+  tab = open_page("/?river={delta.id}", saved: json.encode(progress), has_touch: has_touch)
   if stage == :lake_chosen { tab.press_in(css(".lake"), "enter") }
   tab
 }
@@ -64,7 +63,7 @@ test "every button can be seen at each stage of a game, in any window" {
   set_time_limit(240s)
   stage = Stage.all[each(0..Stage.all.size)]
   var rng = random.new(Int(stage))
-  tab = open_delta_at(stage, edit rng)
+  tab = open_delta_at(stage, each(false, true), edit rng)
   for (width, height) in windows(edit rng) {
     tab.resize(width, height)
     expect tab.texts(css(".actions button")).join(", ") == stage.buttons
@@ -76,7 +75,7 @@ test "the buttons at the foot lose their icons only in a row of four, up to 1,20
   set_time_limit(120s)
   stage = Stage.all[each(0..Stage.all.size)]
   var rng = random.new(Int(stage))
-  tab = open_delta_at(stage, edit rng)
+  tab = open_delta_at(stage, each(false, true), edit rng)
   icons = css(".actions svg")
   tab.resize(1201, 800)
   expect draws_all(tab, icons)
@@ -86,16 +85,16 @@ test "the buttons at the foot lose their icons only in a row of four, up to 1,20
 }
 
 // Each named river, a daily one, and each kind of uncharted one with its longest number.
-fn one_of_each_name() -> River {
-  rivers = atlas.rivers
+fn rivers_of_each_name() -> List<River> {
+  atlas.rivers
     + Kind.all.map(kind => atlas.uncharted(kind, atlas.serial_count - 1))
     + [atlas.find("2027-02-01") else panic("it's a date")]
-  rivers[each(0..rivers.size)]
 }
 
 test "every button can be seen beside any river's name" {
   set_time_limit(240s)
-  tab = open_page("/?river={one_of_each_name().id}")
+  id = each(rivers_of_each_name().map(named => named.id))
+  tab = open_page("/?river={id}")
   for width in [200, 280, 319, 320, 360, 561, 761] {
     tab.resize(width, 640)
     expect_buttons_to_show(tab)
@@ -129,7 +128,7 @@ test "every dialog draws all that it has and shows a way out, in any window, how
   set_time_limit(240s)
   dialog = Dialog.all[each(0..Dialog.all.size)]
   var rng = random.new(Int(dialog))
-  tab = open_delta_at(dialog.stage, edit rng)
+  tab = open_delta_at(dialog.stage, each(false, true), edit rng)
   tab.click(dialog.opener)
   expect_dialog_to_fit(tab, dialog.closer, edit rng)
 }
@@ -161,7 +160,7 @@ fn expect_dialog_to_fit(tab: BrowserTab, closer: Str, edit rng: random.Rng) {
 
 test "no river's name crowds the way out of its report" {
   set_time_limit(240s)
-  river = one_of_each_name()
+  river = each(rivers_of_each_name())
   var progress = Progress {}
   progress.record(river.id, river.chart.played_out())
   tab = open_page("/?river={river.id}", saved: json.encode(progress))

@@ -1,7 +1,7 @@
 import test_tabs { BrowserTab, css, wait }
 import ../../test_helpers/browsers { open_page }
 import ../../test_helpers/measuring { is_inside, is_note_whole }
-import ../../test_helpers/playing { note, pinch, pinch_all }
+import ../../test_helpers/playing { note, pinch_by_keys, pinch_by_mouse }
 
 with test_tabs
 
@@ -17,7 +17,7 @@ test "the longest notes fit, on a phone either way up and on a tablet" {
   (width, height) = each((360, 640), (740, 360), (768, 1024))
   tab = open_page("/")
   tab.resize(width, height)
-  for word in ["EMU", "ALLOW", "DASH", "ELM"] { pinch(tab, word) }
+  pinch_by_mouse(tab, ["EMU", "ALLOW", "DASH", "ELM"])
   expect_to_fit(tab)
   tab.click("Hint")
   expect_to_fit(tab)
@@ -30,7 +30,7 @@ test "the longest notes fit, on a phone either way up and on a tablet" {
 test "a long note fits in a window of any shape" {
   set_time_limit(120s)
   tab = open_page("/")
-  for word in ["EMU", "ALLOW", "DASH", "ELM"] { pinch(tab, word) }
+  pinch_by_mouse(tab, ["EMU", "ALLOW", "DASH", "ELM"])
   tab.click("Hint")
   for width in 320..=800 by 40 {
     for height in [256, 450, 568] {
@@ -42,7 +42,7 @@ test "a long note fits in a window of any shape" {
 
 test "a long remark stays on its sign" {
   tab = open_page("/?river=allotment")
-  pinch(tab, "PEA")
+  pinch_by_mouse(tab, ["PEA"])
   plate = tab.bounding_box(css(".plate"))
   expect tab.count(css(".sign text")) == 3
   expect tab.bounding_boxes(css(".sign text")).all(line => is_inside(line, plate))
@@ -53,14 +53,14 @@ test "in an upright window a sign has only its lake's name, and the note still h
     each((600, 720, "Lake Mud.|As advertised."), (600, 721, "Lake|Mud"), (390, 800, "Lake|Mud"))
   tab = open_page("/")
   tab.resize(width, height)
-  pinch(tab, "MUD")
+  pinch_by_mouse(tab, ["MUD"])
   expect tab.texts(css(".sign text")).join("|") == sign
     and note(tab)[0] == "Lake Mud. As advertised."
 }
 
 test "a lake reads from left to right, clear of its sign and the river" {
   tab = open_page("/")
-  pinch(tab, each("MUD", "SHALLOW"))
+  pinch_by_mouse(tab, [each("MUD", "SHALLOW")])
   tiles = tab.bounding_boxes(css(".lake .face"))
   others = tab.bounding_boxes(css(".plate, .river-tiles .face"))
   for i, tile in tiles {
@@ -105,7 +105,7 @@ fn expect_to_fit_any_window(tab: BrowserTab) {
 test "the four buttons of a finished river fit with its note, on a phone either way up" {
   set_time_limit(120s)
   tab = open_page("/?river=brook-0")
-  pinch_all(tab, ["CANOE", "COACH", "STAR", "NUT", "COW"])
+  pinch_by_keys(tab, ["CANOE", "COACH", "STAR", "NUT", "COW"])
   tab.press("ctrl+z")
   wait(3s)
   expect tab.count(css(".actions button")) == 4
@@ -115,9 +115,9 @@ test "the four buttons of a finished river fit with its note, on a phone either 
 test "the longest hint toward a mouth fits" {
   set_time_limit(120s)
   tab = open_page("/?river=brook-33")
-  pinch_all(tab, ["ROB", "HORSE", "KEEN", "LOAD"])
+  pinch_by_keys(tab, ["ROB", "HORSE", "KEEN", "LOAD"])
   tab.click("Find another")
-  pinch_all(tab, ["HORSE", "BOWL", "OAK"])
+  pinch_by_keys(tab, ["HORSE", "BOWL", "OAK"])
   tab.click("Hint")
   wait(3s)
   expect tab.is_visible("There is another mouth this way, but it needs a rarer word.")
@@ -134,7 +134,7 @@ test "the notes about links fit, and so do those about a chosen lake, beside Sha
   expect_to_fit_any_window(tab)
 
   tab.visit("/?river=shallow")
-  pinch_all(tab, ["EMU", "ALLOW", "DASH", "ELM"])
+  pinch_by_keys(tab, ["EMU", "ALLOW", "DASH", "ELM"])
   tab.click("Hint")
   wait(3s)
   expect tab.texts(css(".actions button")) == ["Share", "Leave it", "Let it back in"]
@@ -144,7 +144,7 @@ test "the notes about links fit, and so do those about a chosen lake, beside Sha
 test "Next river fits on the narrowest phones, once no mouth is missing" {
   set_time_limit(120s)
   tab = open_page("/")
-  pinch_all(tab, ["MUD", "REED", "ALL", "SHOW"])
+  pinch_by_keys(tab, ["MUD", "REED", "ALL", "SHOW"])
   tab.resize(each(320, 280), 568)
   expect is_inside(tab.bounding_box("Next river"), tab.bounding_box(css("footer")))
 }

@@ -2,8 +2,9 @@
 import random
 import test_tabs { BrowserTab, css, wait }
 import ../../test_helpers/browsers { open_page }
+import ../../test_helpers/examples { to_acid }
 import ../../test_helpers/measuring { is_inside, is_note_whole, windows }
-import ../../test_helpers/playing { note, pinch_all, tile }
+import ../../test_helpers/playing { note, pinch_by_keys, tile }
 
 with test_tabs
 
@@ -12,16 +13,16 @@ test "a finish, a warning and a hint are whole on a touch phone" {
   tab = open_page("/?river=shallow", has_touch: true)
   match each("finish", "warning", "hint") {
     "finish" => {
-      pinch_all(tab, ["MUD", "REED", "ALL", "SHOW"])
+      pinch_by_keys(tab, ["MUD", "REED", "ALL", "SHOW"])
       expect note(tab)[0] == "River Calm. Straight. I have seen worse."
     }
     "warning" => {
-      pinch_all(tab, ["MUD", "REED", "ALL"])
+      pinch_by_keys(tab, ["MUD", "REED", "ALL"])
       tab.press_in("Lake Mud", "enter")
       expect note(tab)[1].ends_with("Lake Reed, which would go too.")
     }
     else => {
-      pinch_all(tab, ["EMU", "ALLOW", "DASH", "ELM"])
+      pinch_by_keys(tab, ["EMU", "ALLOW", "DASH", "ELM"])
       tab.tap("Hint")
       expect note(tab)[0].ends_with("I would let in Lake Elm.")
     }
@@ -37,7 +38,7 @@ test "the report doesn't scroll sideways on the narrowest touch screen" {
   set_time_limit(120s)
   tab = open_page("/?river=delta-7", has_touch: true)
   tab.resize(200, 400)
-  pinch_all(tab, ["TAR", "TOUR", "ATE", "HAS", "HARM"])
+  pinch_by_keys(tab, to_acid)
   tab.press_in("Report", "enter")
   wait(1s)
   expect not tab.overflows_horizontally(css("dialog"))
@@ -61,11 +62,11 @@ fn open_at(long_note: LongNote, has_touch: Bool) -> BrowserTab {
     :lake_chosen => tab.click("Hint")
     :finished => {
       tab.click("Undo")
-      pinch_all(tab, ["ACID"])
+      pinch_by_keys(tab, ["ACID"])
       tab.click("Undo")
     }
     :exhausted => for word in ["NUT", "COW", "OWN", "CUT"] {
-      pinch_all(tab, [word])
+      pinch_by_keys(tab, [word])
       if word != "OWN" { tab.press("ctrl+z") }
     }
   }
