@@ -9,6 +9,10 @@ pub fn is_inside(inner: BoundingBox, outer: BoundingBox) -> Bool {
     and inner.y + inner.height <= outer.y + outer.height
 }
 
+pub fn whole_window(width: Int, height: Int) -> BoundingBox {
+  BoundingBox { x: 0.0, y: 0.0, width: F64(width), height: F64(height) }
+}
+
 // Phones and tablets either way up, and each side of the sizes at which the styles change.
 const usual_windows: [(Int, Int)] = [
   (200, 400), (220, 640), (240, 320), (280, 653), (300, 640), (319, 568), (441, 640),

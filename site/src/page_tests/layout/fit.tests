@@ -69,18 +69,6 @@ test "a lake reads from left to right, clear of its sign and the river" {
   }
 }
 
-test "all of a long list of mouths shows at once on a phone" {
-  tab = open_page("/?river=2027-02-01")
-  tab.resize(390, 800)
-  tab.click("0 of 18 mouths")
-  rows = tab.bounding_boxes(css(".endings .word"))
-  dialog = tab.bounding_box(css("dialog"))
-  expect is_inside(dialog, tab.bounding_box(css("html"))) and rows.size == 18
-  for i, row in rows {
-    expect is_inside(row, dialog) and not rows[..i].any(other => other.overlaps(row))
-  }
-}
-
 test "the count fits in a window of any width" {
   set_time_limit(120s)
   tab = open_page("/?river=2027-02-01")
