@@ -1,6 +1,7 @@
 // Making lakes and letting them back in.
 import test_tabs { BrowserTab, css, wait }
 import ../test_helpers/browsers { open_page }
+import ../test_helpers/examples { to_ruin }
 import ../test_helpers/playing { held, lakes, note, pinch_by_mouse, position, river, tile }
 
 with test_tabs
@@ -26,7 +27,7 @@ test "each pinch leaves a lake with a sign, until the river is one word" {
 test "ruinous words are accepted, and the surveyor says when no word is left" {
   set_time_limit(120s)
   tab = open_page("/")
-  pinch_by_mouse(tab, ["EMU", "ALLOW", "DASH", "ELM"])
+  pinch_by_mouse(tab, to_ruin)
   expect river(tab) == "CRD"
   expect note(tab)[1] == "3 letters stranded, and no word among them. Choose a lake to let back in."
 }

@@ -11,6 +11,9 @@ pub const dry_delta = "/?river=delta-7&lakes=3-5,6-9,1-10,13-15,16-19,11-21"
 pub const to_cow: [Str] = ["CANOE", "COACH", "STAR", "NUT"]
 pub const to_acid: [Str] = ["TAR", "TOUR", "ATE", "HAS", "HARM"]
 
+// These leave The Shallow with no word in it.
+pub const to_ruin: [Str] = ["EMU", "ALLOW", "DASH", "ELM"]
+
 // Each named river, a daily one, and each kind of uncharted one with its longest number.
 pub fn rivers_of_each_name() -> List<River> {
   atlas.rivers

@@ -3,7 +3,7 @@ import random
 import test_tabs { BrowserTab, becomes_true, css }
 import ../../test_helpers/browsers { open_page }
 import ../../test_helpers/examples { rivers_of_each_name }
-import ../../test_helpers/measuring { draws_all, is_inside, whole_window, windows }
+import ../../test_helpers/measuring { draws_all, is_inside, small_windows, whole_window, windows }
 import ../../test_helpers/stages { Stage, open_at }
 
 with test_tabs
@@ -50,6 +50,15 @@ test "every button can be seen beside any river's name" {
   tab = open_page("/?river={id}")
   for width in [200, 280, 319, 320, 360, 561, 761] {
     tab.resize(width, 640)
+    expect_buttons_to_show(tab)
+  }
+}
+
+test "every button can be seen beside a long count, at any width" {
+  set_time_limit(240s)
+  tab = open_page("/?river=2027-02-01")
+  for (width, height) in small_windows() {
+    tab.resize(width, height)
     expect_buttons_to_show(tab)
   }
 }

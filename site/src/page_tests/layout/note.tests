@@ -2,36 +2,91 @@
 import random
 import test_tabs { BrowserTab, css, wait }
 import ../../test_helpers/browsers { open_page }
-import ../../test_helpers/measuring { is_inside, is_note_whole, windows }
+import ../../test_helpers/examples { not_all_followed, three_lakes, to_cow, to_ruin }
+import ../../test_helpers/measuring { is_inside, small_windows, usual_windows, windows }
 import ../../test_helpers/playing { note, pinch_by_keys, tile }
 import ../../test_helpers/stages { Stage, open_at }
 
 with test_tabs
 
-test "a finish, a warning and a hint are whole on a touch phone" {
-  set_time_limit(120s)
-  tab = open_page("/?river=shallow", has_touch: true)
-  match each("finish", "warning", "hint") {
-    "finish" => {
-      pinch_by_keys(tab, ["MUD", "REED", "ALL", "SHOW"])
-      expect note(tab)[0] == "River Calm. Straight. I have seen worse."
-    }
-    "warning" => {
-      pinch_by_keys(tab, ["MUD", "REED", "ALL"])
-      tab.press_in("Lake Mud", "enter")
-      expect note(tab)[1].ends_with("Lake Reed, which would go too.")
-    }
-    else => {
-      pinch_by_keys(tab, ["EMU", "ALLOW", "DASH", "ELM"])
-      tab.tap("Hint")
-      expect note(tab)[0].ends_with("I would let in Lake Elm.")
-    }
-  }
+// Whether the whole note shows without scrolling, clear of the map and the buttons.
+fn is_note_whole(tab: BrowserTab) -> Bool {
+  frames = tab.bounding_boxes(css("footer, .note"))
+  others = tab.bounding_boxes(css("#map, .actions > button"))
+  tab.bounding_boxes(css(".note p")).all(part => {
+    frames.all(frame => is_inside(part, frame)) and not others.any(other => other.overlaps(part))
+  })
+}
 
-  for (width, height) in [(360, 640), (375, 667), (390, 844)] {
+// Only the very longest notes may have to scroll in a window that's 320 pixels wide or more.
+fn expect_whole_note(tab: BrowserTab, heading: Str, sizes: [(Int, Int)] = usual_windows) {
+  expect note(tab)[0].starts_with(heading)
+  for (width, height) in sizes {
+    if width < 320 { continue }
     tab.resize(width, height)
-    expect is_note_whole(tab)
+    expect is_note_whole(tab) and not tab.overflows_horizontally(css("html"))
   }
+}
+
+test "the notes on a ruined river are whole" {
+  set_time_limit(240s)
+  tab = open_page("/", has_touch: each(false, true))
+  pinch_by_keys(tab, to_ruin)
+  expect_whole_note(tab, "Lake Elm.")
+  tab.press_in("Hint", "enter")
+  expect_whole_note(
+    tab,
+    "It can't be finished from here. I would let in Lake Elm.",
+    usual_windows + small_windows(),
+  )
+  tab.press_in("Lake Dash", "enter")
+  expect_whole_note(tab, "Lake Dash.")
+  tab.press_in("Let it back in", "enter")
+  expect_whole_note(tab, "Lakes Dash and Elm let back in.")
+}
+
+test "a warning and a finish are whole" {
+  set_time_limit(240s)
+  tab = open_page(three_lakes, has_touch: each(false, true))
+  tab.press_in("Lake Mud", "enter")
+  expect note(tab)[1].ends_with("Lake Reed, which would go too.")
+  expect_whole_note(tab, "Lake Mud.")
+  pinch_by_keys(tab, ["SHOW"])
+  expect_whole_note(tab, "River Calm. Straight. I have seen worse.")
+}
+
+test "the note on a finish is whole beside four buttons" {
+  set_time_limit(240s)
+  tab = open_page("/?river=brook-0")
+  pinch_by_keys(tab, to_cow + ["COW"])
+  tab.press("ctrl+z")
+  expect tab.count(css(".actions button")) == 4
+  expect_whole_note(tab, "Lake Cow let back in.")
+}
+
+test "the longest hint toward a mouth is whole" {
+  set_time_limit(240s)
+  tab = open_page("/?river=brook-33")
+  pinch_by_keys(tab, ["ROB", "HORSE", "KEEN", "LOAD"])
+  tab.click("Find another")
+  pinch_by_keys(tab, ["HORSE", "BOWL", "OAK"])
+  tab.click("Hint")
+  expect_whole_note(tab, "There is another mouth this way, but it needs a rarer word.")
+}
+
+test "the notes about links are whole, and so is a chosen lake's beside Share" {
+  set_time_limit(240s)
+  tab = open_page("/?river=jumble&lakes=7-10,12-15,6-16,5-17,x", saved: "spoiled")
+  expect_whole_note(tab, not_all_followed)
+  tab.click("Share")
+  expect_whole_note(tab, "Link copied")
+  tab.press_in("Lake Coin", "enter")
+  expect_whole_note(tab, "Lake Coin.")
+}
+
+test "the first note is whole under a header that has a long count" {
+  set_time_limit(240s)
+  expect_whole_note(open_page("/?river=2027-02-01"), "Drain the river", small_windows())
 }
 
 const least_map_height = 192.0
@@ -47,7 +102,7 @@ fn scroll_to_last_line(tab: BrowserTab) {
   expect detail.y + detail.height <= frame.y + frame.height + 1.0
 }
 
-test "a long note is whole in any window, or scrolls once the map has no more room to give" {
+test "the longest notes are whole in any window, or scroll once the map has no more room to give" {
   set_time_limit(240s)
   stage = each(Stage.all)
   var rng = random.new(Int(stage))
